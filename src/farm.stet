@@ -1,0 +1,87 @@
+// All that the grower types: her well, her fields and the table of days.
+import time { Date }
+import ./arm { Travel, wedge_count }
+import ./soil { Percent }
+
+// These ranges are far wider than any farm's, and are there to catch slips of the finger.
+pub type Inches = Decimal(2) where 0 <= it <= 99.99
+pub type Capacity = Inches where it > 0
+pub type Acres = Int where 1 <= it <= 9999
+pub type Flow = Int where 1 <= it <= 99_999  // Gallons a minute.
+pub type Speed = Int where 1 <= it <= 999    // Degrees a day.
+pub type Bearing = Int where 0 <= it < 360
+pub type FirstDay = Date where 2000 <= it.year <= 2099
+pub type Name = Text where not it.is_blank() and not it.chars.any(char => char.is_unsafe_to_print())
+
+pub type HourOfDay = Int where 0 <= it <= 24
+
+// One arm's work on one day. It runs from the start of the hour `from` to the start of `to`.
+pub data Shift { speed: Speed, from: HourOfDay = 0, to: HourOfDay = 24 } where from < to
+
+// The defaults are those of a quarter-section pivot on loam.
+pub data Field {
+  name: Name,
+  acres: Acres = 120,
+  flow: Flow = 500,
+  usual_speed: Speed = 72,
+  first_bearing: Bearing = 0,
+  first_percent: Percent = 80,
+  thirsty_below: Percent = 50,
+  capacities: [Capacity; wedge_count] = [5.00; wedge_count],
+  shifts: Map<Date, Shift> = Map(),
+}
+
+pub data Farm {
+  first_day: FirstDay,
+  well: Flow = 1000,
+  fields: List<Field> = [],
+  rain: Map<Date, Inches> = Map(),
+  crop_use: Map<Date, Inches> = Map(),
+}
+
+pub data Weather { date: Date, rain: Inches, crop_use: Inches }
+
+pub fn Shift.covers(self, hour: Int) -> Bool { @from <= hour < @to }
+
+// The steps that the arm turns in this hour.
+pub fn travel(shift: Shift?, hour: Int) -> Travel {
+  if shift is some(work) and work.covers(hour) { work.speed } else { 0 }
+}
+
+pub fn Field.is_running(self, date: Date, hour: Int) -> Bool {
+  @shifts.get(date) is some(shift) and shift.covers(hour)
+}
+
+// Days are numbered from 0, which is the first day.
+pub fn Farm.date_of(self, day: Int) -> Date {
+  @first_day.plus_days(day) else panic("the table never reaches the year 10000")
+}
+
+pub fn Farm.day_of(self, date: Date) -> Int { time.days_between(@first_day, date) }
+
+// A day with no rain typed is dry, and one with no crop use typed is like the day before.
+pub fn Farm.weather(self, day_count: Size) -> List<Weather> {
+  var days = List<Weather>(), crop_use: Inches = 0
+  for day in 0..day_count {
+    date = @date_of(day)
+    if @crop_use.get(date) is some(typed) { crop_use = typed }
+    days.push(Weather { date, rain: @rain.get(date) else 0, crop_use })
+  }
+
+  days
+}
+
+// What the running pivots ask of the well in this hour.
+pub fn Farm.draw(self, date: Date, hour: Int) -> Int {
+  @fields.sum(field => if field.is_running(date, hour) { Int(field.flow) } else { 0 })
+}
+
+// The most that they ask in any hour of the day.
+pub fn Farm.peak_draw(self, date: Date) -> Int {
+  claim every hour in 0..24 { @draw(date, hour) <= result }
+  claim any hour in 0..24 { @draw(date, hour) == result }
+
+  var peak = @draw(date, 0)
+  for hour in 1..24 { peak = max(peak, @draw(date, hour)) }
+  peak
+}
