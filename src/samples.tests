@@ -1,6 +1,8 @@
 // Farms for the tests.
 import time { Date }
+import ./arm
 import ./farm { Farm, Field }
+import ./soil
 
 // July 5, 2027 is a Monday.
 pub fn july(day: Int) -> Date { Date.of(2027, 7, day) else panic("July has no such day") }
@@ -13,4 +15,52 @@ pub fn two_fields() -> Farm {
     fields: [Field { name: "North" }, Field { name: "South", first_percent: 70 }],
     crop_use: Map.of_pairs([(july(5), 0.20)]),
   }
+}
+
+// Small types to generate a farm from, so that shifts overlap and soil both fills and dries.
+pub type SomeDay = Int where 5 <= it <= 14
+pub type SomeInches = farm.Inches where 0 <= it <= 2
+pub type SomeUse = farm.Inches where 0 <= it <= 0.6
+pub type SomeFlow = Int where 300 <= it <= 1200
+pub type SomeCapacity = farm.Inches where 0.5 <= it <= 6
+
+pub data SomeField {
+  flow: SomeFlow,
+  usual_speed: farm.Speed,
+  first_bearing: farm.Bearing,
+  first_percent: soil.Percent,
+  capacity: SomeCapacity,
+  patch: (arm.WedgeIndex, SomeCapacity),
+  shifts: List<(SomeDay, farm.Shift)>,
+}
+
+pub data SomeFarm {
+  well: SomeFlow,
+  fields: [SomeField; 3],
+  first_use: SomeUse,
+  rain: List<(SomeDay, SomeInches)>,
+  crop_use: List<(SomeDay, SomeUse)>,
+}
+
+fn SomeField.field(self) -> Field {
+  var field = Field {
+    name: "Field",
+    flow: @flow,
+    usual_speed: @usual_speed,
+    first_bearing: @first_bearing,
+    first_percent: @first_percent,
+    capacities: [@capacity; 36],
+  }
+
+  field.capacities[@patch.0] = @patch.1
+  for (day, shift) in @shifts { field.shifts[july(day)] = shift }
+  field
+}
+
+pub fn SomeFarm.farm(self) -> Farm {
+  var made = Farm { first_day: july(5), well: @well, fields: @fields.map(drawn => drawn.field()) }
+  made.crop_use[july(5)] = @first_use
+  for (day, inches) in @rain { made.rain[july(day)] = inches }
+  for (day, inches) in @crop_use { made.crop_use[july(day)] = inches }
+  made
 }

@@ -6,7 +6,7 @@ import ./arm { Position, Travel, WedgeIndex, wedge_count }
 pub const units_per_hundredth = 24_000_000
 pub const units_per_inch = 100 * units_per_hundredth
 
-pub type Depth = Int where 0 <= it <= 1000 * units_per_inch
+pub type Depth = Int where 0 <= it <= 10_000 * units_per_inch
 pub type Percent = Int where 0 <= it <= 100
 
 // `held` and `capacity` count only the water that roots can reach.
@@ -20,7 +20,7 @@ pub data Circle { arm: Position, wedges: [Wedge; wedge_count], thirsty_below: Pe
 
 // Adds water and lets the crop drink. Returns what was lost because the soil couldn't hold it.
 fn Wedge.soak(edit self, gain: Int, crop_use: Depth) -> Int {
-  require 0 <= gain <= 1 << 52
+  require 0 <= gain <= 1 << 60
   claim @capacity == old @capacity
   claim @held + result == max(old @held + gain - crop_use, 0)
   claim result >= 0 and (result == 0 or @held == @capacity)

@@ -1,0 +1,127 @@
+// Follows every field hour by hour from the first day, through what's typed for each day.
+import arrays
+import ./arm { Travel, WedgeIndex, wedge_count }
+import ./farm { Farm, Field, Inches, Shift, Weather }
+import ./soil { Circle, Depth, Hour, Percent, Wedge }
+
+const gallons_per_acre_inch = 27_154
+
+// A field on one day. `end` is the field at midnight, `lowest` is how full its driest wedge got
+// after any hour, and `lost` is the depth that was lost, added up over the wedges.
+pub data FieldDay { end: Circle, lowest: Percent, lost: Int }
+
+// `days` has an item for each day, from the first.
+pub data Track { days: List<FieldDay> }
+
+// `tracks` has an item for each field.
+pub data Forecast { weather: List<Weather>, tracks: List<Track> }
+
+// Hours are numbered from the start of the first day.
+pub data DrySpot { hour: Int, wedge: WedgeIndex }
+
+pub fn FieldDay.is_thirsty(self) -> Bool { @lowest < @end.thirsty_below }
+
+fn depth(inches: Inches) -> Depth { inches.units * soil.units_per_hundredth }
+
+// A pivot pumps the same gallons at any speed, so a slower arm puts on more.
+pub fn depth_per_step(field: Field, travel: Travel) -> Int {
+  if travel == 0 { return 0 }
+  field.flow * 60 * wedge_count * soil.units_per_inch
+    / (gallons_per_acre_inch * field.acres * travel)
+}
+
+// A day's rain and crop use are spread evenly over its hours.
+pub fn hour_of(field: Field, weather: Weather, travel: Travel) -> Hour {
+  Hour {
+    rain: depth(weather.rain) / 24,
+    crop_use: depth(weather.crop_use) / 24,
+    travel,
+    per_step: depth_per_step(field, travel),
+  }
+}
+
+fn first_circle(field: Field) -> Circle {
+  Circle {
+    arm: field.first_bearing * arm.steps_per_degree,
+    wedges: arrays.map(field.capacities, capacity => Wedge {
+      held: depth(capacity) / 100 * field.first_percent,
+      capacity: depth(capacity),
+    }),
+    thirsty_below: field.thirsty_below,
+  }
+}
+
+// The steps that a shift has turned the arm by this hour.
+spec fn steps_by(shift: Shift?, hour: Int) -> Int {
+  if shift is some(work) { work.speed * max(min(hour, work.to) - work.from, 0) } else { 0 }
+}
+
+fn follow_day(field: Field, weather: Weather, start: Circle) -> FieldDay {
+  claim result.end.arm
+    == (start.arm + steps_by(field.shifts.get(weather.date), 24)) % arm.steps_per_turn
+
+  shift = field.shifts.get(weather.date)
+  var circle = start, lowest: Percent = 100, lost = 0
+  for hour in 0..24 {
+    invariant circle.arm == (start.arm + steps_by(shift, hour)) % arm.steps_per_turn
+
+    lost += circle.pass_hour(hour_of(field, weather, farm.travel(shift, hour)))
+    lowest = min(lowest, circle.lowest_percent())
+  }
+
+  FieldDay { end: circle, lowest, lost }
+}
+
+fn follow(field: Field, weather: [Weather]) -> Track {
+  // Each day, the arm goes on from where it stopped, however long it has been parked.
+  claim result.days.size == weather.size
+  claim every day in 0..weather.size {
+    result.days[day].end.arm
+      == (result.start_of(field, day).arm + steps_by(field.shifts.get(weather[day].date), 24))
+        % arm.steps_per_turn
+  }
+
+  var track = Track { days: [] }
+  for day, today in weather {
+    track.days.push(follow_day(field, today, track.start_of(field, day)))
+  }
+
+  track
+}
+
+// The field as the day begins.
+pub fn Track.start_of(self, field: Field, day: Int) -> Circle {
+  if day == 0 { first_circle(field) } else { @days[day - 1].end }
+}
+
+pub fn Forecast.new(farm: Farm, day_count: Size) -> Forecast {
+  weather = farm.weather(day_count)
+  Forecast { tracks: farm.fields.map(field => follow(field, weather)), weather }
+}
+
+// What's typed for a field in this hour.
+pub fn Forecast.typed_hour(self, field: Field, hour: Int) -> Hour {
+  weather = @weather[hour / 24]
+  hour_of(field, weather, farm.travel(field.shifts.get(weather.date), hour % 24))
+}
+
+// The field at this position in the farm's list, as the hour begins.
+pub fn Forecast.circle_at(self, farm: Farm, index: Size, hour: Int) -> Circle {
+  field = farm.fields[index]
+  var circle = @tracks[index].start_of(field, hour / 24)
+  for earlier in hour / 24 * 24..hour { _ = circle.pass_hour(@typed_hour(field, earlier)) }
+  circle
+}
+
+// Finds the first hour in `from..to` that leaves a wedge thirsty, and the driest wedge then.
+pub fn Forecast.first_dry(self, farm: Farm, index: Size, from: Int, to: Int) -> DrySpot? {
+  var circle = @circle_at(farm, index, from)
+  for hour in from..to {
+    _ = circle.pass_hour(@typed_hour(farm.fields[index], hour))
+    if circle.lowest_percent() < circle.thirsty_below {
+      return DrySpot { hour, wedge: circle.driest() }
+    }
+  }
+
+  none
+}

@@ -1,0 +1,90 @@
+import ./samples { SomeFarm, july, two_fields }
+
+fn inches(depth: Int) -> F64 { F64(depth) / F64(soil.units_per_inch) }
+
+test "a turn of five days at 500 gallons a minute puts 1.10 inches on 120 acres" {
+  var plan = two_fields()
+  plan.crop_use.clear()
+  for day in 5..10 { plan.fields[1].shifts[july(day)] = Shift { speed: 72 } }
+  end = Forecast(plan, 6).tracks[1].days[5].end
+  expect end.arm == 0 and end.wedges.all(wedge => inches(wedge.held).to_fixed(3) == "4.605")
+}
+
+test "an arm that was parked for a week resumes in the middle of a wedge" {
+  var plan = two_fields()
+  plan.fields[0].shifts[july(5)] = Shift { speed: 50, from: 6, to: 13 }
+  plan.fields[0].shifts[july(13)] = Shift { speed: 31, to: 1 }
+  days = Forecast(plan, 9).tracks[0].days
+  expect days.map(day => day.end.arm) == [350, 350, 350, 350, 350, 350, 350, 350, 381]
+}
+
+test "the wedge that the arm didn't reach dries out first" {
+  var plan = two_fields()
+  for day in 5..9 { plan.fields[1].shifts[july(day)] = Shift { speed: 87 } }
+  forecast = Forecast(plan, 14)
+
+  // 70% of five inches is an inch above the level, which lasts five days.
+  expect forecast.first_dry(plan, 1, 0, 14 * 24) == DrySpot { hour: 5 * 24, wedge: 35 }
+}
+
+test "a day is thirsty even if the arm has put it right by midnight" {
+  var plan = two_fields()
+  plan.fields[0].first_percent = 49
+  plan.fields[0].flow = 5000
+  plan.fields[0].shifts[july(5)] = Shift { speed: 360 }
+  day = Forecast(plan, 1).tracks[0].days[0]
+  expect day.is_thirsty() and day.end.lowest_percent() > 50
+}
+
+test "the largest numbers that can be typed don't overflow" {
+  var plan = two_fields()
+  plan.fields[0] = Field { name: "Flood", acres: 1, flow: 99_999, capacities: [99.99; 36] }
+  plan.fields[0].shifts[july(5)] = Shift { speed: each(1, 999) }
+  plan.rain[july(5)] = 99.99
+  expect Forecast(plan, 1).tracks[0].days[0].lost > 0
+}
+
+// A plain model in inches, which moves the arm one step at a time and pours gallons where it is.
+test "matches a plain model" (drawn: SomeFarm) {
+  plan = drawn.farm()
+  field = plan.fields[0]
+  track = Forecast(plan, 11).tracks[0]
+  capacities = field.capacities.map(capacity => F64(capacity.units) / 100.0)
+  var held = capacities.map(capacity => capacity * F64(field.first_percent) / 100.0)
+  var position = field.first_bearing * 24, crop_use = 0.0
+  for day, found in track.days {
+    date = july(5 + day)
+    rain = F64(plan.rain.get(date)?.units else 0) / 100.0
+    if plan.crop_use.get(date) is some(typed) { crop_use = F64(typed.units) / 100.0 }
+    var lost = 0.0, lowest = 100.0
+    for hour in 0..24 {
+      if field.shifts.get(date) is some(shift) and shift.from <= hour < shift.to {
+        for _ in 0..shift.speed {
+          gallons = F64(field.flow) * 60.0 / F64(shift.speed)
+          held[position / 240] += gallons / 27_154.0 / (F64(field.acres) / 36.0)
+          position = (position + 1) % 8640
+        }
+      }
+
+      for i, capacity in capacities {
+        water = held[i] + (rain - crop_use) / 24.0
+        if water > capacity { lost += water - capacity }
+        held[i] = water.clamp(0.0, capacity)
+        lowest = min(lowest, held[i] / capacity * 100.0)
+      }
+    }
+
+    // The program rounds a step's depth down to a unit, and a percentage down to a whole one.
+    expect found.end.arm == position
+    expect (inches(found.lost) - lost).abs() < 0.0001
+    for i, wedge in found.end.wedges { expect (inches(wedge.held) - held[i]).abs() < 0.0001 }
+    expect -0.001 < lowest - F64(found.lowest) < 1.001
+  }
+}
+
+test "the first dry hour is on the first thirsty day" (drawn: SomeFarm) {
+  plan = drawn.farm()
+  forecast = Forecast(plan, 11)
+  expect forecast.first_dry(plan, 0, 0, 11 * 24).map(spot => spot.hour / 24)
+    == forecast.tracks[0].days.find_where(day => day.is_thirsty()).map(day => Int(day))
+}
