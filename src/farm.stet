@@ -3,8 +3,10 @@ import time { Date }
 import ./arm { Travel, wedge_count }
 import ./soil { Percent }
 
+pub type Hundredths = Decimal(2)
+
 // These ranges are far wider than any farm's, and are there to catch slips of the finger.
-pub type Inches = Decimal(2) where 0 <= it <= 99.99
+pub type Inches = Hundredths where 0 <= it <= 99.99
 pub type Capacity = Inches where it > 0
 pub type Acres = Int where 1 <= it <= 9999
 pub type Flow = Int where 1 <= it <= 99_999  // Gallons a minute.
@@ -43,6 +45,8 @@ pub data Weather { date: Date, rain: Inches, crop_use: Inches }
 
 pub fn Shift.covers(self, hour: Int) -> Bool { @from <= hour < @to }
 
+pub fn Shift.is_all_day(self) -> Bool { @from == 0 and @to == 24 }
+
 // The steps that the arm turns in this hour.
 pub fn travel(shift: Shift?, hour: Int) -> Travel {
   if shift is some(work) and work.covers(hour) { work.speed } else { 0 }
@@ -50,6 +54,12 @@ pub fn travel(shift: Shift?, hour: Int) -> Travel {
 
 pub fn Field.is_running(self, date: Date, hour: Int) -> Bool {
   @shifts.get(date) is some(shift) and shift.covers(hour)
+}
+
+// What the wedges with the poorest and the best soil can hold.
+pub fn Field.capacity_range(self) -> (Capacity, Capacity) {
+  sorted = @capacities.sorted()
+  (sorted[0], sorted[wedge_count - 1])
 }
 
 // Days are numbered from 0, which is the first day.

@@ -1,11 +1,16 @@
 // Farms for the tests.
 import time { Date }
+import zone { LocalTime }
 import ./arm
 import ./farm { Farm, Field }
 import ./soil
 
 // July 5, 2027 is a Monday.
 pub fn july(day: Int) -> Date { Date.of(2027, 7, day) else panic("July has no such day") }
+
+pub fn july_at(day: Int, hour: Int, minute: Int = 0) -> LocalTime {
+  LocalTime { date: july(day), time: time.TimeOfDay.of(hour, minute, 0) else panic("no such time") }
+}
 
 // Two fields, and a well that can supply only one at a time.
 pub fn two_fields() -> Farm {

@@ -1,0 +1,140 @@
+// Every place where the grower can type: what it shows, and what typing there does to the farm.
+import time { Date }
+import ./arm { WedgeIndex, wedge_count }
+import ./farm {
+  Acres, Bearing, Capacity, Farm, Field, FirstDay, Flow, HourOfDay, Hundredths, Inches, Name, Shift,
+  Speed,
+}
+import ./soil { Percent }
+
+pub table Setting | title: Str            | hint: Str {
+  label           | "Name"                | "The field's name, as the crew knows it"
+  acres           | "Acres"               | "The acres under the arm, from 1 to 9999"
+  flow            | "Flow (gal/min)"      | "Gallons a minute that this pivot draws, from 1 to 99999"
+  usual_speed     | "Usual speed (°/day)" | "Degrees a day for proposed turns, from 1 to 999"
+  capacity        | "Soil holds (in)"     | "Inches that the soil holds for roots, 0.01 to 99.99. Sets every wedge"
+  thirsty_below   | "Thirsty below (%)"   | "Plants go thirsty when the soil is less full than this, from 0 to 100"
+  first_percent   | "First day: soil (%)" | "How full the soil was as the first day began, from 0 to 100"
+  first_bearing   | "First day: arm (°)"  | "Where the arm stood as the first day began, 0 to 359 clockwise from north"
+}
+
+// A Size is a field's position in the farm's list.
+pub type Cell =
+  | rain(Date)
+  | crop_use(Date)
+  | shift(Size, Date)
+  | first_day
+  | well
+  | setting(Size, Setting)
+  | capacity(Size, WedgeIndex)
+
+// What was typed doesn't suit the cell. Its hint says what would.
+pub data Unsuitable {}
+
+pub fn Cell.hint(self) -> Str {
+  match self {
+    :rain(_) => "Inches of rain, from 0 to 99.99, such as 0.5"
+    :crop_use(_) => "Inches the crop uses a day, 0 to 99.99. It holds until you type another"
+    :shift(_, _) => "Degrees a day (1 to 999), then hours if not all day: 72, 72 6-18 or 72 6-"
+    :first_day => "The table's first day, such as 2027-05-01, in the years 2000 to 2099"
+    :well => "Gallons a minute that the well supplies, from 1 to 99999"
+    :setting(_, setting) => setting.hint
+    :capacity(_, _) => "Inches that this wedge's soil holds for roots, from 0.01 to 99.99"
+  }
+}
+
+// What the cell holds, as it would be typed.
+pub fn Cell.text(self, farm: Farm) -> Text {
+  match self {
+    :rain(date) => farm.rain.get(date).map(inches => "{inches}") else ""
+    :crop_use(date) => farm.crop_use.get(date).map(inches => "{inches}") else ""
+    :shift(index, date) =>
+      farm.fields[index].shifts.get(date).map(shift => shift_text(shift)) else ""
+    :first_day => "{farm.first_day}"
+    :well => "{farm.well}"
+    :setting(index, setting) => setting.text(farm.fields[index])
+    :capacity(index, wedge) => "{farm.fields[index].capacities[wedge]}"
+  }
+}
+
+fn shift_text(shift: Shift) -> Text {
+  if shift.is_all_day() { "{shift.speed}" } else { "{shift.speed} {shift.from}-{shift.to}" }
+}
+
+fn Setting.text(self, field: Field) -> Text {
+  match self {
+    :label => field.name
+    :acres => "{field.acres}"
+    :flow => "{field.flow}"
+    :usual_speed => "{field.usual_speed}"
+    :capacity => {
+      (least, most) = field.capacity_range()
+      if least == most { "{least}" } else { "{least} to {most}" }
+    }
+    :thirsty_below => "{field.thirsty_below}"
+    :first_percent => "{field.first_percent}"
+    :first_bearing => "{field.first_bearing}"
+  }
+}
+
+// Typing nothing empties a cell of the table of days. The other cells can't be empty.
+pub fn Cell.enter(self, edit farm: Farm, typed: Str) {
+  text = typed.trim()
+  match self {
+    :rain(date) => put(edit farm.rain, date, read_day_inches(text))
+    :crop_use(date) => put(edit farm.crop_use, date, read_day_inches(text))
+    :shift(index, date) => put(edit farm.fields[index].shifts, date, read_shift(text))
+    :first_day => farm.first_day = suitable(FirstDay.of(suitable(Date.parse(text))))
+    :well => farm.well = suitable(Flow.of(read_whole(text)))
+    :setting(index, setting) => setting.enter(edit farm.fields[index], text)
+    :capacity(index, wedge) => farm.fields[index].capacities[wedge] = read_capacity(text)
+  }
+}
+
+fn Setting.enter(self, edit field: Field, text: Str) {
+  match self {
+    :label => field.name = suitable(Name.of(text))
+    :acres => field.acres = suitable(Acres.of(read_whole(text)))
+    :flow => field.flow = suitable(Flow.of(read_whole(text)))
+    :usual_speed => field.usual_speed = suitable(Speed.of(read_whole(text)))
+    :capacity => field.capacities = [read_capacity(text); wedge_count]
+    :thirsty_below => field.thirsty_below = suitable(Percent.of(read_whole(text)))
+    :first_percent => field.first_percent = suitable(Percent.of(read_whole(text)))
+    :first_bearing => field.first_bearing = suitable(Bearing.of(read_whole(text)))
+  }
+}
+
+fn put<T: Owned>(edit column: Map<Date, T>, date: Date, take entry: T?) {
+  match take entry {
+    some(value) => column[date] = value
+    none => column.retain((other, _) => other != date)
+  }
+}
+
+fn suitable<T: Owned>(take value: T?) -> T { value else fail Unsuitable {} }
+
+fn read_whole(text: Str) -> Int { suitable(text.to_int()) }
+
+fn read_inches(text: Str) -> Inches { suitable(Inches.of(suitable(Hundredths.read(text)))) }
+
+fn read_day_inches(text: Str) -> Inches? {
+  if text.is_empty() { none } else { read_inches(text) }
+}
+
+fn read_capacity(text: Str) -> Capacity { suitable(Capacity.of(read_inches(text))) }
+
+fn read_hour(text: Str, if_missing: HourOfDay) -> HourOfDay {
+  if text.is_blank() { if_missing } else { suitable(HourOfDay.of(read_whole(text.trim()))) }
+}
+
+// A speed of 0 parks the arm, as an empty cell does.
+fn read_shift(text: Str) -> Shift? {
+  if text.is_empty() or text == "0" { return none }
+  (number, rest) = text.cut(' ')
+  speed = suitable(Speed.of(read_whole(number)))
+  hours = rest else return Shift { speed }
+  (start, some(stop)) = hours.cut('-') else fail Unsuitable {}
+  (from, to) = (read_hour(start, 0), read_hour(stop, 24))
+  if from >= to { fail Unsuitable {} }
+  Shift { speed, from, to }
+}
