@@ -1,0 +1,126 @@
+// Draws the table, which has a row for each day and a column for each field.
+import extra/tui { Frame, Style }
+import ./app { App }
+import ./farm { Shift }
+import ./palette { heading, muted }
+import ./wording
+import ./season
+import ./arm
+
+const rain_at = 11
+const crop_use_at = 17
+const well_at = 23
+const fields_at = 29
+const number_width = 6
+const shift_width = 11
+const field_width = 17
+
+// A field's position in the farm's list, and where its column begins on the screen.
+data Column { index: Size, at: Int }
+
+pub fn draw(edit frame: Frame, app: App) {
+  columns = visible_columns(app, frame.columns)
+  draw_outlook(edit frame, app, columns, 0)
+  draw_days(edit frame, app, columns, 3)
+}
+
+// If the fields don't all fit, they're shown a screenful at a time.
+fn visible_columns(app: App, width: Int) -> List<Column> {
+  room = max((width - fields_at) / field_width, 1)
+  first = (app.field() else 0) / room * room
+  count = min(room, app.season.farm.fields.size - first)
+  List.filled_by(count, i => Column { index: first + i, at: fields_at + i * field_width + 1 })
+}
+
+fn draw_outlook(edit frame: Frame, app: App, columns: [Column], top: Int) {
+  farm = app.season.farm
+  if columns.size < farm.fields.size {
+    shown = "{columns[0].index + 1}-{columns[columns.size - 1].index + 1}"
+    frame.put(1, top, "Fields {shown} of {farm.fields.size} (←→)", muted)
+  }
+
+  frame.put(1, top + 1, "Wedge that dries out first", muted)
+  frame.put(1, top + 2, "It's thirsty from", muted)
+  for column in columns {
+    name = tui.truncate(farm.fields[column.index].name, field_width - 1)
+    frame.put(column.at, top, name, heading)
+    spot = app.season.dry_spots[column.index] else {
+      frame.put(column.at, top + 1, "none in {season.outlook_days} days", muted)
+      continue
+    }
+
+    frame.put(column.at, top + 1, arm.wedge_name(spot.wedge), Style {})
+    frame.put(column.at, top + 2, dry_time(app, spot.hour), Style {})
+  }
+}
+
+pub fn dry_time(app: App, hour: Int) -> Text {
+  if hour == app.season.this_hour() {
+    "now"
+  } else {
+    wording.day_and_hour(app.season.farm.value, hour)
+  }
+}
+
+fn draw_days(edit frame: Frame, app: App, columns: [Column], top: Int) {
+  titles = Style { underline: true }
+  frame.put(0, top, " Day         Rain   Use  Well ", titles)
+  for column in columns { frame.put(column.at, top, "Arm         Soil ", titles) }
+
+  // The selected day stays near the top, since the days to come matter most.
+  rows = frame.rows - top - 1
+  first = max(app.day() - rows / 4, 0)
+  for day in first..min(first + rows, app.season.forecast.weather.size) {
+    row = top + 1 + day - first
+    draw_weather(edit frame, app, day, row)
+    for column in columns { draw_field(edit frame, app, column, day, row) }
+  }
+}
+
+fn draw_weather(edit frame: Frame, app: App, day: Int, row: Int) {
+  farm = app.season.farm
+  weather = app.season.forecast.weather[day]
+  date = weather.date
+  is_today = date == app.season.now.date
+  is_thirsty = app.season.forecast.tracks.any(track => track.days[day].is_thirsty())
+  frame.put(0, row, if is_today { "▸" } else { " " }, heading)
+  date_style = if is_thirsty {
+    palette.alarm
+  } else {
+    Style { bold: is_today, dim: date < app.season.now.date }
+  }
+
+  frame.put(1, row, wording.day_in_column(date), date_style)
+
+  rain = if farm.rain.has(date) { "{weather.rain}" } else { "·" }
+  rain_style = Style { dim: not farm.rain.has(date), reverse: app.cell() == :rain(date) }
+  frame.put(rain_at, row, rain.pad_start(number_width), rain_style)
+
+  use_style = Style { dim: not farm.crop_use.has(date), reverse: app.cell() == :crop_use(date) }
+  frame.put(crop_use_at, row, "{weather.crop_use}".pad_start(number_width), use_style)
+
+  peak = farm.peak_draw(date)
+  if peak > farm.well {
+    frame.put(well_at, row, "!{peak}".pad_start(number_width), palette.alarm)
+  } else if peak > 0 {
+    frame.put(well_at, row, "{peak}".pad_start(number_width), muted)
+  }
+}
+
+fn draw_field(edit frame: Frame, app: App, column: Column, day: Int, row: Int) {
+  date = app.season.forecast.weather[day].date
+  shift = app.season.farm.fields[column.index].shifts.get(date)
+  text = if shift is some(work) { shift_label(work) } else { "·" }
+  style = Style { dim: shift is none, reverse: app.cell() == :shift(column.index, date) }
+  frame.put(column.at, row, text.pad_end(shift_width), style)
+
+  // The ! marks thirst on a terminal that has no colors.
+  found = app.season.forecast.tracks[column.index].days[day]
+  percent = "{if found.is_thirsty() { "!" } else { "" }}{found.lowest}%"
+  moisture = palette.moisture(found.lowest, found.end.thirsty_below)
+  frame.put(column.at + shift_width, row, percent.pad_start(5), palette.style(moisture))
+}
+
+fn shift_label(shift: Shift) -> Text {
+  if shift.is_all_day() { "{shift.speed}°" } else { "{shift.speed}° {shift.from}-{shift.to}" }
+}
