@@ -1,20 +1,27 @@
 // The state of the interface, and what the grower can do to it. There are no ports here.
 import time { Date }
 import zone { LocalTime }
-import ./cell { Cell }
+import ./cell { Cell, Setting }
 import ./farm { Farm }
 import ./season { Season }
 
 // The table's columns are rain, crop use, and then one for each field.
-pub const weather_columns = 2
+const weather_columns = 2
+
+// The setup's rows are the first day, the well, and then one for each Setting.
+const farm_rows = 2
+
+pub type Screen = days | setup
 
 // A message, which lasts until the next key.
 pub type Notice = done(Text) | problem(Text)
 
 pub data App {
   season: Season,
+  screen: Screen = :days,
   date: Date,
   column: Int = 0,
+  setup_row: Int = 0,
   // What's being typed into the selected cell.
   draft: Text? = none,
   notice: Notice? = none,
@@ -22,6 +29,7 @@ pub data App {
 
 pub fn App.new(take farm: Farm, now: LocalTime) -> App {
   var app = App { season: Season(farm, now), date: now.date }
+  if app.season.farm.fields.is_empty() { app.screen = :setup }
   app.keep_cursor_in_table()
   app
 }
@@ -32,19 +40,37 @@ pub fn App.day(self) -> Int { @season.farm.day_of(@date) }
 pub fn App.field(self) -> Size? { Size.of(@column - weather_columns) }
 
 pub fn App.cell(self) -> Cell {
-  if @field() is some(index) { return :shift(index, @date) }
-  if @column == 0 { :rain(@date) } else { :crop_use(@date) }
+  match (@screen, @field()) {
+    (:days, some(index)) => :shift(index, @date)
+    (:days, none) => if @column == 0 { :rain(@date) } else { :crop_use(@date) }
+    (:setup, some(index)) if @setup_row >= farm_rows =>
+      :setting(index, Setting.all[@setup_row - farm_rows])
+    (:setup, _) => if @setup_row == 0 { :first_day } else { :well }
+  }
 }
 
 fn App.keep_cursor_in_table(edit self) {
+  field_count = @season.farm.fields.size
+  first_column = if @screen is :days or field_count == 0 { 0 } else { weather_columns }
+  setting_rows = if field_count == 0 { 0 } else { Setting.all.size }
+  @column = @column.clamp(first_column, weather_columns + field_count - 1)
+  @setup_row = @setup_row.clamp(0, farm_rows + setting_rows - 1)
   if @day() < 0 { @date = @season.farm.first_day }
-  @column = @column.clamp(0, weather_columns + @season.farm.fields.size - 1)
   @season.look_at(@date)
 }
 
 pub fn App.move(edit self, down: Int = 0, right: Int = 0) {
-  @date = @season.farm.date_of(@day() + down)
+  match @screen {
+    :days => @date = @season.farm.date_of(@day() + down)
+    :setup => @setup_row += down
+  }
+
   @column += right
+  @keep_cursor_in_table()
+}
+
+pub fn App.open(edit self, screen: Screen) {
+  @screen = screen
   @keep_cursor_in_table()
 }
 
@@ -61,6 +87,7 @@ pub fn App.enter(edit self, text: Str) -> Bool {
     return false
   }
 
+  if cell is :first_day { @date = @season.now.date }
   @keep_cursor_in_table()
   true
 }
@@ -84,5 +111,24 @@ pub fn App.repeat_above(edit self) {
 
 pub fn App.undo(edit self) {
   @notice = if @season.undo() { :done("Undone.") } else { :problem("There's nothing to undo.") }
+  @keep_cursor_in_table()
+}
+
+// Selects the new field's name, ready to be typed.
+pub fn App.add_field(edit self) {
+  @season.add_field()
+  @column = weather_columns + @season.farm.fields.size - 1
+  @setup_row = farm_rows
+  @draft = ""
+}
+
+pub fn App.remove_field(edit self) {
+  :setting(index, _) = @cell() else {
+    @notice = :problem("Move to a field's column to remove it.")
+    return
+  }
+
+  @notice = :done("Removed {@season.farm.fields[index].name}. Press u to bring it back.")
+  @season.remove_field(index)
   @keep_cursor_in_table()
 }

@@ -1,6 +1,7 @@
 // Draws the table, which has a row for each day and a column for each field.
 import extra/tui { Frame, Style }
 import ./app { App }
+import ./columns { Column }
 import ./farm { Shift }
 import ./palette { heading, muted }
 import ./wording
@@ -10,39 +11,22 @@ import ./arm
 const rain_at = 11
 const crop_use_at = 17
 const well_at = 23
-const fields_at = 29
 const number_width = 6
 const shift_width = 11
-const field_width = 17
-
-// A field's position in the farm's list, and where its column begins on the screen.
-data Column { index: Size, at: Int }
 
 pub fn draw(edit frame: Frame, app: App) {
-  columns = visible_columns(app, frame.columns)
-  draw_outlook(edit frame, app, columns, 0)
-  draw_days(edit frame, app, columns, 3)
+  shown = columns.visible(app, frame.columns)
+  draw_outlook(edit frame, app, shown, 0)
+  draw_days(edit frame, app, shown, 3)
 }
 
-// If the fields don't all fit, they're shown a screenful at a time.
-fn visible_columns(app: App, width: Int) -> List<Column> {
-  room = max((width - fields_at) / field_width, 1)
-  first = (app.field() else 0) / room * room
-  count = min(room, app.season.farm.fields.size - first)
-  List.filled_by(count, i => Column { index: first + i, at: fields_at + i * field_width + 1 })
-}
-
-fn draw_outlook(edit frame: Frame, app: App, columns: [Column], top: Int) {
+fn draw_outlook(edit frame: Frame, app: App, shown: [Column], top: Int) {
   farm = app.season.farm
-  if columns.size < farm.fields.size {
-    shown = "{columns[0].index + 1}-{columns[columns.size - 1].index + 1}"
-    frame.put(1, top, "Fields {shown} of {farm.fields.size} (←→)", muted)
-  }
-
+  columns.draw_paging(edit frame, app, shown, top)
   frame.put(1, top + 1, "Wedge that dries out first", muted)
   frame.put(1, top + 2, "It's thirsty from", muted)
-  for column in columns {
-    name = tui.truncate(farm.fields[column.index].name, field_width - 1)
+  for column in shown {
+    name = tui.truncate(farm.fields[column.index].name, columns.width)
     frame.put(column.at, top, name, heading)
     spot = app.season.dry_spots[column.index] else {
       frame.put(column.at, top + 1, "none in {season.outlook_days} days", muted)
@@ -62,10 +46,10 @@ pub fn dry_time(app: App, hour: Int) -> Text {
   }
 }
 
-fn draw_days(edit frame: Frame, app: App, columns: [Column], top: Int) {
+fn draw_days(edit frame: Frame, app: App, shown: [Column], top: Int) {
   titles = Style { underline: true }
   frame.put(0, top, " Day         Rain   Use  Well ", titles)
-  for column in columns { frame.put(column.at, top, "Arm         Soil ", titles) }
+  for column in shown { frame.put(column.at, top, "Arm         Soil ", titles) }
 
   // The selected day stays near the top, since the days to come matter most.
   rows = frame.rows - top - 1
@@ -73,7 +57,7 @@ fn draw_days(edit frame: Frame, app: App, columns: [Column], top: Int) {
   for day in first..min(first + rows, app.season.forecast.weather.size) {
     row = top + 1 + day - first
     draw_weather(edit frame, app, day, row)
-    for column in columns { draw_field(edit frame, app, column, day, row) }
+    for column in shown { draw_field(edit frame, app, column, day, row) }
   }
 }
 

@@ -2,7 +2,7 @@
 import time { Date }
 import zone { LocalTime }
 import ./cell { Cell }
-import ./farm { Farm }
+import ./farm { Farm, Field }
 import ./forecast { DrySpot, Forecast }
 
 // How far ahead to look for thirst.
@@ -62,6 +62,19 @@ fn Season.replace_farm(edit self, take farm: Farm) {
 pub fn Season.enter(edit self, cell: Cell, text: Str) {
   var farm = copy @farm.value
   cell.enter(edit farm, text)
+  @replace_farm(farm)
+}
+
+pub fn Season.add_field(edit self) {
+  var farm = copy @farm.value, number = 1
+  while farm.fields.any(field => field.name == "Field {number}") { number += 1 }
+  farm.fields.push(Field { name: "Field {number}" })
+  @replace_farm(farm)
+}
+
+pub fn Season.remove_field(edit self, index: Size) {
+  var farm = copy @farm.value
+  _ = farm.fields.remove(index)
   @replace_farm(farm)
 }
 

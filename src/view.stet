@@ -4,6 +4,7 @@ import extra/tui { Style }
 import ./app { App }
 import ./days_screen
 import ./palette
+import ./setup_screen
 import ./arm
 
 // This runs again after every key or timer, so the state changes only inside handlers.
@@ -14,11 +15,18 @@ pub fn show(edit app: App) {
   })
 
   title_line(app)
-  ui.canvas((edit frame) => days_screen.draw(edit frame, app))
+  ui.canvas((edit frame) => match app.screen {
+    :days => days_screen.draw(edit frame, app)
+    :setup => setup_screen.draw(edit frame, app)
+  })
+
   status_line(app)
   if app.draft is not none { return draft_line(edit app) }
   cursor_keys(edit app)
-  days_keys(edit app)
+  match app.screen {
+    :days => days_keys(edit app)
+    :setup => setup_keys(edit app)
+  }
 }
 
 fn title_line(app: App) {
@@ -86,5 +94,21 @@ fn days_keys(edit app: App) {
   if ui.is_pressed(:delete) or ui.is_pressed(:backspace) { _ = app.enter("") }
   if ui.is_pressed(:char('r')) { app.repeat_above() }
   if ui.is_pressed(:char('t')) { app.go_to_today() }
-  help_line([("r", "repeat"), ("t", "today"), ("u", "undo"), ("q", "quit")])
+  if ui.is_pressed(:char('s')) { app.open(:setup) }
+  help_line([("s", "setup"), ("r", "repeat"), ("t", "today"), ("u", "undo"), ("q", "quit")])
+}
+
+fn setup_keys(edit app: App) {
+  editing_keys(edit app)
+  if ui.is_pressed(:char('n')) { app.add_field() }
+  if ui.is_pressed(:char('x')) { app.remove_field() }
+  if ui.is_pressed(:escape) or ui.is_pressed(:char('s')) { app.open(:days) }
+  help_line([
+    ("Enter", "edit"),
+    ("n", "new field"),
+    ("x", "remove field"),
+    ("u", "undo"),
+    ("Esc", "table"),
+    ("q", "quit"),
+  ])
 }

@@ -1,5 +1,6 @@
 // A Session runs the view with no terminal.
 import ./samples { july, july_at, two_fields }
+import ./farm
 
 const up = "\x1b[A"
 const down = "\x1b[B"
@@ -74,6 +75,32 @@ test "fields that don't fit are reached by moving right" {
   expect frame_after(edit app, "", (50, 24)).text().contains("North")
   screen = frame_after(edit app, right.repeat(9), (50, 24)).text()
   expect screen.contains("Fields 2-2 of 2") and not screen.contains("North")
+}
+
+test "a new farm opens on the setup, where a field is added" {
+  var app = App(farm.Farm { first_day: july(5) }, july_at(5, 8))
+  expect frame_after(edit app, "").text().contains("Press n to add a field")
+  screen = frame_after(edit app, "{down}800\rnQuail Run\r130\r{escape}").text()
+  expect screen.contains("Quail Run") and line(screen, "Mon 5 Jul").ends_with("80%")
+  expect app.season.farm.well == 800 and app.season.farm.fields[0].acres == 130
+}
+
+test "a removed field comes back with its shifts" {
+  var app = sample_app()
+  expect not frame_after(edit app, "{right}{right}72\rs{down}{down}x{down}")
+    .text()
+    .contains("North")
+  expect line(frame_after(edit app, "u{escape}").text(), "Mon 5 Jul").contains("72°")
+}
+
+test "every field can be removed" {
+  expect screen_after("s{down}{down}xxx").contains("Press n to add a field")
+}
+
+test "an earlier first day leaves what's typed on its own date" {
+  screen = screen_after("1\rs2027-07-04\r{escape}")
+  expect line(screen, "Sun 4 Jul").starts_with("Sun 4 Jul ·")
+  expect line(screen, "Mon 5 Jul").starts_with("Mon 5 Jul 1.00")
 }
 
 test "no keys on any screen size make it panic" (choices: List<u8>, width: u8, height: u8) {

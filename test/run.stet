@@ -29,8 +29,8 @@ fn main() {
   :started(child) = exec.start(program, options) else panic("it didn't start")
   terminal = Exec.stream(child, :input) else panic("it has no terminal")
   var screen = tui.Pane.new(80, 24, 0)
-  wait_for(terminal, edit screen, "Rain")
-  terminal.add("1.5\r".bytes)
+  wait_for(terminal, edit screen, "add a field")
+  terminal.add("s1.5\r".bytes)
   wait_for(terminal, edit screen, "1.50")
   terminal.add("q".bytes)
 
