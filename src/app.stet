@@ -25,6 +25,9 @@ pub data App {
   // What's being typed into the selected cell.
   draft: Text? = none,
   notice: Notice? = none,
+  // The season's revision that's on disk, and why the latest one isn't.
+  saved_revision: Int = 0,
+  save_problem: Text? = none,
 }
 
 pub fn App.new(take farm: Farm, now: LocalTime) -> App {

@@ -1,4 +1,5 @@
 // All that the grower types: her well, her fields and the table of days.
+import json { Json }
 import time { Date }
 import ./arm { Travel, wedge_count }
 import ./soil { Percent }
@@ -40,6 +41,8 @@ pub data Farm {
   rain: Map<Date, Inches> = Map(),
   crop_use: Map<Date, Inches> = Map(),
 }
+
+pub Farm is Json { is_saved = true }
 
 pub data Weather { date: Date, rain: Inches, crop_use: Inches }
 

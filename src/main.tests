@@ -2,8 +2,9 @@
 import sockets { FakeSignals }
 import system { FakeDisk, FakeEnv, FakeLog, FakeStdin, FakeStdout }
 import unix { FakeTerminal }
+import ./samples { july, two_fields }
 
-with Env = FakeEnv.new(),
+with Env = FakeEnv { vars: Map(), arguments: ["home"] },
   Fs, Disk, FileInfo, FileControl = FakeDisk.new(),
   Log = FakeLog.new(),
   Signals = FakeSignals.new(),
@@ -36,4 +37,51 @@ test "the terminal is put back after SIGTERM" {
 test "it says so if there's no terminal" {
   Terminal.attached = false
   expect main() == 1 and Log.lines.any(line => line.contains("can't use the terminal"))
+}
+
+test "the farm is saved, and is there the next time" {
+  run_as_written()
+  Stdin.after(1s, "nQuail Run\rq")
+  expect main() == 0
+  Stdout.out.clear()
+  Stdin.after(1s, "q")
+  expect main() == 0 and Stdout.out.contains("Quail Run")
+}
+
+test "any farm reads back as it was saved" (drawn: samples.SomeFarm) {
+  expect json.decode_saved<Farm>(folder.file_text(drawn.farm())) == drawn.farm()
+}
+
+test "a file that isn't a farm is left alone" {
+  run_as_written()
+  text = each("shopping list", "\{}", folder.file_text(two_fields()).replace("600", "-600"))
+  Fs.files["home/farm.json"] = copy text.bytes
+  expect main() == 1 and Fs.files["home/farm.json"] == text.bytes
+  expect Log.lines.any(line => line.contains("farm.json is damaged"))
+}
+
+test "a farm that can't be saved says so, and is printed at the end" {
+  run_as_written()
+  Fs.free_bytes = 0
+  Stdin.after(1s, "nQuail Run\r")
+  Stdin.after(2s, "q")
+  expect main() == 1
+  expect Stdout.out.contains("Not saved") and Stdout.out.contains(`"name": "Quail Run"`)
+}
+
+test "the table moves on with the clock" {
+  run_as_written()
+  tomorrow = time.date(Clock.now() + 24h)
+  first_day = FirstDay.of(time.date(Clock.now())) else panic("the fake clock is out of range")
+  Fs.files["home/farm.json"] = copy folder.file_text(Farm { ..two_fields(), first_day }).bytes
+  Stdin.after(24h + 1m, "t1\rq")
+  expect main() == 0
+  expect folder.load("home") is some(saved) and saved.rain.keys() == [tomorrow]
+}
+
+test "--today sets the date" {
+  run_as_written()
+  Env.arguments = ["home", "--today", "2027-07-09"]
+  Stdin.after(1s, "nq\rq")
+  expect main() == 0 and folder.load("home")?.first_day == july(9)
 }

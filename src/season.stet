@@ -18,6 +18,8 @@ pub type Season {
   pub readonly forecast: Frozen<Forecast>,
   // For each field, where it's next thirsty.
   pub readonly dry_spots: List<DrySpot?> = [],
+  // This goes up at every change to the farm, even an undo.
+  pub readonly revision: Int = 0,
   furthest: Date,
   past: List<Frozen<Farm>> = [],
 }
@@ -56,6 +58,7 @@ pub fn Season.set_time(edit self, now: LocalTime) {
 fn Season.replace_farm(edit self, take farm: Farm) {
   if farm == @farm.value { return }
   @past.push(replace(edit @farm, Frozen.of(farm)))
+  @revision += 1
   @refresh()
 }
 
@@ -81,6 +84,7 @@ pub fn Season.remove_field(edit self, index: Size) {
 // Returns false if there's nothing to undo.
 pub fn Season.undo(edit self) -> Bool {
   @farm = @past.pop() else return false
+  @revision += 1
   @refresh()
   true
 }

@@ -20,6 +20,7 @@ pub fn show(edit app: App) {
     :setup => setup_screen.draw(edit frame, app)
   })
 
+  if app.save_problem is some(reason) { ui.label(" Not saved: {reason}", style: palette.alarm) }
   status_line(app)
   if app.draft is not none { return draft_line(edit app) }
   cursor_keys(edit app)
