@@ -5,6 +5,7 @@ import ./columns { Column }
 import ./farm { Shift }
 import ./palette { heading, muted }
 import ./wording
+import ./picture
 import ./season
 import ./arm
 
@@ -13,11 +14,34 @@ const crop_use_at = 17
 const well_at = 23
 const number_width = 6
 const shift_width = 11
+const picture_rows = 7
 
 pub fn draw(edit frame: Frame, app: App) {
   shown = columns.visible(app, frame.columns)
-  draw_outlook(edit frame, app, shown, 0)
-  draw_days(edit frame, app, shown, 3)
+
+  // On a short screen, the days matter more than the pictures.
+  top = if frame.rows >= 20 { picture_rows + 1 } else { 0 }
+  if top > 0 { draw_pictures(edit frame, app, shown) }
+  draw_outlook(edit frame, app, shown, top)
+  draw_days(edit frame, app, shown, top + 3)
+}
+
+// Shows each field as the selected day ends.
+fn draw_pictures(edit frame: Frame, app: App, shown: [Column]) {
+  frame.put(1, 1, "At the end of {wording.day(app.date)}", heading)
+  for i, kind in palette.Moisture.all {
+    frame.put(1, 2 + i, "██", Style { color: palette.color(kind) })
+    frame.put(4, 2 + i, kind.name.replace("_", " "), muted)
+  }
+
+  frame.put(1, picture_rows, "Arm, and water lost so far", muted)
+  for column in shown {
+    track = app.season.forecast.tracks[column.index]
+    circle = track.days[app.day()].end
+    picture.draw(edit frame, circle, column.at, 0, picture_rows)
+    lost = track.inches_lost(app.day() + 1)
+    frame.put(column.at, picture_rows, "{arm.degrees(circle.arm)}°, {lost} in", Style {})
+  }
 }
 
 fn draw_outlook(edit frame: Frame, app: App, shown: [Column], top: Int) {

@@ -1,7 +1,7 @@
 // Follows every field hour by hour from the first day, through what's typed for each day.
 import arrays
 import ./arm { Travel, WedgeIndex, wedge_count }
-import ./farm { Farm, Field, Inches, Shift, Weather }
+import ./farm { Farm, Field, Hundredths, Inches, Shift, Weather }
 import ./soil { Circle, Depth, Hour, Percent, Wedge }
 
 const gallons_per_acre_inch = 27_154
@@ -22,6 +22,11 @@ pub data DrySpot { hour: Int, wedge: WedgeIndex }
 pub fn FieldDay.is_thirsty(self) -> Bool { @lowest < @end.thirsty_below }
 
 fn depth(inches: Inches) -> Depth { inches.units * soil.units_per_hundredth }
+
+// Rounds a depth to the nearest hundredth of an inch.
+pub fn inches_of(units: Int) -> Hundredths {
+  Hundredths.units((units + soil.units_per_hundredth / 2) / soil.units_per_hundredth)
+}
 
 // A pivot pumps the same gallons at any speed, so a slower arm puts on more.
 pub fn depth_per_step(field: Field, travel: Travel) -> Int {
@@ -92,6 +97,11 @@ fn follow(field: Field, weather: [Weather]) -> Track {
 // The field as the day begins.
 pub fn Track.start_of(self, field: Field, day: Int) -> Circle {
   if day == 0 { first_circle(field) } else { @days[day - 1].end }
+}
+
+// The water that was lost in the first `day_count` days, as a depth over the whole field.
+pub fn Track.inches_lost(self, day_count: Int) -> Hundredths {
+  inches_of(@days[..day_count].sum(day => day.lost / wedge_count))
 }
 
 pub fn Forecast.new(farm: Farm, day_count: Size) -> Forecast {

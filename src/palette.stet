@@ -3,6 +3,9 @@ import extra/tui { Color, Style }
 
 // How many points above the thirsty level a wedge counts as getting dry.
 const warning_margin = 10
+const full_percent = 95
+
+const greens: [u8; 4] = [112, 70, 34, 29]
 
 pub type Moisture = thirsty | getting_dry | moist | full
 
@@ -11,7 +14,7 @@ pub fn moisture(percent: Int, thirsty_below: Int) -> Moisture {
 
   if percent < thirsty_below { return :thirsty }
   if percent < thirsty_below + warning_margin { return :getting_dry }
-  if percent < 95 { :moist } else { :full }
+  if percent < full_percent { :moist } else { :full }
 }
 
 pub table color(moisture: Moisture) -> Color {
@@ -21,6 +24,15 @@ pub table color(moisture: Moisture) -> Color {
   :full        => :numbered(33)
 }
 
+// Like `color`, but moist soil has several greens, so that a picture shows the arm's wet trail.
+pub fn shade(percent: Int, thirsty_below: Int) -> Color {
+  kind = moisture(percent, thirsty_below)
+  if kind is not :moist { return color(kind) }
+  driest = thirsty_below + warning_margin
+  :numbered(greens[(percent - driest) * greens.size / (full_percent - driest)])
+}
+
+pub const arm = Color.numbered(252)
 pub const alarm = Style { color: :numbered(231), background: color(:thirsty), bold: true }
 pub const muted = Style { dim: true }
 pub const heading = Style { bold: true }

@@ -44,9 +44,17 @@ test "thirsty days are colored, and no others" {
 }
 
 test "rain, crop use and speeds are typed into the table" {
-  screen = screen_after("1.5\r{right}.3\r{right}72 6-\r")
+  screen = screen_after("1.5\r{right}.3\r{right}72 6-\rt")
   expect line(screen, "Mon 5 Jul") == "Mon 5 Jul 1.50 0.20 · 81% · 71%"
   expect line(screen, "Wed 7 Jul") == "Wed 7 Jul · 0.30 500 72° 6-24 88% · 84%"
+}
+
+test "the pictures follow the selected day, with the arm and the water lost" {
+  screen = screen_after("3\r{right}{right}72\r{up}")
+  expect screen.contains("At the end of Tue 6 Jul") and screen.contains("▀")
+
+  // North had room for 1.00 of the 2.80 inches that the crop left, and then its pivot ran.
+  expect line(screen, "Arm, and") == "Arm, and water lost so far 72°, 1.99 in 0°, 1.30 in"
 }
 
 test "a slip stays to be mended, and Esc drops it" {
