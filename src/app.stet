@@ -1,6 +1,7 @@
 // The state of the interface, and what the grower can do to it. There are no ports here.
 import time { Date }
 import zone { LocalTime }
+import ./arm { WedgeIndex, wedge_count }
 import ./cell { Cell, Setting }
 import ./farm { Farm }
 import ./season { Season }
@@ -11,7 +12,7 @@ const weather_columns = 2
 // The setup's rows are the first day, the well, and then one for each Setting.
 const farm_rows = 2
 
-pub type Screen = days | setup
+pub type Screen = days | setup | wedges
 
 // A message, which lasts until the next key.
 pub type Notice = done(Text) | problem(Text)
@@ -22,6 +23,7 @@ pub data App {
   date: Date,
   column: Int = 0,
   setup_row: Int = 0,
+  wedge: WedgeIndex = 0,
   // What's being typed into the selected cell.
   draft: Text? = none,
   notice: Notice? = none,
@@ -48,6 +50,7 @@ pub fn App.cell(self) -> Cell {
     (:days, none) => if @column == 0 { :rain(@date) } else { :crop_use(@date) }
     (:setup, some(index)) if @setup_row >= farm_rows =>
       :setting(index, Setting.all[@setup_row - farm_rows])
+    (:wedges, field) => :capacity(field else panic("that screen opens only on a field"), @wedge)
     (:setup, _) => if @setup_row == 0 { :first_day } else { :well }
   }
 }
@@ -66,15 +69,30 @@ pub fn App.move(edit self, down: Int = 0, right: Int = 0) {
   match @screen {
     :days => @date = @season.farm.date_of(@day() + down)
     :setup => @setup_row += down
+    :wedges => {
+      @wedge = (@wedge + down).floor_mod(wedge_count)
+      @date = @season.farm.date_of(@day() + right)
+    }
   }
 
-  @column += right
+  if @screen is not :wedges { @column += right }
   @keep_cursor_in_table()
 }
 
 pub fn App.open(edit self, screen: Screen) {
   @screen = screen
   @keep_cursor_in_table()
+}
+
+// Opens the selected field on its driest wedge.
+pub fn App.open_wedges(edit self) {
+  index = @field() else {
+    @notice = :problem("Move to a field's column to see its wedges.")
+    return
+  }
+
+  @wedge = @season.forecast.tracks[index].days[@day()].end.driest()
+  @open(:wedges)
 }
 
 pub fn App.go_to_today(edit self) {
@@ -105,7 +123,7 @@ pub fn App.finish_draft(edit self, then_down: Int) {
 
 // Copies the cell above into this one and moves down, so that holding the key fills a column.
 pub fn App.repeat_above(edit self) {
-  if @day() == 0 { return }
+  if @screen is :days and @day() == 0 { return }
   @move(down: -1)
   text = @cell().text(@season.farm.value)
   @move(down: 1)
@@ -113,7 +131,11 @@ pub fn App.repeat_above(edit self) {
 }
 
 pub fn App.undo(edit self) {
+  field_count = @season.farm.fields.size
   @notice = if @season.undo() { :done("Undone.") } else { :problem("There's nothing to undo.") }
+
+  // The field that was being looked at may be gone.
+  if @screen is :wedges and @season.farm.fields.size != field_count { @screen = :days }
   @keep_cursor_in_table()
 }
 

@@ -122,11 +122,14 @@ fn draw_field(edit frame: Frame, app: App, column: Column, day: Int, row: Int) {
   style = Style { dim: shift is none, reverse: app.cell() == :shift(column.index, date) }
   frame.put(column.at, row, text.pad_end(shift_width), style)
 
-  // The ! marks thirst on a terminal that has no colors.
   found = app.season.forecast.tracks[column.index].days[day]
-  percent = "{if found.is_thirsty() { "!" } else { "" }}{found.lowest}%"
-  moisture = palette.moisture(found.lowest, found.end.thirsty_below)
-  frame.put(column.at + shift_width, row, percent.pad_start(5), palette.style(moisture))
+  palette.put_percent(
+    edit frame,
+    column.at + shift_width,
+    row,
+    found.lowest,
+    found.end.thirsty_below,
+  )
 }
 
 fn shift_label(shift: Shift) -> Text {

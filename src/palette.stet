@@ -1,5 +1,5 @@
 // The colors for soil, from thirsty to full.
-import extra/tui { Color, Style }
+import extra/tui { Color, Frame, Style }
 
 // How many points above the thirsty level a wedge counts as getting dry.
 const warning_margin = 10
@@ -33,14 +33,22 @@ pub fn shade(percent: Int, thirsty_below: Int) -> Color {
 }
 
 pub const arm = Color.numbered(252)
+pub const selection = Color.numbered(201)
 pub const alarm = Style { color: :numbered(231), background: color(:thirsty), bold: true }
 pub const muted = Style { dim: true }
 pub const heading = Style { bold: true }
 
-pub fn style(moisture: Moisture) -> Style {
+fn style(moisture: Moisture) -> Style {
   match moisture {
     :thirsty => alarm
     :getting_dry => Style { color: :numbered(16), background: color(moisture) }
     :moist | :full => Style { color: color(moisture) }
   }
+}
+
+// Takes five columns. The ! marks thirst on a terminal that has no colors.
+pub fn put_percent(edit frame: Frame, column: Int, row: Int, percent: Int, thirsty_below: Int) {
+  kind = moisture(percent, thirsty_below)
+  mark = if kind is :thirsty { "!" } else { "" }
+  frame.put(column, row, "{mark}{percent}%".pad_start(5), style(kind))
 }

@@ -6,15 +6,21 @@ import ./palette
 import ./soil { Circle }
 
 // Each character holds two square pixels, so the picture is twice as many columns as rows.
-pub fn draw(edit frame: Frame, circle: Circle, left: Int, top: Int, rows: Int) {
+pub fn draw(
+  edit frame: Frame,
+  circle: Circle,
+  left: Int,
+  top: Int,
+  rows: Int,
+  selected: WedgeIndex? = none,
+) {
   for row in 0..rows {
     for column in 0..2 * rows {
       x = F64(column - rows) + 0.5
       y = F64(rows - 2 * row) - 0.5
-      (glyph, style) = match (
-        pixel(circle, x, y, F64(rows)),
-        pixel(circle, x, y - 1.0, F64(rows)),
-      ) {
+      above = pixel(circle, x, y, F64(rows), selected)
+      below = pixel(circle, x, y - 1.0, F64(rows), selected)
+      (glyph, style) = match (above, below) {
         (some(upper), lower) => ("▀", Style { color: upper, background: lower else :usual })
         (none, some(lower)) => ("▄", Style { color: lower })
         (none, none) => continue
@@ -26,13 +32,17 @@ pub fn draw(edit frame: Frame, circle: Circle, left: Int, top: Int, rows: Int) {
 }
 
 // x is east of the center and y is north of it. Returns none outside the field.
-fn pixel(circle: Circle, x: F64, y: F64, radius: F64) -> Color? {
-  if x * x + y * y > radius * radius { return none }
+fn pixel(circle: Circle, x: F64, y: F64, radius: F64, selected: WedgeIndex? = none) -> Color? {
+  if x.hypot(y) > radius { return none }
   angle = F64(circle.arm) / F64(arm.steps_per_turn) * tau
   along_arm = x * angle.sin() + y * angle.cos()
   beside_arm = x * angle.cos() - y * angle.sin()
   if along_arm > 0.0 and -0.49 < beside_arm <= 0.51 { return palette.arm }
-  palette.shade(circle.wedges[wedge_at(x, y)].percent_full(), circle.thirsty_below)
+  wedge = wedge_at(x, y)
+
+  // Only its rim is marked, so that the selected wedge still shows its own color.
+  if wedge == selected and x.hypot(y) > radius - 2.0 { return palette.selection }
+  palette.shade(circle.wedges[wedge].percent_full(), circle.thirsty_below)
 }
 
 fn wedge_at(x: F64, y: F64) -> WedgeIndex {

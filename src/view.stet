@@ -5,6 +5,7 @@ import ./app { App }
 import ./days_screen
 import ./palette
 import ./setup_screen
+import ./wedges_screen
 import ./arm
 
 // This runs again after every key or timer, so the state changes only inside handlers.
@@ -18,6 +19,7 @@ pub fn show(edit app: App) {
   ui.canvas((edit frame) => match app.screen {
     :days => days_screen.draw(edit frame, app)
     :setup => setup_screen.draw(edit frame, app)
+    :wedges => wedges_screen.draw(edit frame, app)
   })
 
   if app.save_problem is some(reason) { ui.label(" Not saved: {reason}", style: palette.alarm) }
@@ -27,6 +29,7 @@ pub fn show(edit app: App) {
   match app.screen {
     :days => days_keys(edit app)
     :setup => setup_keys(edit app)
+    :wedges => wedges_keys(edit app)
   }
 }
 
@@ -96,7 +99,15 @@ fn days_keys(edit app: App) {
   if ui.is_pressed(:char('r')) { app.repeat_above() }
   if ui.is_pressed(:char('t')) { app.go_to_today() }
   if ui.is_pressed(:char('s')) { app.open(:setup) }
-  help_line([("s", "setup"), ("r", "repeat"), ("t", "today"), ("u", "undo"), ("q", "quit")])
+  if ui.is_pressed(:char('w')) { app.open_wedges() }
+  help_line([
+    ("w", "wedges"),
+    ("s", "setup"),
+    ("r", "repeat"),
+    ("t", "today"),
+    ("u", "undo"),
+    ("q", "quit"),
+  ])
 }
 
 fn setup_keys(edit app: App) {
@@ -108,6 +119,20 @@ fn setup_keys(edit app: App) {
     ("Enter", "edit"),
     ("n", "new field"),
     ("x", "remove field"),
+    ("u", "undo"),
+    ("Esc", "table"),
+    ("q", "quit"),
+  ])
+}
+
+fn wedges_keys(edit app: App) {
+  editing_keys(edit app)
+  if ui.is_pressed(:char('r')) { app.repeat_above() }
+  if ui.is_pressed(:escape) or ui.is_pressed(:char('w')) { app.open(:days) }
+  help_line([
+    ("↑↓", "wedge"),
+    ("←→", "day"),
+    ("r", "repeat"),
     ("u", "undo"),
     ("Esc", "table"),
     ("q", "quit"),

@@ -111,6 +111,24 @@ test "an earlier first day leaves what's typed on its own date" {
   expect line(screen, "Mon 5 Jul").starts_with("Mon 5 Jul 1.00")
 }
 
+test "the wedges screen lists each wedge's water, a day at a time" {
+  screen = screen_after("{right}{right}25\r{up}w{down}{right}")
+  expect screen.contains("North at the end of Tue 6 Jul, arm at 25°")
+
+  // This wedge was last full at 20:00, and the crop has drunk for 28 hours since.
+  expect line(screen, "10-20°").starts_with("10-20° 4.77 5.00 95%")
+  expect line(screen, "30-40°").starts_with("30-40° 3.60 5.00 72%")
+}
+
+test "a patch of sandy soil dries out first" {
+  screen = screen_after("{right}{right}w{down.repeat(13)}2\rr{escape}")
+  expect screen.contains("First to dry: North 130-140°, Thu 8 Jul 00:00")
+}
+
+test "undoing a new field closes its wedges" {
+  expect screen_after("sn\x1b\x1bwu").contains("Wedge that dries out first")
+}
+
 test "no keys on any screen size make it panic" (choices: List<u8>, width: u8, height: u8) {
   var app = sample_app(), session = ui.Session.new((Int(width), Int(height)))
   _ = session.render((edit provider) => with ui.View = edit provider { show(edit app) })
