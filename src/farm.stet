@@ -84,15 +84,25 @@ pub fn Farm.weather(self, day_count: Size) -> List<Weather> {
   days
 }
 
+pub spec fn runs(field: Field, date: Date, hour: Int) -> Bool {
+  field.shifts.get(date) is some(shift) and shift.from <= hour and hour < shift.to
+}
+
+pub spec fn gallons_a_minute(farm: Farm, date: Date, hour: Int) -> Int {
+  farm.fields.sum(field => if runs(field, date, hour) { field.flow } else { 0 })
+}
+
 // What the running pivots ask of the well in this hour.
 pub fn Farm.draw(self, date: Date, hour: Int) -> Int {
+  claim result == gallons_a_minute(self, date, hour)
+
   @fields.sum(field => if field.is_running(date, hour) { Int(field.flow) } else { 0 })
 }
 
 // The most that they ask in any hour of the day.
 pub fn Farm.peak_draw(self, date: Date) -> Int {
-  claim every hour in 0..24 { @draw(date, hour) <= result }
-  claim any hour in 0..24 { @draw(date, hour) == result }
+  claim every hour in 0..24 { gallons_a_minute(self, date, hour) <= result }
+  claim any hour in 0..24 { gallons_a_minute(self, date, hour) == result }
 
   var peak = @draw(date, 0)
   for hour in 1..24 { peak = max(peak, @draw(date, hour)) }

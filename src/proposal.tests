@@ -1,0 +1,24 @@
+import ./samples { july, two_fields }
+
+test "a shift may begin in the hour that another ends, but no sooner" {
+  var proposal = Proposal(two_fields())
+  expect proposal.add(0, july(5), Shift { speed: 72, to: 12 })
+  expect not proposal.add(1, july(5), Shift { speed: 72, from: 11 })
+  expect proposal.add(1, july(5), Shift { speed: 72, from: 12 })
+}
+
+test "pivots may use the whole well, and not a gallon more" {
+  well = each(999, 1000)
+  var proposal = Proposal(Farm { ..two_fields(), well })
+  expect proposal.add(0, july(5), Shift { speed: 72 })
+  expect proposal.add(1, july(5), Shift { speed: 72 }) == (well == 1000)
+}
+
+test "a typed shift isn't replaced" {
+  var typed = two_fields()
+  typed.fields[0].shifts[july(5)] = Shift { speed: 30, to: 1 }
+  var proposal = Proposal(typed)
+  expect not proposal.add(0, july(5), Shift { speed: 72, from: 6 }) and proposal.is_empty()
+  expect proposal.add(0, july(6), Shift { speed: 72 })
+  expect proposal.adds(0, july(6)) and not proposal.adds(0, july(5))
+}
