@@ -73,7 +73,7 @@ pub fn Circle.pass_hour(edit self, hour: Hour) -> Int {
 pub fn Wedge.percent_full(self) -> Percent { @held * 100 / @capacity }
 
 // How far the wedge is below the level where plants go thirsty, in hundredths of a unit.
-fn Wedge.shortfall(self, thirsty_below: Percent) -> Int {
+pub fn Wedge.shortfall(self, thirsty_below: Percent) -> Int {
   max(@capacity * thirsty_below - @held * 100, 0)
 }
 

@@ -1,0 +1,196 @@
+// Proposes when to start each pivot.
+//
+// It books one turn at a time. The field that can least afford to wait goes first, and its turn is
+// tried at every hour for which the well has room. The best start is the one that leaves the least
+// thirst until the turn is done, then the one that loses the least water, and then the earliest,
+// which leaves the well free for the others.
+//
+// Hours here are counted from the midnight before the first hour that may be planned.
+import ./arm { steps_per_turn, steps_per_wedge }
+import ./farm { Farm, Field, Shift, Weather }
+import ./forecast { Forecast }
+import ./proposal { Proposal }
+import ./soil { Circle, Hour }
+
+// Starts are proposed for this many days.
+pub const start_days = 14
+
+// Thirst is foreseen for longer, because a turn has to begin days before it's needed.
+const window_days = 22
+const window_hours = window_days * 24
+
+// A field as its turns are booked. Nothing more is booked before the hour `settled`.
+data Plot {
+  field: Field,
+  weather: List<Weather>,
+  // What happens in each hour, with only the typed shifts.
+  typed: List<Hour>,
+  booked: List<Int> = [],
+  settled: Int,
+  // The field as `settled` begins.
+  circle: Circle,
+  // The last hour at which a turn could start in time, or none if there's no more to book.
+  deadline: Int? = none,
+}
+
+// Thirst and lost water, added up over some hours.
+data Harm { thirst: Int = 0, lost: Int = 0 }
+
+// `thirst` is the thirst until the turn is done, and `harm` is for the whole window.
+data Trial { turn: List<Int>, thirst: Int, harm: Harm }
+
+// `from` counts from the start of the farm's first day, and no shift is proposed before it.
+pub fn propose(farm: Farm, outlook: Forecast, from: Int) -> Proposal {
+  claim identical(result.typed, farm)
+
+  midnight = from / 24 * 24
+  weather = outlook.weather[from / 24..from / 24 + window_days]
+  var spare =
+    List.filled_by(window_hours, hour => farm.well - farm.draw(weather[hour / 24].date, hour % 24))
+  var plots = List.filled_by(farm.fields.size, index => Plot {
+    field: farm.fields[index],
+    weather,
+    typed: List.filled_by(
+      window_hours,
+      hour => outlook.typed_hour(farm.fields[index], midnight + hour),
+    ),
+    settled: from - midnight,
+    circle: outlook.circle_at(farm, index, from),
+  })
+
+  for edit plot in plots { plot.deadline = plot.find_deadline() }
+  while most_urgent(plots) is some(index) { plots[index].book_next_turn(edit spare) }
+
+  var proposal = Proposal(farm)
+  for index, plot in plots {
+    for hours in plot.booked.chunks_by(hour => hour / 24) {
+      shift = Shift {
+        speed: plot.field.usual_speed,
+        from: hours[0] % 24,
+        to: hours[0] % 24 + hours.size,
+      }
+
+      if not proposal.add(index, weather[hours[0] / 24].date, shift) {
+        panic("a turn is booked only where the well has room")
+      }
+    }
+  }
+
+  proposal
+}
+
+fn most_urgent(plots: [Plot]) -> Size? {
+  index = try plots.find_min_by(plot => (plot.deadline else Int.max_value(), -plot.circle.thirst()))
+  if plots[index].deadline is none { none } else { index }
+}
+
+// The arm takes time to come round to a wedge, so it has to start that long before the wedge is
+// thirsty.
+fn Plot.find_deadline(self) -> Int? {
+  var circle = @circle, deadline: Int? = none
+  for hour in @settled..window_hours {
+    _ = circle.pass_hour(@typed[hour])
+    for i, wedge in circle.wedges {
+      if wedge.shortfall(circle.thirsty_below) == 0 { continue }
+      steps_away = (i * steps_per_wedge - circle.arm).floor_mod(steps_per_turn)
+      latest = hour - steps_away / @field.usual_speed
+      deadline = min(deadline else latest, latest)
+    }
+  }
+
+  deadline
+}
+
+fn Plot.book_next_turn(edit self, edit spare: List<Int>) {
+  @deadline = none
+  turn = @best_turn(spare) else return
+  if turn[0] >= start_days * 24 { return }
+
+  // After a day of rain, the rest of the turn may not be needed, so it's weighed again.
+  first_day = turn[0] / 24
+  days_to_rain = @weather[first_day..].find_where(day => day.rain > 0) else window_days
+  kept = turn.filter(hour => hour / 24 <= first_day + days_to_rain)
+  for hour in kept { spare[hour] -= @field.flow }
+  @booked.extend(kept)
+
+  var circle = @circle
+  end = kept[kept.size - 1] + 1
+  _ = @play(edit circle, @settled, end, kept)
+  (@circle, @settled) = (circle, end)
+  @deadline = @find_deadline()
+}
+
+// Returns none if no turn would leave the field less thirsty than it is without one.
+fn Plot.best_turn(self, spare: [Int]) -> List<Int>? {
+  var parked = @circle
+  without = @play(edit parked, @settled, window_hours, [])
+
+  var circle = @circle, before = Harm {}, best: Trial? = none
+  for start in @settled..window_hours {
+    // Waiting longer can't undo the thirst so far, or lose less water than not running at all.
+    if best is some(found) and (found.thirst, found.harm.lost) <= (before.thirst, without.lost) {
+      break
+    }
+
+    if @can_run(start, @booked.last(), spare) {
+      trial = @try_turn(circle, before, @turn_from(start, spare))
+      is_better =
+        best is not some(rival) or (trial.thirst, trial.harm.lost) < (rival.thirst, rival.harm.lost)
+      if is_better and trial.harm.thirst < without.thirst { best = trial }
+    }
+
+    before = before.plus(@play(edit circle, start, start + 1, []))
+  }
+
+  best?.turn
+}
+
+// A day has one shift, so an arm that has stopped doesn't start again until the next day.
+fn Plot.can_run(self, hour: Int, last_run: Int?, spare: [Int]) -> Bool {
+  has_stopped = last_run is some(last) and last / 24 == hour / 24 and last + 1 < hour
+  not has_stopped and spare[hour] >= @field.flow and not @field.shifts.has(@weather[hour / 24].date)
+}
+
+// The hours of one whole turn, which pauses wherever it can't run.
+fn Plot.turn_from(self, start: Int, spare: [Int]) -> List<Int> {
+  length = steps_per_turn.ceil_div(@field.usual_speed)
+  var turn: List<Int> = [start]
+  for hour in start + 1..window_hours {
+    if turn.size == length { break }
+    if @can_run(hour, turn.last(), spare) { turn.push(hour) }
+  }
+
+  turn
+}
+
+// `start` is the field as the turn begins, and `before` is the harm until then.
+fn Plot.try_turn(self, start: Circle, before: Harm, take turn: List<Int>) -> Trial {
+  var circle = start
+  end = turn[turn.size - 1] + 1
+  until_done = before.plus(@play(edit circle, turn[0], end, turn))
+  harm = until_done.plus(@play(edit circle, end, window_hours, []))
+  Trial { turn, thirst: until_done.thirst, harm }
+}
+
+// Takes the field through the hours `from..to`, with the arm running in those of `turn`.
+fn Plot.play(self, edit circle: Circle, from: Int, to: Int, turn: [Int]) -> Harm {
+  travel = @field.usual_speed
+  per_step = forecast.depth_per_step(@field, travel)
+  var harm = Harm {}, done = 0
+  for hour in from..to {
+    var happening = @typed[hour]
+    if turn.get(done) == hour {
+      happening = Hour { ..happening, travel, per_step }
+      done += 1
+    }
+
+    harm.lost += circle.pass_hour(happening)
+    harm.thirst += circle.thirst()
+  }
+
+  harm
+}
+
+fn Harm.plus(self, other: Harm) -> Harm {
+  Harm { thirst: @thirst + other.thirst, lost: @lost + other.lost }
+}

@@ -1,0 +1,98 @@
+import ./samples { SomeFarm, july, two_fields }
+
+fn planned(typed: Farm, from: Int = 0) -> Farm { propose(typed, Forecast(typed, 40), from).planned }
+
+// Over the days that starts are proposed for.
+fn thirsty_days(plan: Farm) -> Int {
+  Forecast(plan, start_days).tracks.sum(track => track.days.count(day => day.is_thirsty()))
+}
+
+fn hours_run(field: Field) -> Int { field.shifts.values().sum(shift => shift.to - shift.from) }
+
+fn one_field(first_percent: soil.Percent) -> Farm {
+  Farm { ..two_fields(), fields: [Field { name: "North", first_percent }] }
+}
+
+test "a turn starts once the soil has room for it, and nothing goes thirsty" {
+  plan = planned(one_field(100))
+
+  // A pass puts on 1.105 inches in 3 hours 20, and the crop takes 0.20 a day.
+  expect plan.fields[0].shifts.keys()[0] == july(10)
+  expect plan.fields[0].shifts.get(july(10)) == Shift { speed: 72, from: 9 }
+  expect thirsty_days(plan) == 0 and Forecast(plan, 22).tracks[0].inches_lost(22) == 0
+}
+
+test "fields that share the well take turns, the drier one first" {
+  var typed = two_fields()
+  typed.crop_use[july(5)] = 0.15
+  plan = planned(typed)
+  expect thirsty_days(typed) > 0 and thirsty_days(plan) == 0
+  expect plan.fields[1].shifts.keys()[0] == july(5) and plan.fields[0].shifts.keys()[0] == july(10)
+}
+
+test "a well that can't keep up is shared, and is never idle" {
+  var typed = two_fields()
+  typed.crop_use[july(5)] = 0.40
+  typed.fields.push(Field { name: "East", first_percent: 60 })
+  plan = planned(typed)
+  expect plan.fields.all(field => hours_run(field) >= 120)
+  for hour in 0..start_days * 24 { expect plan.draw(july(5 + hour / 24), hour % 24) == 500 }
+}
+
+test "nothing is proposed if nothing will go thirsty" {
+  var typed = one_field(60)
+  typed.crop_use[july(5)] = 0.01
+  expect planned(typed) == typed
+}
+
+test "nothing is proposed for a pivot that draws more than the well has" {
+  typed = Farm { ..one_field(60), well: 499 }
+  expect planned(typed) == typed
+}
+
+test "a turn isn't begun just before a soaking rain" {
+  var typed = one_field(70)
+  typed.rain[july(7)] = 3
+  expect planned(typed).fields[0].shifts.keys()[0] > july(10)
+}
+
+test "a turn that can't wait for the rain stops after it" {
+  var typed = one_field(45)
+  typed.rain[july(7)] = 4
+  shifts = planned(typed).fields[0].shifts
+  expect shifts.has(july(5)) and not shifts.has(july(8)) and not shifts.has(july(9))
+}
+
+test "a turn pauses while a typed shift has the well" {
+  var typed = two_fields()
+  typed.fields[1].first_percent = 50
+  typed.fields[0].shifts[july(6)] = Shift { speed: 72, from: 8, to: 20 }
+  shifts = planned(typed).fields[1].shifts
+  expect shifts.get(july(6)) == Shift { speed: 72, to: 8 }
+  expect shifts.get(july(7)) == Shift { speed: 72 }
+}
+
+type SomeHour = Int where 0 <= it < 72
+
+test "proposals fit the well, keep to the future and leave typed shifts alone" (
+  drawn: SomeFarm,
+  from: SomeHour,
+) {
+  set_time_limit(120s)
+  typed = drawn.farm()
+  plan = planned(typed, from)
+  for hour in 0..40 * 24 {
+    date = typed.date_of(hour / 24)
+    var gallons = 0, is_proposed = false
+    for i, field in plan.fields {
+      shift = field.shifts.get(date)
+      if typed.fields[i].shifts.get(date) is some(hers) { expect shift == hers }
+      if shift is some(work) and work.from <= hour % 24 < work.to {
+        gallons += field.flow
+        is_proposed = is_proposed or not typed.fields[i].shifts.has(date)
+      }
+    }
+
+    if is_proposed { expect gallons <= typed.well and hour >= from }
+  }
+}
