@@ -157,3 +157,12 @@ pub fn App.remove_field(edit self) {
   @season.remove_field(index)
   @keep_cursor_in_table()
 }
+
+pub fn App.accept_proposal(edit self) {
+  open = @season.proposal else return
+  if not open.is_empty() {
+    @notice = :done("The starts are in the table. Press c for the crew's sheet.")
+  }
+
+  @season.accept_proposal()
+}

@@ -86,11 +86,11 @@ fn draw_days(edit frame: Frame, app: App, shown: [Column], top: Int) {
 }
 
 fn draw_weather(edit frame: Frame, app: App, day: Int, row: Int) {
-  farm = app.season.farm
+  farm = app.season.shown()
   weather = app.season.forecast.weather[day]
   date = weather.date
   is_today = date == app.season.now.date
-  is_thirsty = app.season.forecast.tracks.any(track => track.days[day].is_thirsty())
+  is_thirsty = app.season.forecast.is_thirsty(day)
   frame.put(0, row, if is_today { "▸" } else { " " }, heading)
   date_style = if is_thirsty {
     palette.alarm
@@ -117,9 +117,14 @@ fn draw_weather(edit frame: Frame, app: App, day: Int, row: Int) {
 
 fn draw_field(edit frame: Frame, app: App, column: Column, day: Int, row: Int) {
   date = app.season.forecast.weather[day].date
-  shift = app.season.farm.fields[column.index].shifts.get(date)
-  text = if shift is some(work) { shift_label(work) } else { "·" }
-  style = Style { dim: shift is none, reverse: app.cell() == :shift(column.index, date) }
+  shift = app.season.shown().fields[column.index].shifts.get(date)
+  var text = if shift is some(work) { shift_label(work) } else { "·" }
+  var style = Style { dim: shift is none }
+  if app.season.proposal is some(open) and open.adds(column.index, date) {
+    (text, style) = ("+{text}", palette.proposed)
+  }
+
+  style.reverse = app.cell() == :shift(column.index, date)
   frame.put(column.at, row, text.pad_end(shift_width), style)
 
   found = app.season.forecast.tracks[column.index].days[day]

@@ -109,6 +109,10 @@ pub fn Forecast.new(farm: Farm, day_count: Size) -> Forecast {
   Forecast { tracks: farm.fields.map(field => follow(field, weather)), weather }
 }
 
+pub fn Forecast.is_thirsty(self, day: Int) -> Bool {
+  @tracks.any(track => track.days[day].is_thirsty())
+}
+
 // What's typed for a field in this hour.
 pub fn Forecast.typed_hour(self, field: Field, hour: Int) -> Hour {
   weather = @weather[hour / 24]

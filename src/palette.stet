@@ -35,6 +35,7 @@ pub fn shade(percent: Int, thirsty_below: Int) -> Color {
 pub const arm = Color.numbered(252)
 pub const selection = Color.numbered(201)
 pub const alarm = Style { color: :numbered(231), background: color(:thirsty), bold: true }
+pub const proposed = Style { color: :cyan, bold: true }
 pub const muted = Style { dim: true }
 pub const heading = Style { bold: true }
 

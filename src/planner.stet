@@ -40,11 +40,12 @@ data Harm { thirst: Int = 0, lost: Int = 0 }
 data Trial { turn: List<Int>, thirst: Int, harm: Harm }
 
 // `from` counts from the start of the farm's first day, and no shift is proposed before it.
-pub fn propose(farm: Farm, outlook: Forecast, from: Int) -> Proposal {
+pub fn propose(farm: Farm, from: Int) -> Proposal {
   claim identical(result.typed, farm)
 
   midnight = from / 24 * 24
-  weather = outlook.weather[from / 24..from / 24 + window_days]
+  outlook = Forecast(farm, from / 24 + window_days)
+  weather = outlook.weather[from / 24..]
   var spare =
     List.filled_by(window_hours, hour => farm.well - farm.draw(weather[hour / 24].date, hour % 24))
   var plots = List.filled_by(farm.fields.size, index => Plot {

@@ -1,6 +1,6 @@
 import ./samples { SomeFarm, july, two_fields }
 
-fn planned(typed: Farm, from: Int = 0) -> Farm { propose(typed, Forecast(typed, 40), from).planned }
+fn planned(typed: Farm, from: Int = 0) -> Farm { propose(typed, from).planned }
 
 // Over the days that starts are proposed for.
 fn thirsty_days(plan: Farm) -> Int {

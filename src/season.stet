@@ -4,6 +4,8 @@ import zone { LocalTime }
 import ./cell { Cell }
 import ./farm { Farm, Field }
 import ./forecast { DrySpot, Forecast }
+import ./planner
+import ./proposal { Proposal }
 
 // How far ahead to look for thirst.
 pub const outlook_days = 21
@@ -15,6 +17,9 @@ const spare_days = 100
 pub type Season {
   pub readonly farm: Frozen<Farm>,
   pub readonly now: LocalTime,
+  // While starts are being proposed, they're worked out again at each change, and the forecast
+  // includes them.
+  pub readonly proposal: Frozen<Proposal>? = none,
   pub readonly forecast: Frozen<Forecast>,
   // For each field, where it's next thirsty.
   pub readonly dry_spots: List<DrySpot?> = [],
@@ -34,12 +39,26 @@ pub fn Season.new(take farm: Farm, now: LocalTime) -> Season {
 // The hour that's under way, or the first of all if the season hasn't begun.
 pub fn Season.this_hour(self) -> Int { max(@farm.day_of(@now.date) * 24 + @now.time.hour, 0) }
 
+// The first whole hour that hasn't begun.
+pub fn Season.next_hour(self) -> Int {
+  max(@farm.day_of(@now.date) * 24 + @now.time.ms_since_midnight().ceil_div(3_600_000), 0)
+}
+
+// The farm with any proposed shifts in it.
+pub fn Season.shown(self) -> read Farm {
+  if @proposal is some(open) { open.planned } else { @farm.value }
+}
+
 fn Season.refresh(edit self) {
+  if @proposal is not none {
+    @proposal = Frozen.of(planner.propose(@farm.value, @next_hour()))
+  }
+
   hour = @this_hour()
   last_day = max(@farm.day_of(@furthest), hour / 24)
-  @forecast = Frozen.of(Forecast(@farm.value, last_day + 2 * spare_days))
+  @forecast = Frozen.of(Forecast(@shown(), last_day + 2 * spare_days))
   @dry_spots = List.filled_by(@farm.fields.size, index => {
-    @forecast.first_dry(@farm.value, index, hour, hour + outlook_days * 24)
+    @forecast.first_dry(@shown(), index, hour, hour + outlook_days * 24)
   })
 }
 
@@ -50,9 +69,9 @@ pub fn Season.look_at(edit self, date: Date) {
 }
 
 pub fn Season.set_time(edit self, now: LocalTime) {
-  hour = @this_hour()
+  hours = (@this_hour(), @next_hour())
   @now = now
-  if @this_hour() != hour { @refresh() }
+  if (@this_hour(), @next_hour()) != hours { @refresh() }
 }
 
 fn Season.replace_farm(edit self, take farm: Farm) {
@@ -81,6 +100,22 @@ pub fn Season.remove_field(edit self, index: Size) {
   @replace_farm(farm)
 }
 
+pub fn Season.propose(edit self) {
+  @proposal = Frozen.of(Proposal(@farm.value))
+  @refresh()
+}
+
+pub fn Season.drop_proposal(edit self) {
+  @proposal = none
+  @refresh()
+}
+
+// The proposed shifts become typed ones, as one change.
+pub fn Season.accept_proposal(edit self) {
+  open = @proposal.take() else return
+  @replace_farm(open.planned)
+}
+
 // Returns false if there's nothing to undo.
 pub fn Season.undo(edit self) -> Bool {
   @farm = @past.pop() else return false
@@ -99,4 +134,15 @@ pub fn Season.first_to_dry(self) -> (Size, DrySpot)? {
   }
 
   first
+}
+
+// Of the days that starts are proposed for, those on which some field is thirsty.
+pub fn Season.thirsty_days(self) -> Int {
+  today = @this_hour() / 24
+  var count = 0
+  for day in today..today + planner.start_days {
+    if @forecast.is_thirsty(day) { count += 1 }
+  }
+
+  count
 }

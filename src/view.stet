@@ -4,6 +4,9 @@ import extra/tui { Style }
 import ./app { App }
 import ./days_screen
 import ./palette
+import ./planner
+import ./proposal { Proposal }
+import ./season { Season }
 import ./setup_screen
 import ./wedges_screen
 import ./arm
@@ -23,6 +26,10 @@ pub fn show(edit app: App) {
   })
 
   if app.save_problem is some(reason) { ui.label(" Not saved: {reason}", style: palette.alarm) }
+  if app.season.proposal is some(open) {
+    ui.label(" {proposal_summary(app.season, open)}", style: palette.proposed)
+  }
+
   status_line(app)
   if app.draft is not none { return draft_line(edit app) }
   cursor_keys(edit app)
@@ -43,6 +50,22 @@ fn title_line(app: App) {
       ui.label("First to dry: {name} {arm.wedge_name(spot.wedge)}, {when}", style: palette.heading)
     }
   })
+}
+
+fn proposal_summary(season: Season, open: Proposal) -> Text {
+  thirsty = season.thirsty_days()
+  outcome =
+    "{if thirsty == 0 { "none" } else { "{thirsty}" }} of the next {planner.start_days} days"
+  verb = if thirsty == 1 { "is" } else { "are" }
+  if open.typed.fields.first_where(field => field.flow > open.typed.well) is some(field) {
+    return "{field.name} draws more than the well supplies, so it gets no proposed starts."
+  }
+
+  if open.is_empty() {
+    return "No start would help yet, and {outcome} {verb} thirsty."
+  }
+
+  "With the starts marked +, {outcome} {verb} thirsty."
 }
 
 fn status_line(app: App) {
@@ -100,12 +123,27 @@ fn days_keys(edit app: App) {
   if ui.is_pressed(:char('t')) { app.go_to_today() }
   if ui.is_pressed(:char('s')) { app.open(:setup) }
   if ui.is_pressed(:char('w')) { app.open_wedges() }
+  if app.season.proposal is not none { return proposal_keys(edit app) }
+  if ui.is_pressed(:char('p')) { app.season.propose() }
   help_line([
+    ("p", "propose"),
     ("w", "wedges"),
     ("s", "setup"),
     ("r", "repeat"),
     ("t", "today"),
     ("u", "undo"),
+    ("q", "quit"),
+  ])
+}
+
+fn proposal_keys(edit app: App) {
+  if ui.is_pressed(:char('a')) { app.accept_proposal() }
+  if ui.is_pressed(:escape) or ui.is_pressed(:char('p')) { app.season.drop_proposal() }
+  help_line([
+    ("a", "accept the starts"),
+    ("Esc", "drop them"),
+    ("w", "wedges"),
+    ("s", "setup"),
     ("q", "quit"),
   ])
 }

@@ -129,6 +129,40 @@ test "undoing a new field closes its wedges" {
   expect screen_after("sn\x1b\x1bwu").contains("Wedge that dries out first")
 }
 
+test "p proposes starts from the next whole hour, and Esc drops them" {
+  screen = screen_after("{right}.12\r{up}p")
+  expect screen.contains("With the starts marked +, none of the next 14 days are thirsty.")
+  expect line(screen, "Mon 5 Jul").contains("+72° 9-24")
+  expect screen_after("p{escape}") == screen_after("")
+}
+
+test "proposed starts join the farm only when they're accepted, as one change" {
+  var app = sample_app()
+  _ = frame_after(edit app, "p")
+  expect app.season.farm.value == two_fields() and app.season.revision == 0
+
+  proposed = copy app.season.shown()
+  expect not frame_after(edit app, "a").text().contains("+72")
+  expect app.season.farm.value == proposed and proposed != two_fields()
+
+  _ = frame_after(edit app, "u")
+  expect app.season.farm.value == two_fields()
+}
+
+test "proposed starts follow each change, and the clock" {
+  expect not line(screen_after("p3\r"), "Mon 5 Jul").contains("+")
+
+  var app = sample_app()
+  _ = frame_after(edit app, "p")
+  app.season.set_time(july_at(5, 14, 1))
+  expect line(frame_after(edit app, "").text(), "Mon 5 Jul").contains("+72° 15-24")
+}
+
+test "it says why nothing is proposed" {
+  expect screen_after("{right}0\rp").contains("No start would help yet, and none of the next 14")
+  expect screen_after("s{down}400\rsp").contains("North draws more than the well supplies")
+}
+
 test "no keys on any screen size make it panic" (choices: List<u8>, width: u8, height: u8) {
   var app = sample_app(), session = ui.Session.new((Int(width), Int(height)))
   _ = session.render((edit provider) => with ui.View = edit provider { show(edit app) })
