@@ -5,6 +5,7 @@ import ./arm { WedgeIndex, wedge_count }
 import ./cell { Cell, Setting }
 import ./farm { Farm }
 import ./season { Season }
+import ./sheet { Sheet }
 
 // The table's columns are rain, crop use, and then one for each field.
 const weather_columns = 2
@@ -30,6 +31,7 @@ pub data App {
   // The season's revision that's on disk, and why the latest one isn't.
   saved_revision: Int = 0,
   save_problem: Text? = none,
+  sheet_to_save: Sheet? = none,
 }
 
 pub fn App.new(take farm: Farm, now: LocalTime) -> App {
@@ -165,4 +167,13 @@ pub fn App.accept_proposal(edit self) {
   }
 
   @season.accept_proposal()
+}
+
+// With starts proposed, a sheet would differ from either the screen or the saved farm.
+pub fn App.make_sheet(edit self) {
+  if @season.proposal is not none {
+    @notice = :problem("Accept or drop the proposed starts before you make the sheet.")
+  } else {
+    @sheet_to_save = sheet.for_week(@season.farm.value, @date)
+  }
 }

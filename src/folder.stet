@@ -2,6 +2,7 @@
 import io
 import json
 import ./farm { Farm }
+import ./sheet { Sheet }
 
 // Keeps a second copy of the program out, for as long as the result is kept, since each would save
 // over the other's changes.
@@ -19,3 +20,10 @@ pub fn load(folder: Path) -> Farm? {
 pub fn file_text(farm: Farm) -> Text { "{json.pretty(json.encode(farm))}\n" }
 
 pub fn save(folder: Path, farm: Farm) { io.save("{folder}/farm.json", file_text(farm)) }
+
+// Replaces any earlier sheet for that week, and returns the file's name.
+pub fn save_sheet(folder: Path, week: Sheet) -> Text {
+  name = "crew-{week.monday}.txt"
+  io.save("{folder}/{name}", week.text)
+  name
+}

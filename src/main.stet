@@ -80,6 +80,16 @@ fn keep_up(path: Path, calendar: Calendar, edit app: App) {
   }
 }
 
+fn save_sheet(path: Path, edit app: App) {
+  week = app.sheet_to_save.take() else return
+  name = folder.save_sheet(path, week) catch e {
+    app.notice = :problem("The sheet wasn't saved: {e}")
+    return
+  }
+
+  app.notice = :done("Saved {name} in the farm's folder.")
+}
+
 fn run(options: Options) -> ui.Ending {
   path = options.folder.path()
   calendar = choose_calendar(options.today)
@@ -97,6 +107,7 @@ fn run(options: Options) -> ui.Ending {
     ui.run(edit app, screen_options, (edit draft, edit provider) => with ui.View = edit provider {
       view.show(edit draft)
       keep_up(path, calendar, edit draft)
+      save_sheet(path, edit draft)
     })
   }) catch e {
     fail Failure { message: "can't use the terminal: {e}" }

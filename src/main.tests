@@ -1,6 +1,7 @@
 // These tests run the real main on a fake terminal. Time is simulated, so waiting takes no time.
 import sockets { FakeSignals }
 import system { FakeDisk, FakeEnv, FakeLog, FakeStdin, FakeStdout }
+import tasks
 import unix { FakeTerminal }
 import ./samples { july, two_fields }
 
@@ -74,7 +75,10 @@ test "the table moves on with the clock" {
   tomorrow = time.date(Clock.now() + 24h)
   first_day = FirstDay.of(time.date(Clock.now())) else panic("the fake clock is out of range")
   Fs.files["home/farm.json"] = copy folder.file_text(Farm { ..two_fields(), first_day }).bytes
-  Stdin.after(24h + 1m, "t1\rq")
+
+  // Start at five to midnight, and type ten minutes later.
+  _ = tasks.sleep(tomorrow.start_of_day() - 5m - Clock.now())
+  Stdin.after(10m, "t1\rq")
   expect main() == 0
   expect folder.load("home") is some(saved) and saved.rain.keys() == [tomorrow]
 }
@@ -84,4 +88,24 @@ test "--today sets the date" {
   Env.arguments = ["home", "--today", "2027-07-09"]
   Stdin.after(1s, "nq\rq")
   expect main() == 0 and folder.load("home")?.first_day == july(9)
+}
+
+test "c saves the selected week's sheet, once the proposed starts are accepted" {
+  run_as_written()
+  Env.arguments = ["home", "--today", "2027-07-07"]
+  Fs.files["home/farm.json"] = copy folder.file_text(two_fields()).bytes
+  Stdin.after(1s, "pcq")
+  expect main() == 0 and not Fs.files.has("home/crew-2027-07-05.txt")
+
+  Stdin.after(1s, "pac\x1b[6~cq")
+  expect main() == 0 and Fs.files.has("home/crew-2027-07-12.txt")
+  expect io.read_text("home/crew-2027-07-05.txt").contains("Wed 7 Jul\n  [ ] 00:00  South  START")
+}
+
+test "it says so if the sheet can't be saved" {
+  run_as_written()
+  Fs.free_bytes = 0
+  Stdin.after(1s, "sc")
+  Stdin.after(2s, "q")
+  expect main() == 0 and Stdout.out.contains("The sheet wasn't saved")
 }

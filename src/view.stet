@@ -123,10 +123,12 @@ fn days_keys(edit app: App) {
   if ui.is_pressed(:char('t')) { app.go_to_today() }
   if ui.is_pressed(:char('s')) { app.open(:setup) }
   if ui.is_pressed(:char('w')) { app.open_wedges() }
+  if ui.is_pressed(:char('c')) { app.make_sheet() }
   if app.season.proposal is not none { return proposal_keys(edit app) }
   if ui.is_pressed(:char('p')) { app.season.propose() }
   help_line([
     ("p", "propose"),
+    ("c", "crew sheet"),
     ("w", "wedges"),
     ("s", "setup"),
     ("r", "repeat"),
