@@ -96,3 +96,24 @@ test "proposals fit the well, keep to the future and leave typed shifts alone" (
     if is_proposed { expect gallons <= typed.well and hour >= from }
   }
 }
+
+type WorkableUse = farm.Inches where 0.05 <= it <= 0.25
+type WorkableSpeed = Int where 72 <= it <= 360
+type WorkablePercent = Int where 80 <= it <= 100
+
+// Each pivot can put on 0.35 inches a day, and gets round well before the soil is down to half.
+test "where the pivots and the well can keep up, nothing goes thirsty" (
+  crop_use: WorkableUse,
+  pivots: [(WorkableSpeed, WorkablePercent, farm.Bearing); 2],
+  shower: (samples.SomeDay, samples.SomeInches),
+) {
+  set_time_limit(120s)
+  var typed = Farm { first_day: july(5), well: 1600 }
+  typed.crop_use[july(5)] = crop_use
+  typed.rain[july(shower.0)] = shower.1
+  for (usual_speed, first_percent, first_bearing) in pivots {
+    typed.fields.push(Field { name: "Field", flow: 800, usual_speed, first_percent, first_bearing })
+  }
+
+  expect thirsty_days(planned(typed)) == 0
+}
