@@ -28,6 +28,8 @@ pub data App {
   // What's being typed into the selected cell.
   draft: Text? = none,
   notice: Notice? = none,
+  // The position of the field that she's being asked about removing.
+  removing: Size? = none,
   // The season's revision that's on disk, and why the latest one isn't.
   saved_revision: Int = 0,
   save_problem: Text? = none,
@@ -149,12 +151,18 @@ pub fn App.add_field(edit self) {
   @draft = ""
 }
 
-pub fn App.remove_field(edit self) {
+// Undo doesn't outlast the program, so a stray key mustn't take a field's whole record.
+pub fn App.ask_to_remove_field(edit self) {
   :setting(index, _) = @cell() else {
     @notice = :problem("Move to a field's column to remove it.")
     return
   }
 
+  @removing = index
+}
+
+pub fn App.remove_field(edit self) {
+  index = @removing.take() else return
   @notice = :done("Removed {@season.farm.fields[index].name}. Press u to bring it back.")
   @season.remove_field(index)
   @keep_cursor_in_table()

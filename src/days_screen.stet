@@ -73,7 +73,7 @@ pub fn dry_time(app: App, hour: Int) -> Text {
 fn draw_days(edit frame: Frame, app: App, shown: [Column], top: Int) {
   titles = Style { underline: true }
   frame.put(0, top, " Day         Rain   Use  Well ", titles)
-  for column in shown { frame.put(column.at, top, "Arm         Soil ", titles) }
+  for column in shown { frame.put(column.at, top, "Speed       Soil ", titles) }
 
   // The selected day stays near the top, since the days to come matter most.
   rows = frame.rows - top - 1

@@ -32,6 +32,7 @@ pub fn show(edit app: App) {
 
   status_line(app)
   if app.draft is not none { return draft_line(edit app) }
+  if app.removing is some(index) { return removal_dialog(edit app, index) }
   cursor_keys(edit app)
   match app.screen {
     :days => days_keys(edit app)
@@ -87,6 +88,14 @@ fn draft_line(edit app: App) {
   if is_entered or ui.is_pressed(:down) { app.finish_draft(1) }
   if ui.is_pressed(:up) { app.finish_draft(-1) }
   if ui.is_pressed(:escape) { app.draft = none }
+}
+
+fn removal_dialog(edit app: App, index: Size) {
+  ui.dialog("remove", "Remove {app.season.farm.fields[index].name} and all its shifts?", () => {
+    if ui.is_pressed(:char('y')) { app.remove_field() }
+    if ui.is_pressed(:escape) or ui.is_pressed(:char('n')) { app.removing = none }
+    help_line([("y", "remove it"), ("Esc", "keep it")])
+  })
 }
 
 fn help_line(keys: [(Str, Str)]) {
@@ -153,7 +162,7 @@ fn proposal_keys(edit app: App) {
 fn setup_keys(edit app: App) {
   editing_keys(edit app)
   if ui.is_pressed(:char('n')) { app.add_field() }
-  if ui.is_pressed(:char('x')) { app.remove_field() }
+  if ui.is_pressed(:char('x')) { app.ask_to_remove_field() }
   if ui.is_pressed(:escape) or ui.is_pressed(:char('s')) { app.open(:days) }
   help_line([
     ("Enter", "edit"),

@@ -95,14 +95,19 @@ test "a new farm opens on the setup, where a field is added" {
 
 test "a removed field comes back with its shifts" {
   var app = sample_app()
-  expect not frame_after(edit app, "{right}{right}72\rs{down}{down}x{down}")
+  expect not frame_after(edit app, "{right}{right}72\rs{down}{down}xy{down}")
     .text()
     .contains("North")
   expect line(frame_after(edit app, "u{escape}").text(), "Mon 5 Jul").contains("72°")
 }
 
+test "a field is removed only after a yes" {
+  expect screen_after("s{down}{down}x").contains("Remove North and all its shifts?")
+  expect screen_after("s{down}{down}xx\r{escape}") == screen_after("s{down}{down}")
+}
+
 test "every field can be removed" {
-  expect screen_after("s{down}{down}xxx").contains("Press n to add a field")
+  expect screen_after("s{down}{down}xyxyx").contains("Press n to add a field")
 }
 
 test "an earlier first day leaves what's typed on its own date" {
