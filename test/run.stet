@@ -1,22 +1,25 @@
 // Types into the built program, PROGRAM, on a terminal of its own, and checks what it draws.
 //
-// Keep this to starting, a key or two and quitting. Test whole screens with a ui.Session.
+// It sets up a small farm from nothing, and then plans for a very large one. Whole screens are
+// tested with a ui.Session.
 import exec
+import io
 import net
-import settings
 import tasks
+import time
 import extra/tui
 
 // Plays the program's output on `screen`, which is a terminal emulator, until that shows `text`.
 fn wait_for(terminal: net.Conn, edit screen: tui.Pane, text: Str) {
   while not screen.frame(0).text().contains(text) {
-    output = tasks.limit_waits(10s, () => terminal.next()) catch _ { none }
+    output = tasks.limit_waits(60s, () => terminal.next()) catch _ { none }
     _ = screen.push(output else panic("it didn't show {text}, but {screen.frame(0).text()}"))
   }
 }
 
-fn main() {
-  program = settings.program("PROGRAM") else panic("PROGRAM isn't set")
+// Each step is some keys, and the text that they should bring up.
+fn play(steps: [(Str, Str)]) {
+  program = Env.get("PROGRAM") else panic("PROGRAM isn't set")
   options = exec.Start {
     input: :terminal,
     output: :terminal,
@@ -25,15 +28,50 @@ fn main() {
     input_permit: exec.any_input(),
   }
 
-  :started(child) = exec.start("{program} farm", options) else panic("it didn't start")
+  :started(child) =
+    exec.start("{program} farm --today 2027-07-12", options) else panic("it didn't start")
   terminal = Exec.stream(child, :input) else panic("it has no terminal")
   var screen = tui.Pane.new(80, 24, 0)
-  wait_for(terminal, edit screen, "add a field")
-  terminal.add("s1.5\r".bytes)
-  wait_for(terminal, edit screen, "1.50")
+  for (keys, expected) in steps {
+    terminal.add(keys.bytes)
+    wait_for(terminal, edit screen, expected)
+  }
+
   terminal.add("q".bytes)
 
   // Read to the end, since it can't end while the terminal's buffer is full.
   while tasks.limit_waits(10s, () => terminal.next()) is not none {}
   if not exec.wait_for_end(child) is :exited(0) { panic("it didn't end cleanly") }
+}
+
+// Forty fields, each of which has run on every other day for a year.
+fn large_farm() -> Text {
+  first = time.Date.of(2026, 7, 12) else panic("that's a date")
+  last = time.Date.of(2027, 7, 11) else panic("that's a date")
+  fields = List.filled_by(40, i => {
+    dates = first.through(last).filter(date => date.day_number() % 2 == i % 2)
+    shifts = dates.map(date => "\"{date}\":\{\"speed\":72}").join(",")
+    "\{\"name\":\"F{i}\",\"shifts\":\{{shifts}}}"
+  })
+
+  weather = `"first_day":"2026-07-12","crop_use":{"2026-07-12":0.2},"rain":{"2027-07-11":5}`
+  "\{{weather},\"well\":15000,\"fields\":[{fields.join(",")}]}"
+}
+
+fn expect_start_on_sheet() {
+  if not io.read_text("farm/crew-2027-07-12.txt").contains("START") {
+    panic("the sheet has no start")
+  }
+}
+
+fn main() {
+  plan = [("p", "With the starts marked +"), ("ac", "Saved crew-2027-07-12.txt")]
+  play([("", "add a field"), ("nQuail Run\rs\x1b[D.2\r", "First to dry: Quail Run")])
+  play([("", "First to dry: Quail Run"), plan[0], plan[1]])
+  expect_start_on_sheet()
+
+  io.remove("farm/crew-2027-07-12.txt")
+  io.save("farm/farm.json", large_farm())
+  play([("", "Fields 1-3 of 40"), plan[0], plan[1]])
+  expect_start_on_sheet()
 }
