@@ -1,5 +1,4 @@
 // Follows every field hour by hour from the first day, through what's typed for each day.
-import arrays
 import ./arm { Travel, WedgeIndex, wedge_count }
 import ./farm { Farm, Field, Hundredths, Inches, Shift, Weather }
 import ./soil { Circle, Depth, Hour, Percent, Wedge }
@@ -45,13 +44,17 @@ pub fn hour_of(field: Field, weather: Weather, travel: Travel) -> Hour {
   }
 }
 
+fn first_wedge(field: Field, index: WedgeIndex) -> Wedge {
+  capacity = depth(field.capacities[index])
+  Wedge { held: capacity / 100 * field.first_percent, capacity }
+}
+
 fn first_circle(field: Field) -> Circle {
+  var wedges = [first_wedge(field, 0); wedge_count]
+  for i in 1..wedge_count { wedges[i] = first_wedge(field, i) }
   Circle {
     arm: field.first_bearing * arm.steps_per_degree,
-    wedges: arrays.map(field.capacities, capacity => Wedge {
-      held: depth(capacity) / 100 * field.first_percent,
-      capacity: depth(capacity),
-    }),
+    wedges,
     thirsty_below: field.thirsty_below,
   }
 }
@@ -77,12 +80,21 @@ fn follow_day(field: Field, weather: Weather, start: Circle) -> FieldDay {
   FieldDay { end: circle, lowest, lost }
 }
 
+// Where the arm was left before this day.
+spec fn last_stop(field: Field, days: [FieldDay], day: Int) -> Int {
+  if days.get(day - 1) is some(before) {
+    before.end.arm
+  } else {
+    field.first_bearing * arm.steps_per_degree
+  }
+}
+
 fn follow(field: Field, weather: [Weather]) -> Track {
   // Each day, the arm goes on from where it stopped, however long it has been parked.
   claim result.days.size == weather.size
   claim every day in 0..weather.size {
     result.days[day].end.arm
-      == (result.start_of(field, day).arm + steps_by(field.shifts.get(weather[day].date), 24))
+      == (last_stop(field, result.days, day) + steps_by(field.shifts.get(weather[day].date), 24))
         % arm.steps_per_turn
   }
 
