@@ -10,6 +10,8 @@ SPEC.md is a short brief. These are the guesses that its owner should look at fi
   The table and the crew's sheet flag it, and the soil is still credited with each pivot's full flow.
 - **Does all the pumped water reach the soil?** It does here. Nothing is taken off for wind or
   evaporation.
+- **Should a setting apply only from the day it's changed?** It applies to the whole table here, so
+  a new flow or acreage also changes the days that are past.
 
 ## Rules that must always hold
 1. A wedge gets irrigation only while the arm passes over it.
@@ -19,3 +21,30 @@ SPEC.md is a short brief. These are the guesses that its owner should look at fi
 5. A day on which any wedge goes thirsty is never shown as fine.
 6. What I typed stays as I typed it: no proposal changes it, and no crash loses what was saved.
 7. The crew's sheet says what my table says.
+
+## Other rules
+- A day has 24 hours by the wall clock, even when the clocks change. Its rain and crop use are spread
+  evenly over them, and water is balanced once an hour.
+- The crop drinks at the typed rate until a wedge is empty, however thirsty it is. Until a crop use
+  is typed, it's 0.
+- Arms turn clockwise only, and always water while they move. A slower arm puts on more.
+- An arm has at most one shift a day, in whole hours. A speed of 0 parks it.
+- A wedge is thirsty when it's less full than the field's level, which starts at 50%. It's yellow
+  within 10 points above that, and blue from 95%.
+- The wedge that dries out first is the driest one in the first thirsty hour of the next 21 days. In
+  a tie, it's the one that the arm reaches last.
+- Water lost is shown as inches over the whole field, from the first day through the selected one.
+- A proposed turn is a whole circle at the field's usual speed, from the next whole hour at the
+  earliest. It pauses while the well is taken and on days that have a typed shift for that field. It
+  ends early after a day of rain, or 21 days after the day that planning starts.
+- A turn is proposed only if it lessens thirst in that time. Its start is the one with the least
+  thirst, then the least lost water, and then the earliest.
+- While proposals are shown, the colors include them, and they're worked out again at each change
+  and each hour. They aren't saved, and no sheet is made, until they're accepted or dropped.
+- A sheet runs from Monday to Sunday, and replaces any earlier one for that week.
+- What's typed for days before the table's first is kept, but doesn't count.
+- Numbers have wide ranges, to catch slips, and the line under the table gives each cell's.
+- Undo reaches back to when the program was opened.
+- Only one copy of the program can have a farm open. A damaged farm.json is refused and left alone.
+- If a save fails, the screen says so, and it's tried again every 10 seconds. If it still fails on
+  quitting, the farm is printed and the exit code is 1.
