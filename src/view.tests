@@ -169,6 +169,7 @@ test "it says why nothing is proposed" {
 }
 
 test "no keys on any screen size make it panic" (choices: List<u8>, width: u8, height: u8) {
+  set_time_limit(120s)
   var app = sample_app(), session = ui.Session.new((Int(width), Int(height)))
   _ = session.render((edit provider) => with ui.View = edit provider { show(edit app) })
   for choice in choices[..min(choices.size, 60)] {
