@@ -1,3 +1,4 @@
+import ./plain
 import ./samples { SomeFarm, july, two_fields }
 
 fn inches(depth: Int) -> F64 { F64(depth) / F64(soil.units_per_inch) }
@@ -44,11 +45,8 @@ test "the largest numbers that can be typed don't overflow" {
   expect Forecast(plan, 1).tracks[0].days[0].lost > 0
 }
 
-// A plain model in inches, which moves the arm one step at a time and pours gallons where it is.
-test "matches a plain model" (drawn: SomeFarm) {
-  plan = drawn.farm()
-  field = plan.fields[0]
-  track = Forecast(plan, 11).tracks[0]
+// This model works in inches and never rounds, so it shows that the program's rounding is small.
+fn expect_close_to_inches(plan: Farm, field: Field, track: Track) {
   capacities = field.capacities.map(capacity => F64(capacity.units) / 100.0)
   var held = capacities.map(capacity => capacity * F64(field.first_percent) / 100.0)
   var position = field.first_bearing * 24, crop_use = 0.0
@@ -82,9 +80,55 @@ test "matches a plain model" (drawn: SomeFarm) {
   }
 }
 
+test "matches a plain model in inches" (drawn: SomeFarm) {
+  plan = drawn.farm()
+  for index, track in Forecast(plan, 11).tracks {
+    expect_close_to_inches(plan, plan.fields[index], track)
+  }
+}
+
+test "every field's days are exactly the plain model's" (drawn: SomeFarm) {
+  plan = drawn.farm()
+  forecast = Forecast(plan, 11)
+  models = plan.fields.map(field => plain.follow(plan, field, 11))
+  for day in 0..11 {
+    expect forecast.is_thirsty(day) == models.any(model => model.dry_spot_on(day) is not none)
+    for index, model in models {
+      found = forecast.tracks[index].days[day]
+      expect found.end.arm == model.moments[24 * day + 24].arm
+      expect found.end.wedges.map(wedge => Int(wedge.held)) == model.moments[24 * day + 24].held
+      expect found.lost == model.lost_on(day) and found.lowest == model.lowest_on(day)
+      expect found.is_thirsty() == (model.dry_spot_on(day) is not none)
+    }
+  }
+}
+
+type SomeHour = Int where 0 <= it <= 11 * 24
+
+test "the field at any hour, and the next dry spot's hour and wedge, are the plain model's" (
+  drawn: SomeFarm,
+  from: SomeHour,
+  to: SomeHour,
+) {
+  plan = drawn.farm()
+  forecast = Forecast(plan, 11)
+  for index, field in plan.fields {
+    model = plain.follow(plan, field, 11)
+    circle = forecast.circle_at(plan, index, from)
+    expect circle.arm == model.moments[from].arm
+    expect circle.wedges.map(wedge => Int(wedge.held)) == model.moments[from].held
+    for (first, end) in [(Int(from), Int(to)), (Int(from), 11 * 24), (0, 11 * 24)] {
+      found = forecast.first_dry(plan, index, first, end)
+      expect found.map(spot => (spot.hour, Int(spot.wedge))) == model.dry_spot(first, end)
+    }
+  }
+}
+
 test "the first dry hour is on the first thirsty day" (drawn: SomeFarm) {
   plan = drawn.farm()
   forecast = Forecast(plan, 11)
-  expect forecast.first_dry(plan, 0, 0, 11 * 24).map(spot => spot.hour / 24)
-    == forecast.tracks[0].days.find_where(day => day.is_thirsty()).map(day => Int(day))
+  for index, track in forecast.tracks {
+    expect forecast.first_dry(plan, index, 0, 11 * 24).map(spot => spot.hour / 24)
+      == track.days.find_where(day => day.is_thirsty()).map(day => Int(day))
+  }
 }

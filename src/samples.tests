@@ -26,14 +26,17 @@ pub fn two_fields() -> Farm {
 pub type SomeDay = Int where 5 <= it <= 14
 pub type SomeInches = farm.Inches where 0 <= it <= 2
 pub type SomeUse = farm.Inches where 0 <= it <= 0.6
+pub type SomeAcres = Int where 1 <= it <= 640
 pub type SomeFlow = Int where 300 <= it <= 1200
 pub type SomeCapacity = farm.Inches where 0.5 <= it <= 6
 
 pub data SomeField {
+  acres: SomeAcres,
   flow: SomeFlow,
   usual_speed: farm.Speed,
   first_bearing: farm.Bearing,
   first_percent: soil.Percent,
+  thirsty_below: soil.Percent,
   capacity: SomeCapacity,
   patch: (arm.WedgeIndex, SomeCapacity),
   shifts: List<(SomeDay, farm.Shift)>,
@@ -50,10 +53,12 @@ pub data SomeFarm {
 fn SomeField.field(self) -> Field {
   var field = Field {
     name: "Field",
+    acres: @acres,
     flow: @flow,
     usual_speed: @usual_speed,
     first_bearing: @first_bearing,
     first_percent: @first_percent,
+    thirsty_below: @thirsty_below,
     capacities: [@capacity; 36],
   }
 

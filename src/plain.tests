@@ -1,0 +1,78 @@
+// A slow, plain model of a field, to compare the program with. It moves the arm one step at a time
+// and pours water where it is. It calls none of the program's code, so that a slip can't be in
+// both.
+//
+// It counts in the program's units, so its answers are exact even at a tie or at the thirsty level.
+import ./farm { Farm, Field }
+
+const hundredth = 24_000_000
+
+// A field as an hour begins. `lost` is what it has lost since the first day began.
+pub data Snapshot { arm: Int, held: List<Int>, lost: Int }
+
+// `moments` has an item for the start of each hour, and one for the end of the last.
+pub data Model { capacities: List<Int>, thirsty_below: Int, moments: List<Snapshot> }
+
+pub fn follow(plan: Farm, field: Field, day_count: Int) -> Model {
+  capacities = field.capacities.map(inches => inches.units * hundredth)
+  held = capacities.map(capacity => capacity * field.first_percent / 100)
+  var now = Snapshot { arm: field.first_bearing * 24, held, lost: 0 }
+  var moments: List<Snapshot> = [now], crop_use = 0
+  for day in 0..day_count {
+    date = plan.first_day.plus_days(day) else panic("the tests' farms are in this century")
+    rain = (plan.rain.get(date)?.units else 0) * hundredth
+    if plan.crop_use.get(date) is some(typed) { crop_use = typed.units * hundredth }
+    for hour in 0..24 {
+      if field.shifts.get(date) is some(shift) and shift.from <= hour < shift.to {
+        // An hour's gallons on one wedge, shared among the hour's steps.
+        depth = field.flow * 60 * 100 * hundredth * 36 / 27_154 / field.acres / shift.speed
+        for _ in 0..shift.speed {
+          now.held[now.arm / 240] += depth
+          now.arm = (now.arm + 1) % 8640
+        }
+      }
+
+      for i, capacity in capacities {
+        water = now.held[i] + (rain - crop_use) / 24
+        if water > capacity { now.lost += water - capacity }
+        now.held[i] = water.clamp(0, capacity)
+      }
+
+      moments.push(now)
+    }
+  }
+
+  Model { capacities, thirsty_below: field.thirsty_below, moments }
+}
+
+// In millionths.
+fn Model.share_after(self, hour: Int, wedge: Int) -> Int {
+  @moments[hour + 1].held[wedge] * 1_000_000 / @capacities[wedge]
+}
+
+// The first hour in `from..to` that leaves a wedge thirsty, and the driest wedge then.
+pub fn Model.dry_spot(self, from: Int, to: Int) -> (Int, Int)? {
+  for hour in from..to {
+    last_reached_first = List.filled_by(36, i => (@moments[hour + 1].arm / 240 + 35 - i) % 36)
+    driest = last_reached_first.sorted_by(wedge => @share_after(hour, wedge))[0]
+    if @share_after(hour, driest) < @thirsty_below * 10_000 { return (hour, driest) }
+  }
+
+  none
+}
+
+pub fn Model.dry_spot_on(self, day: Int) -> (Int, Int)? { @dry_spot(24 * day, 24 * day + 24) }
+
+pub fn Model.lost_on(self, day: Int) -> Int {
+  @moments[24 * day + 24].lost - @moments[24 * day].lost
+}
+
+// As a whole percentage.
+pub fn Model.lowest_on(self, day: Int) -> Int {
+  var lowest = 100
+  for hour in 24 * day..24 * day + 24 {
+    for wedge in 0..36 { lowest = min(lowest, @share_after(hour, wedge) / 10_000) }
+  }
+
+  lowest
+}
