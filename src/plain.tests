@@ -3,6 +3,7 @@
 // both.
 //
 // It counts in the program's units, so its answers are exact even at a tie or at the thirsty level.
+import time { Date }
 import ./farm { Farm, Field }
 
 const hundredth = 24_000_000
@@ -75,4 +76,15 @@ pub fn Model.lowest_on(self, day: Int) -> Int {
   }
 
   lowest
+}
+
+// The most gallons a minute that the pivots draw in any hour of the day.
+pub fn peak_draw(plan: Farm, date: Date) -> Int {
+  var gallons = [0; 24]
+  for field in plan.fields {
+    shift = field.shifts.get(date) else continue
+    for hour in shift.from..shift.to { gallons[hour] += field.flow }
+  }
+
+  gallons.sorted()[23]
 }

@@ -1,3 +1,4 @@
+import ./plain
 import ./samples { SomeFarm, july, two_fields }
 
 test "a week's sheet" {
@@ -55,33 +56,112 @@ test "a sheet leaves out the days before the table's first" {
   expect not text.contains("Thu 8 Jul") and text.contains("START at 72°/day         arm at 0°")
 }
 
-// The crew has only the printed words, and turns pivots on and off as they say.
-test "a crew that follows the sheets runs exactly what's in the table" (drawn: SomeFarm) {
-  var plan = drawn.farm(), speeds = [0; 3], day = 4
-  for i, edit field in plan.fields { field.name = "F{i}" }
-  var orders = List<(Int, Int, Size, Int)>()
+// A line for one pivot. `verb` is its order's first word, and a stop's `speed` is 0.
+data Order { hour: Int, index: Size, verb: Text, speed: Int, bearing: Int }
+
+// What's printed under a day of July. `notes` has the lines that aren't orders.
+data Page { day: Int, orders: List<Order> = [], notes: List<Text> = [] }
+
+fn read_order(plan: Farm, line: Str) -> Order? {
+  words = line.trim().trim_prefix("[ ]").words().list()
+  [clock, name, verb, .., "arm", "at", bearing] = words else return none
+  speed = words.first_where(word => word.ends_with("°/day"))?.trim_suffix("°/day").to_int()
+  expect (verb == "STOP") == (speed is none) and (verb == "keep") != line.contains("[ ]")
+  Order {
+    hour: clock.trim_suffix(":00").to_int() else panic("a job has a time"),
+    index: plan.fields.find_where(field => field.name == name) else panic("a job has a field"),
+    verb,
+    speed: speed else 0,
+    bearing: bearing.trim_suffix("°").to_int() else panic("a job has a bearing"),
+  }
+}
+
+// Reads the sheets for July 5 to 18.
+fn read_two_weeks(plan: Farm) -> List<Page> {
+  var pages = List<Page>()
   for line in (for_week(plan, july(5)).text + for_week(plan, july(12)).text).lines() {
-    words = line.words().list()
-    if words is [_, number, "Jul"] { day = number.to_int() else panic("a day has a number") }
-    if words is not ["[", "]", clock, name, verb, ..] { continue }
-    hour = clock[..2].to_int() else panic("a job has a time")
-    index = plan.fields.find_where(field => field.name == name) else panic("a job has a field")
-    speed = words.first_where(word => word.ends_with("°/day"))?.trim_suffix("°/day").to_int()
-    expect (verb == "STOP") == (speed is none)
-    orders.push((day, hour, index, speed else 0))
-  }
-
-  var done = 0
-  for hour in 5 * 24..19 * 24 {
-    while orders.get(done) is some((on, at, index, speed)) and on * 24 + at == hour {
-      speeds[index] = speed
-      done += 1
-    }
-
-    for i, field in plan.fields {
-      expect speeds[i] == farm.travel(field.shifts.get(july(hour / 24)), hour % 24)
+    if line.words().list() is [_, number, "Jul"] {
+      pages.push(Page { day: number.to_int() else panic("a day has a number") })
+    } else if read_order(plan, line) is some(order) {
+      pages[pages.size - 1].orders.push(order)
+    } else if line.starts_with(" ") {
+      pages[pages.size - 1].notes.push(line.trim())
     }
   }
 
-  expect done == orders.size
+  expect pages.map(page => page.day)
+    == List.filled_by(19 - plan.first_day.day, i => plan.first_day.day + i)
+  pages
+}
+
+type SomeFirstDay = Int where 5 <= it <= 11
+
+fn named_farm(drawn: SomeFarm, first_day: SomeFirstDay) -> Farm {
+  var plan = Farm { ..drawn.farm(), first_day: july(first_day) }
+  for i, edit field in plan.fields { field.name = "F{i}" }
+  plan
+}
+
+// The crew has only the printed words. It turns pivots on and off as they say, and checks each
+// bearing against where the arm has really got to.
+test "a crew that follows the sheets runs exactly what's in the table" (
+  drawn: SomeFarm,
+  first_day: SomeFirstDay,
+) {
+  plan = named_farm(drawn, first_day)
+  var speeds = [0; 3], steps = plan.fields.map(field => field.first_bearing * 24)
+  for page in read_two_weeks(plan) {
+    expect page.orders.map(order => order.hour).is_sorted()
+      and page.orders.all(order => 0 <= order.hour <= 24)
+    for hour in 0..=24 {
+      orders = page.orders.filter(order => order.hour == hour)
+
+      // The well is freed before it's needed.
+      expect orders.map(order => order.verb != "STOP").is_sorted()
+      for order in orders {
+        expect order.bearing == steps[order.index] / 24 % 360
+        expect (order.verb == "START") == (speeds[order.index] == 0)
+        expect (order.verb == "keep") == (speeds[order.index] == order.speed)
+        speeds[order.index] = order.speed
+      }
+
+      if hour == 24 { break }
+      for i, field in plan.fields {
+        shift = field.shifts.get(july(page.day))
+        expect speeds[i]
+          == if shift is some(work) and work.from <= hour < work.to { work.speed } else { 0 }
+        expect speeds[i] == 0 or page.orders.any(order => order.index == i)
+        steps[i] += speeds[i]
+      }
+    }
+  }
+}
+
+test "a sheet warns of every overdrawn well and thirsty field, and of nothing else" (
+  drawn: SomeFarm,
+  first_day: SomeFirstDay,
+) {
+  plan = named_farm(drawn, first_day)
+  models = plan.fields.map(field => plain.follow(plan, field, 14))
+  for day, page in read_two_weeks(plan) {
+    var expected = List<Text>()
+    peak = plain.peak_draw(plan, july(page.day))
+    if peak == 0 { expected.push("All pivots are off.") }
+    if peak > plan.well {
+      expected.push("! These pivots need {peak} gal/min, which is more than the well has.")
+    }
+
+    for i, model in models {
+      (_, wedge) = model.dry_spot_on(day) else continue
+      expected.push("! F{i} is thirsty, starting with {wedge * 10}-{wedge * 10 + 10}°.")
+    }
+
+    expect page.notes == expected
+  }
+}
+
+test "a well that's used to the last gallon gets no warning" {
+  var plan = Farm { ..two_fields(), well: each(499, 500) }
+  plan.fields[0].shifts[july(5)] = Shift { speed: 72 }
+  expect for_week(plan, july(5)).text.contains("more than the well has") == (plan.well == 499)
 }
