@@ -27,9 +27,15 @@ pub spec fn wedge_under(from: Int, steps: Int) -> Int {
   (from + steps) % steps_per_turn / steps_per_wedge
 }
 
+// How many of the arm's next `travel` steps are over this wedge.
+pub spec fn steps_counted(wedge: Int, from: Int, travel: Int) -> Int {
+  range_list(0, travel).count(step => wedge_under(from, step) == wedge)
+}
+
 // Returns how many of an hour's steps are over this wedge.
 pub fn steps_over(wedge: WedgeIndex, from: Position, travel: Travel) -> Travel {
   claim result <= travel and result <= steps_per_wedge
+  claim result == steps_counted(wedge, from, travel)
   claim (result > 0) == any step in 0..travel { wedge_under(from, step) == wedge }
 
   // The arm may cross north, and then it meets the wedge one turn further on.
@@ -38,6 +44,10 @@ pub fn steps_over(wedge: WedgeIndex, from: Position, travel: Travel) -> Travel {
   first = max(start, from)
   end = min(start + steps_per_wedge, from + travel)
   prove if first < end { wedge_under(from, first - from) == wedge }
+  prove every done in 0..travel + 1 {
+    steps_counted(wedge, from, done) == max(min(start + steps_per_wedge, from + done) - first, 0)
+  }
+
   max(end - first, 0)
 }
 

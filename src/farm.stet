@@ -67,15 +67,44 @@ pub fn Field.capacity_range(self) -> (Capacity, Capacity) {
 
 // Days are numbered from 0, which is the first day.
 pub fn Farm.date_of(self, day: Int) -> Date {
+  claim result == calendar_date(self, day)
+
   @first_day.plus_days(day) else panic("the table never reaches the year 10000")
 }
 
 pub fn Farm.day_of(self, date: Date) -> Int { time.days_between(@first_day, date) }
 
-// A day with no rain typed is dry, and one with no crop use typed is like the day before.
+pub spec fn calendar_date(farm: Farm, day: Int) -> Date {
+  time.date_of_epoch_day(time.epoch_day(farm.first_day) + day)
+}
+
+// A day with no rain typed is dry.
+pub spec fn rain_on(farm: Farm, day: Int) -> Inches {
+  farm.rain.get(calendar_date(farm, day)) else 0
+}
+
+// A day with no crop use typed is like the day before.
+pub spec fn crop_use_on(farm: Farm, day: Int) -> Inches {
+  if day < 0 { return 0 }
+  farm.crop_use.get(calendar_date(farm, day)) else crop_use_on(farm, day - 1)
+}
+
+pub spec fn weather_on(farm: Farm, day: Int) -> Weather {
+  Weather {
+    date: calendar_date(farm, day),
+    rain: rain_on(farm, day),
+    crop_use: crop_use_on(farm, day),
+  }
+}
+
 pub fn Farm.weather(self, day_count: Size) -> List<Weather> {
+  claim result.size == day_count
+  claim every day, found in result { found == weather_on(self, day) }
+
   var days = List<Weather>(), crop_use: Inches = 0
   for day in 0..day_count {
+    invariant crop_use == crop_use_on(self, day - 1)
+
     date = @date_of(day)
     if @crop_use.get(date) is some(typed) { crop_use = typed }
     days.push(Weather { date, rain: @rain.get(date) else 0, crop_use })

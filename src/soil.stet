@@ -80,12 +80,38 @@ pub fn Wedge.shortfall(self, thirsty_below: Percent) -> Int {
 // A measure of how thirsty the whole field is.
 pub fn Circle.thirst(self) -> Int { @wedges.sum(wedge => wedge.shortfall(@thirsty_below)) }
 
+pub spec fn millionths(wedge: Wedge) -> Int { wedge.held * 1_000_000 / wedge.capacity }
+
+// How many wedges the arm has to leave before it's over this one.
+pub spec fn wedges_ahead(circle: Circle, wedge: Int) -> Int {
+  (wedge - circle.arm / arm.steps_per_wedge).floor_mod(wedge_count)
+}
+
+pub spec fn is_driest(circle: Circle, wedge: WedgeIndex) -> Bool {
+  every i, other in circle.wedges {
+    millionths(circle.wedges[wedge]) < millionths(other)
+      or (millionths(circle.wedges[wedge]) == millionths(other)
+        and wedges_ahead(circle, wedge) >= wedges_ahead(circle, i))
+  }
+}
+
 // The wedge that holds the smallest share of what it can. In a tie, it's the one that the arm will
 // reach last.
 pub fn Circle.driest(self) -> WedgeIndex {
+  claim is_driest(self, result)
+
   under_arm = @arm / arm.steps_per_wedge
   var driest: WedgeIndex = under_arm
   for ahead in 1..wedge_count {
+    invariant wedges_ahead(self, driest) < ahead
+    invariant every j, other in @wedges {
+      if wedges_ahead(self, j) < ahead {
+        millionths(@wedges[driest]) < millionths(other)
+          or (millionths(@wedges[driest]) == millionths(other)
+            and wedges_ahead(self, driest) >= wedges_ahead(self, j))
+      }
+    }
+
     i = (under_arm + ahead) % wedge_count
     if @wedges[i].share() <= @wedges[driest].share() { driest = i }
   }
@@ -101,6 +127,11 @@ pub fn Circle.lowest_percent(self) -> Percent {
   // No thirsty wedge is missed, and there are no false alarms.
   claim (result < @thirsty_below)
     == @wedges.any(wedge => wedge.held * 100 < wedge.capacity * @thirsty_below)
+
+  // That holds for any level, so the percentage itself is right.
+  claim every level: Percent {
+    (result < level) == @wedges.any(wedge => wedge.held * 100 < wedge.capacity * level)
+  }
 
   var lowest: Percent = 100
   for wedge in @wedges { lowest = min(lowest, wedge.percent_full()) }
