@@ -1,6 +1,7 @@
 // Follows every field hour by hour from the first day, through what's typed for each day.
 import ./arm { Travel, WedgeIndex, wedge_count }
 import ./farm { Farm, Field, Hundredths, Inches, Shift, Weather }
+import ./ledger
 import ./soil { Circle, Depth, Hour, Percent, Wedge }
 
 const gallons_per_acre_inch = 27_154
@@ -29,6 +30,8 @@ pub fn inches_of(units: Int) -> Hundredths {
 
 // A pivot pumps the same gallons at any speed, so a slower arm puts on more.
 pub fn depth_per_step(field: Field, travel: Travel) -> Int {
+  claim result == ledger.step_depth(field, travel)
+
   if travel == 0 { return 0 }
   field.flow * 60 * wedge_count * soil.units_per_inch
     / (gallons_per_acre_inch * field.acres * travel)
@@ -44,12 +47,39 @@ pub fn hour_of(field: Field, weather: Weather, travel: Travel) -> Hour {
   }
 }
 
+// Whether `typed` is what happens to the field in this hour of the season.
+spec fn is_hour(typed: Hour, plan: Farm, field: Field, hour: Int) -> Bool {
+  typed.rain == ledger.hourly(farm.rain_on(plan, hour / 24))
+    and typed.crop_use == ledger.hourly(farm.crop_use_on(plan, hour / 24))
+    and typed.travel == ledger.travel_in(plan, field, hour)
+    and typed.per_step == ledger.step_depth(field, typed.travel)
+}
+
+// Takes the field through an hour of the season, and returns the depth that's lost.
+fn advance(
+  edit circle: Circle,
+  typed: Hour,
+  plan: ProofOnly<Farm>,
+  field: ProofOnly<Field>,
+  hour: ProofOnly<Int>,
+) -> Int {
+  proved require hour >= 0
+    and is_hour(typed, plan, field, hour)
+    and ledger.is_at(circle, plan, field, hour)
+  claim ledger.is_at(circle, plan, field, hour + 1)
+  claim result == ledger.lost_in_hour(plan, field, hour)
+
+  circle.pass_hour(typed)
+}
+
 fn first_wedge(field: Field, index: WedgeIndex) -> Wedge {
   capacity = depth(field.capacities[index])
   Wedge { held: capacity / 100 * field.first_percent, capacity }
 }
 
 fn first_circle(field: Field) -> Circle {
+  claim every plan: Farm { ledger.is_at(result, plan, field, 0) }
+
   var wedges = [first_wedge(field, 0); wedge_count]
   for i in 1..wedge_count { wedges[i] = first_wedge(field, i) }
   Circle {
@@ -64,7 +94,20 @@ spec fn steps_by(shift: Shift?, hour: Int) -> Int {
   if shift is some(work) { work.speed * max(min(hour, work.to) - work.from, 0) } else { 0 }
 }
 
-fn follow_day(field: Field, weather: Weather, start: Circle) -> FieldDay {
+// Whether `found` is the ledger's account of this day.
+pub spec fn is_day(found: FieldDay, plan: Farm, field: Field, day: Int) -> Bool {
+  ledger.is_at(found.end, plan, field, 24 * day + 24)
+    and found.lost == ledger.lost_in(plan, field, 24 * day, 24 * day + 24)
+    and every level: Percent {
+      (found.lowest < level)
+        == any hour in 24 * day..24 * day + 24 { ledger.ends_below(plan, field, hour, level) }
+    }
+}
+
+fn follow_day(plan: Farm, field: Field, day: Size, weather: Weather, start: Circle) -> FieldDay {
+  proved require weather == farm.weather_on(plan, day)
+    and ledger.is_at(start, plan, field, 24 * day)
+  claim is_day(result, plan, field, day)
   claim result.end.arm
     == (start.arm + steps_by(field.shifts.get(weather.date), 24)) % arm.steps_per_turn
 
@@ -72,8 +115,21 @@ fn follow_day(field: Field, weather: Weather, start: Circle) -> FieldDay {
   var circle = start, lowest: Percent = 100, lost = 0
   for hour in 0..24 {
     invariant circle.arm == (start.arm + steps_by(shift, hour)) % arm.steps_per_turn
+    invariant ledger.is_at(circle, plan, field, 24 * day + hour)
+    invariant lost == ledger.lost_in(plan, field, 24 * day, 24 * day + hour)
+    invariant every level: Percent {
+      (lowest < level)
+        == any done in 24 * day..24 * day + hour { ledger.ends_below(plan, field, done, level) }
+    }
 
-    lost += circle.pass_hour(hour_of(field, weather, farm.travel(shift, hour)))
+    typed = hour_of(field, weather, farm.travel(shift, hour))
+    lost += advance(
+      edit circle,
+      typed,
+      proof_only(plan),
+      proof_only(field),
+      proof_only(24 * day + hour),
+    )
     lowest = min(lowest, circle.lowest_percent())
   }
 
@@ -89,7 +145,10 @@ spec fn last_stop(field: Field, days: [FieldDay], day: Int) -> Int {
   }
 }
 
-fn follow(field: Field, weather: [Weather]) -> Track {
+fn follow(plan: Farm, field: Field, weather: [Weather]) -> Track {
+  proved require every day, today in weather { today == farm.weather_on(plan, day) }
+  claim every day, found in result.days { is_day(found, plan, field, day) }
+
   // Each day, the arm goes on from where it stopped, however long it has been parked.
   claim result.days.size == weather.size
   claim every day in 0..weather.size {
@@ -100,7 +159,7 @@ fn follow(field: Field, weather: [Weather]) -> Track {
 
   var track = Track { days: [] }
   for day, today in weather {
-    track.days.push(follow_day(field, today, track.start_of(field, day)))
+    track.days.push(follow_day(plan, field, day, today, track.start_of(field, day)))
   }
 
   track
@@ -116,9 +175,21 @@ pub fn Track.inches_lost(self, day_count: Int) -> Hundredths {
   inches_of(@days[..day_count].sum(day => day.lost / wedge_count))
 }
 
+// Whether this is the ledger's account of every field of this farm, for as many days as it has.
+pub spec fn Forecast.follows(self, plan: Farm) -> Bool {
+  @tracks.size == plan.fields.size
+    and every day, today in @weather { today == farm.weather_on(plan, day) }
+    and every index, track in @tracks {
+      track.days.size == @weather.size
+        and every day, found in track.days { is_day(found, plan, plan.fields[index], day) }
+    }
+}
+
 pub fn Forecast.new(farm: Farm, day_count: Size) -> Forecast {
+  claim result.follows(farm) and result.weather.size == day_count
+
   weather = farm.weather(day_count)
-  Forecast { tracks: farm.fields.map(field => follow(field, weather)), weather }
+  Forecast { tracks: farm.fields.map(field => follow(farm, field, weather)), weather }
 }
 
 pub fn Forecast.is_thirsty(self, day: Int) -> Bool {

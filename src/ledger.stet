@@ -1,0 +1,91 @@
+// What each wedge should hold at every hour of the season, worked out from only what was typed.
+//
+// None of this runs. The forecast is proved to agree with it. Hours are numbered from the start of
+// the first day, and depths are in soil's units.
+import ./arm { Position, Travel, WedgeIndex, steps_per_turn, wedge_count }
+import ./farm { Farm, Field, Inches, calendar_date, crop_use_on, rain_on }
+import ./soil { Circle, units_per_hundredth, units_per_inch }
+
+// The steps that the arm turns in this hour.
+pub spec fn travel_in(plan: Farm, field: Field, hour: Int) -> Travel {
+  shift = field.shifts.get(calendar_date(plan, hour / 24)) else return 0
+  if shift.from <= hour % 24 < shift.to { shift.speed } else { 0 }
+}
+
+// Where the arm is as this hour begins.
+pub spec fn arm_at(plan: Farm, field: Field, hour: Int) -> Int {
+  claim 0 <= result < steps_per_turn
+
+  if hour <= 0 { return field.first_bearing * arm.steps_per_degree }
+  (arm_at(plan, field, hour - 1) + travel_in(plan, field, hour - 1)) % steps_per_turn
+}
+
+// An hour's gallons are shared among its steps, and an inch on an acre is 27,154 gallons.
+pub spec fn step_depth(field: Field, travel: Travel) -> Int {
+  if travel == 0 { return 0 }
+  field.flow * 60 * wedge_count * units_per_inch / (27_154 * field.acres * travel)
+}
+
+pub spec fn irrigation_in(plan: Farm, field: Field, wedge: Int, hour: Int) -> Int {
+  travel = travel_in(plan, field, hour)
+  arm.steps_counted(wedge, arm_at(plan, field, hour), travel) * step_depth(field, travel)
+}
+
+// An hour's share of a day's rain or crop use.
+pub spec fn hourly(inches: Inches) -> Int { inches.units * (units_per_hundredth / 24) }
+
+// The hour's rain and irrigation, less what the crop wants.
+pub spec fn change_in(plan: Farm, field: Field, wedge: Int, hour: Int) -> Int {
+  hourly(rain_on(plan, hour / 24))
+    + irrigation_in(plan, field, wedge, hour)
+    - hourly(crop_use_on(plan, hour / 24))
+}
+
+pub spec fn capacity(field: Field, wedge: WedgeIndex) -> Int {
+  field.capacities[wedge].units * units_per_hundredth
+}
+
+// What the wedge holds as this hour begins.
+pub spec fn held_at(plan: Farm, field: Field, wedge: WedgeIndex, hour: Int) -> Int {
+  claim 0 <= result <= capacity(field, wedge)
+
+  if hour <= 0 { return capacity(field, wedge) * field.first_percent / 100 }
+  water = held_at(plan, field, wedge, hour - 1) + change_in(plan, field, wedge, hour - 1)
+  min(max(water, 0), capacity(field, wedge))
+}
+
+// What the wedge can't hold in this hour.
+pub spec fn overflow_in(plan: Farm, field: Field, wedge: WedgeIndex, hour: Int) -> Int {
+  water = held_at(plan, field, wedge, hour) + change_in(plan, field, wedge, hour)
+  max(water - capacity(field, wedge), 0)
+}
+
+// The depth that's lost in the hours `from..to`, added up over the wedges.
+pub spec fn lost_in(plan: Farm, field: Field, from: Int, to: Int) -> Int {
+  range_list(from, to).sum(hour => lost_in_hour(plan, field, hour))
+}
+
+pub spec fn lost_in_hour(plan: Farm, field: Field, hour: Int) -> Int {
+  range_list(0, wedge_count).sum(wedge => overflow_in(plan, field, wedge, hour))
+}
+
+// Whether this hour leaves some wedge less than `level` percent full.
+pub spec fn ends_below(plan: Farm, field: Field, hour: Int, level: Int) -> Bool {
+  any wedge in 0..wedge_count {
+    held_at(plan, field, wedge, hour + 1) * 100 < capacity(field, wedge) * level
+  }
+}
+
+pub spec fn ends_thirsty(plan: Farm, field: Field, hour: Int) -> Bool {
+  ends_below(plan, field, hour, field.thirsty_below)
+}
+
+// Whether `circle` is the field as this hour begins.
+pub spec fn is_at(circle: Circle, plan: Farm, field: Field, hour: Int) -> Bool {
+  circle.arm == arm_at(plan, field, hour)
+    and circle.thirsty_below == field.thirsty_below
+    and every i in 0..wedge_count {
+      circle.wedges[i].held == held_at(plan, field, i, hour)
+        and circle.wedges[i].capacity == capacity(field, i)
+    }
+}
