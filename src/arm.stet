@@ -27,6 +27,11 @@ pub spec fn wedge_under(from: Int, steps: Int) -> Int {
   (from + steps) % steps_per_turn / steps_per_wedge
 }
 
+// How many wedges the arm has to leave before it's over this one.
+pub spec fn wedges_ahead(from: Int, wedge: Int) -> Int {
+  (wedge - from / steps_per_wedge).floor_mod(wedge_count)
+}
+
 // How many of the arm's next `travel` steps are over this wedge.
 pub spec fn steps_counted(wedge: Int, from: Int, travel: Int) -> Int {
   range_list(0, travel).count(step => wedge_under(from, step) == wedge)

@@ -19,7 +19,14 @@ pub data Forecast { weather: List<Weather>, tracks: List<Track> }
 // Hours are numbered from the start of the first day.
 pub data DrySpot { hour: Int, wedge: WedgeIndex }
 
-pub fn FieldDay.is_thirsty(self) -> Bool { @lowest < @end.thirsty_below }
+pub fn FieldDay.is_thirsty(self) -> Bool {
+  // A day is marked exactly when one of its hours leaves a wedge thirsty.
+  claim every plan: Farm, field: Field, day: Size {
+    if is_day(self, plan, field, day) { result == ledger.is_thirsty_day(plan, field, day) }
+  }
+
+  @lowest < @end.thirsty_below
+}
 
 fn depth(inches: Inches) -> Depth { inches.units * soil.units_per_hundredth }
 
@@ -193,30 +200,84 @@ pub fn Forecast.new(farm: Farm, day_count: Size) -> Forecast {
 }
 
 pub fn Forecast.is_thirsty(self, day: Int) -> Bool {
+  claim every plan: Farm {
+    if @follows(plan) {
+      result == any field in plan.fields { ledger.is_thirsty_day(plan, field, day) }
+    }
+  }
+
   @tracks.any(track => track.days[day].is_thirsty())
 }
 
 // What's typed for a field in this hour.
 pub fn Forecast.typed_hour(self, field: Field, hour: Int) -> Hour {
+  require hour >= 0
+  claim every plan: Farm {
+    if @follows(plan) { is_hour(result, plan, field, hour) }
+  }
+
   weather = @weather[hour / 24]
   hour_of(field, weather, farm.travel(field.shifts.get(weather.date), hour % 24))
 }
 
+fn Forecast.pass_typed_hour(self, edit circle: Circle, plan: Farm, index: Size, hour: Int) {
+  require index < plan.fields.size
+  proved require @follows(plan)
+    and hour >= 0
+    and ledger.is_at(circle, plan, plan.fields[index], hour)
+  claim ledger.is_at(circle, plan, plan.fields[index], hour + 1)
+
+  field = plan.fields[index]
+  _ = advance(
+    edit circle,
+    @typed_hour(field, hour),
+    proof_only(plan),
+    proof_only(field),
+    proof_only(hour),
+  )
+}
+
 // The field at this position in the farm's list, as the hour begins.
 pub fn Forecast.circle_at(self, farm: Farm, index: Size, hour: Int) -> Circle {
+  require hour >= 0
+  proved require @follows(farm)
+  claim ledger.is_at(result, farm, farm.fields[index], hour)
+
   field = farm.fields[index]
   var circle = @tracks[index].start_of(field, hour / 24)
-  for earlier in hour / 24 * 24..hour { _ = circle.pass_hour(@typed_hour(field, earlier)) }
+  for earlier in hour / 24 * 24..hour {
+    invariant ledger.is_at(circle, farm, field, earlier)
+
+    @pass_typed_hour(edit circle, farm, index, earlier)
+  }
+
   circle
+}
+
+pub spec fn is_first_dry(found: DrySpot?, plan: Farm, field: Field, from: Int, to: Int) -> Bool {
+  spot = found else return every hour in from..to { not ledger.ends_thirsty(plan, field, hour) }
+  from <= spot.hour < to
+    and every earlier in from..spot.hour { not ledger.ends_thirsty(plan, field, earlier) }
+    and ledger.is_below(plan, field, spot.wedge, spot.hour + 1, field.thirsty_below)
+    and ledger.is_driest(plan, field, spot.wedge, spot.hour + 1)
 }
 
 // Finds the first hour in `from..to` that leaves a wedge thirsty, and the driest wedge then.
 pub fn Forecast.first_dry(self, farm: Farm, index: Size, from: Int, to: Int) -> DrySpot? {
+  proved require @follows(farm)
+  claim is_first_dry(result, farm, farm.fields[index], from, to)
+
+  field = farm.fields[index]
   var circle = @circle_at(farm, index, from)
   for hour in from..to {
-    _ = circle.pass_hour(@typed_hour(farm.fields[index], hour))
+    invariant ledger.is_at(circle, farm, field, hour)
+    invariant every earlier in from..hour { not ledger.ends_thirsty(farm, field, earlier) }
+
+    @pass_typed_hour(edit circle, farm, index, hour)
     if circle.lowest_percent() < circle.thirsty_below {
-      return DrySpot { hour, wedge: circle.driest() }
+      wedge = circle.driest()
+      proof ledger.driest_is_thirsty(circle, farm, field, hour, wedge)
+      return DrySpot { hour, wedge }
     }
   }
 

@@ -69,15 +69,37 @@ pub spec fn lost_in_hour(plan: Farm, field: Field, hour: Int) -> Int {
   range_list(0, wedge_count).sum(wedge => overflow_in(plan, field, wedge, hour))
 }
 
+// Whether the wedge is less than `level` percent full as this hour begins.
+pub spec fn is_below(plan: Farm, field: Field, wedge: WedgeIndex, hour: Int, level: Int) -> Bool {
+  held_at(plan, field, wedge, hour) * 100 < capacity(field, wedge) * level
+}
+
 // Whether this hour leaves some wedge less than `level` percent full.
 pub spec fn ends_below(plan: Farm, field: Field, hour: Int, level: Int) -> Bool {
-  any wedge in 0..wedge_count {
-    held_at(plan, field, wedge, hour + 1) * 100 < capacity(field, wedge) * level
-  }
+  any wedge in 0..wedge_count { is_below(plan, field, wedge, hour + 1, level) }
 }
 
 pub spec fn ends_thirsty(plan: Farm, field: Field, hour: Int) -> Bool {
   ends_below(plan, field, hour, field.thirsty_below)
+}
+
+pub spec fn is_thirsty_day(plan: Farm, field: Field, day: Int) -> Bool {
+  any hour in 24 * day..24 * day + 24 { ends_thirsty(plan, field, hour) }
+}
+
+// How full the wedge is as this hour begins.
+pub spec fn millionths_at(plan: Farm, field: Field, wedge: WedgeIndex, hour: Int) -> Int {
+  held_at(plan, field, wedge, hour) * 1_000_000 / capacity(field, wedge)
+}
+
+// Whether no wedge is drier as this hour begins, and the arm reaches none that's as dry any later.
+pub spec fn is_driest(plan: Farm, field: Field, wedge: WedgeIndex, hour: Int) -> Bool {
+  position = arm_at(plan, field, hour)
+  every other in 0..wedge_count {
+    millionths_at(plan, field, wedge, hour) < millionths_at(plan, field, other, hour)
+      or (millionths_at(plan, field, wedge, hour) == millionths_at(plan, field, other, hour)
+        and arm.wedges_ahead(position, wedge) >= arm.wedges_ahead(position, other))
+  }
 }
 
 // Whether `circle` is the field as this hour begins.
@@ -88,4 +110,27 @@ pub spec fn is_at(circle: Circle, plan: Farm, field: Field, hour: Int) -> Bool {
       circle.wedges[i].held == held_at(plan, field, i, hour)
         and circle.wedges[i].capacity == capacity(field, i)
     }
+}
+
+// In an hour that leaves any wedge thirsty, the one that's named as driest is thirsty itself.
+pub proof fn driest_is_thirsty(
+  circle: Circle,
+  plan: Farm,
+  field: Field,
+  hour: Int,
+  wedge: WedgeIndex,
+) {
+  require is_at(circle, plan, field, hour + 1) and soil.is_driest(circle, wedge)
+  require ends_thirsty(plan, field, hour)
+  claim is_driest(plan, field, wedge, hour + 1)
+  claim is_below(plan, field, wedge, hour + 1, field.thirsty_below)
+
+  prove every i in 0..wedge_count {
+    soil.millionths(circle.wedges[i]) == millionths_at(plan, field, i, hour + 1)
+  }
+
+  prove every i in 0..wedge_count {
+    is_below(plan, field, i, hour + 1, field.thirsty_below)
+      == (millionths_at(plan, field, i, hour + 1) < field.thirsty_below * 10_000)
+  }
 }

@@ -68,6 +68,8 @@ fn jobs_on(plan: Farm, day: Int) -> List<Job> {
 }
 
 fn job_line(plan: Farm, outlook: Forecast, day: Int, job: Job) -> Text {
+  proved require outlook.follows(plan)
+
   order = match job.action {
     :stop => "STOP"
     :keep_running => "keep running at {job.speed}°/day"
@@ -84,6 +86,8 @@ fn job_line(plan: Farm, outlook: Forecast, day: Int, job: Job) -> Text {
 }
 
 fn warnings(plan: Farm, outlook: Forecast, day: Int) -> List<Text> {
+  proved require outlook.follows(plan)
+
   var found = List<Text>()
   peak = plan.peak_draw(plan.date_of(day))
   if peak > plan.well {

@@ -82,16 +82,11 @@ pub fn Circle.thirst(self) -> Int { @wedges.sum(wedge => wedge.shortfall(@thirst
 
 pub spec fn millionths(wedge: Wedge) -> Int { wedge.held * 1_000_000 / wedge.capacity }
 
-// How many wedges the arm has to leave before it's over this one.
-pub spec fn wedges_ahead(circle: Circle, wedge: Int) -> Int {
-  (wedge - circle.arm / arm.steps_per_wedge).floor_mod(wedge_count)
-}
-
 pub spec fn is_driest(circle: Circle, wedge: WedgeIndex) -> Bool {
   every i, other in circle.wedges {
     millionths(circle.wedges[wedge]) < millionths(other)
       or (millionths(circle.wedges[wedge]) == millionths(other)
-        and wedges_ahead(circle, wedge) >= wedges_ahead(circle, i))
+        and arm.wedges_ahead(circle.arm, wedge) >= arm.wedges_ahead(circle.arm, i))
   }
 }
 
@@ -103,12 +98,12 @@ pub fn Circle.driest(self) -> WedgeIndex {
   under_arm = @arm / arm.steps_per_wedge
   var driest: WedgeIndex = under_arm
   for ahead in 1..wedge_count {
-    invariant wedges_ahead(self, driest) < ahead
+    invariant arm.wedges_ahead(@arm, driest) < ahead
     invariant every j, other in @wedges {
-      if wedges_ahead(self, j) < ahead {
+      if arm.wedges_ahead(@arm, j) < ahead {
         millionths(@wedges[driest]) < millionths(other)
           or (millionths(@wedges[driest]) == millionths(other)
-            and wedges_ahead(self, driest) >= wedges_ahead(self, j))
+            and arm.wedges_ahead(@arm, driest) >= arm.wedges_ahead(@arm, j))
       }
     }
 
