@@ -174,6 +174,9 @@ fn follow(plan: Farm, field: Field, weather: [Weather]) -> Track {
 
 // The field as the day begins.
 pub fn Track.start_of(self, field: Field, day: Int) -> Circle {
+  require 0 <= day <= @days.size
+  claim never panics
+
   if day == 0 { first_circle(field) } else { @days[day - 1].end }
 }
 
