@@ -2,7 +2,7 @@
 import time { Date }
 import zone { LocalTime }
 import ./cell { Cell }
-import ./farm { Farm, Field }
+import ./farm { Farm, Field, gallons_a_minute, runs }
 import ./forecast { DrySpot, Forecast }
 import ./planner
 import ./proposal { Proposal }
@@ -28,57 +28,134 @@ pub type Season {
   furthest: Date,
   past: List<Frozen<Farm>> = [],
 }
+  // The proposal is the one for the farm as it is now, from the next whole hour.
+  claim if @proposal is some(open) { identical(open.typed, @farm.value) }
+  claim if @proposal is some(open) {
+    identical(open.value, planner.propose(@farm.value, next_hour_of(@farm.value, @now)))
+  }
+
+  // The forecast and the dry spots are those of the farm that's shown.
+  claim @forecast.follows(with_proposal(@farm.value, @proposal))
+  claim are_dry_spots(
+    @dry_spots,
+    with_proposal(@farm.value, @proposal),
+    this_hour_of(@farm.value, @now),
+  )
+
+  // The farm is saved when its revision changes, so no change to it may keep the revision.
+  claim every method { identical(@farm, old @farm) or @revision > old @revision }
+
+  // Only what she does to the farm changes it, and never proposing, looking or the clock.
+  claim every method except [
+    enter,
+    add_field,
+    remove_field,
+    accept_proposal,
+    undo,
+    replace_farm,
+    switch_to,
+  ] { identical(@farm, old @farm) }
+
+spec fn with_proposal(farm: Farm, proposal: Frozen<Proposal>?) -> Farm {
+  if proposal is some(open) { open.planned } else { farm }
+}
+
+spec fn are_dry_spots(spots: [DrySpot?], farm: Farm, from: Int) -> Bool {
+  spots.size == farm.fields.size and every index, spot in spots {
+    forecast.is_first_dry(spot, farm, farm.fields[index], from, from + outlook_days * 24)
+  }
+}
 
 pub fn Season.new(take farm: Farm, now: LocalTime) -> Season {
-  forecast = Frozen.of(Forecast(farm, 0))
-  var season = Season { farm: Frozen.of(farm), now, forecast, furthest: now.date }
-  season.refresh()
-  season
+  claim identical(result.farm.value, old farm) and result.proposal is none
+
+  (proposal, forecast, dry_spots) = work_out(farm, now, now.date, is_proposing: false)
+  Season { farm: Frozen.of(farm), now, proposal, forecast, dry_spots, furthest: now.date }
 }
 
 // The hour that's under way, or the first of all if the season hasn't begun.
-pub fn Season.this_hour(self) -> Int { max(@farm.day_of(@now.date) * 24 + @now.time.hour, 0) }
+fn this_hour_of(farm: Farm, now: LocalTime) -> Int {
+  max(farm.day_of(now.date) * 24 + now.time.hour, 0)
+}
 
 // The first whole hour that hasn't begun.
-pub fn Season.next_hour(self) -> Int {
-  max(@farm.day_of(@now.date) * 24 + @now.time.ms_since_midnight().ceil_div(3_600_000), 0)
+fn next_hour_of(farm: Farm, now: LocalTime) -> Int {
+  max(farm.day_of(now.date) * 24 + now.time.ms_since_midnight().ceil_div(3_600_000), 0)
 }
+
+pub fn Season.this_hour(self) -> Int { this_hour_of(@farm.value, @now) }
 
 // The farm with any proposed shifts in it.
 pub fn Season.shown(self) -> read Farm {
+  claim @forecast.follows(result)
+
   if @proposal is some(open) { open.planned } else { @farm.value }
 }
 
-fn Season.refresh(edit self) {
-  if @proposal is not none {
-    @proposal = Frozen.of(planner.propose(@farm.value, @next_hour()))
+// Returns a season's proposal, forecast and dry spots.
+fn work_out(
+  farm: Farm,
+  now: LocalTime,
+  furthest: Date,
+  is_proposing: Bool,
+) -> (Frozen<Proposal>?, Frozen<Forecast>, List<DrySpot?>) {
+  claim (result.0 is not none) == is_proposing
+  claim if result.0 is some(open) {
+    identical(open.typed, farm)
+      and identical(open.value, planner.propose(farm, next_hour_of(farm, now)))
   }
 
-  hour = @this_hour()
-  last_day = max(@farm.day_of(@furthest), hour / 24)
-  @forecast = Frozen.of(Forecast(@shown(), last_day + 2 * spare_days))
-  @dry_spots = List.filled_by(@farm.fields.size, index => {
-    @forecast.first_dry(@shown(), index, hour, hour + outlook_days * 24)
+  claim result.1.follows(with_proposal(farm, result.0))
+  claim are_dry_spots(result.2, with_proposal(farm, result.0), this_hour_of(farm, now))
+
+  proposal: Frozen<Proposal>? = if is_proposing {
+    Frozen.of(planner.propose(farm, next_hour_of(farm, now)))
+  } else {
+    none
+  }
+
+  shown = if proposal is some(open) { open.planned } else { farm }
+  hour = this_hour_of(farm, now)
+  last_day = max(farm.day_of(furthest), hour / 24)
+  outlook = Forecast(shown, last_day + 2 * spare_days)
+  dry_spots = List.filled_by(farm.fields.size, index => {
+    outlook.first_dry(shown, index, hour, hour + outlook_days * 24)
   })
+
+  (proposal, Frozen.of(outlook), dry_spots)
+}
+
+fn Season.refresh(edit self, now: LocalTime, is_proposing: Bool) {
+  (@proposal, @forecast, @dry_spots) = work_out(@farm.value, now, @furthest, is_proposing)
+  @now = now
 }
 
 // Makes sure that the forecast reaches well past this date.
 pub fn Season.look_at(edit self, date: Date) {
   if date > @furthest { @furthest = date }
-  if @farm.day_of(date) + spare_days > @forecast.weather.size { @refresh() }
+  if @farm.day_of(date) + spare_days > @forecast.weather.size { @refresh(@now, @is_proposing()) }
 }
 
 pub fn Season.set_time(edit self, now: LocalTime) {
-  hours = (@this_hour(), @next_hour())
-  @now = now
-  if (@this_hour(), @next_hour()) != hours { @refresh() }
+  claim @now == now
+
+  is_same_hour = this_hour_of(@farm.value, now) == @this_hour()
+    and next_hour_of(@farm.value, now) == next_hour_of(@farm.value, @now)
+  if is_same_hour { @now = now } else { @refresh(now, @is_proposing()) }
+}
+
+fn Season.is_proposing(self) -> Bool { @proposal is not none }
+
+fn Season.switch_to(edit self, take farm: Frozen<Farm>, is_proposing: Bool) {
+  (@proposal, @forecast, @dry_spots) = work_out(farm.value, @now, @furthest, is_proposing)
+  @farm = farm
+  @revision += 1
 }
 
 fn Season.replace_farm(edit self, take farm: Farm) {
   if farm == @farm.value { return }
-  @past.push(replace(edit @farm, Frozen.of(farm)))
-  @revision += 1
-  @refresh()
+  @past.push(@farm)
+  @switch_to(Frozen.of(farm), @is_proposing())
 }
 
 pub fn Season.enter(edit self, cell: Cell, text: Str) {
@@ -101,26 +178,46 @@ pub fn Season.remove_field(edit self, index: Size) {
 }
 
 pub fn Season.propose(edit self) {
-  @proposal = Frozen.of(Proposal(@farm.value))
-  @refresh()
+  claim @proposal is not none
+
+  @refresh(@now, is_proposing: true)
 }
 
 pub fn Season.drop_proposal(edit self) {
-  @proposal = none
-  @refresh()
+  claim @proposal is none
+
+  @refresh(@now, is_proposing: false)
 }
 
 // The proposed shifts become typed ones, as one change.
 pub fn Season.accept_proposal(edit self) {
-  open = @proposal.take() else return
-  @replace_farm(open.planned)
+  // She gets just what she was shown.
+  claim @proposal is none and @farm.value == with_proposal(old @farm.value, old @proposal)
+
+  // Accepting loses no field or shift of the farm as it was, and overdraws the well in no new hour.
+  claim @farm.well == old @farm.well and @farm.fields.size == old @farm.fields.size
+  claim every i, field in old @farm.fields {
+    every date, shift in field.shifts { @farm.fields[i].shifts.get(date) == shift }
+  }
+
+  claim every i, field in old @farm.fields {
+    every date: Date, hour: Int {
+      if runs(@farm.fields[i], date, hour) and not runs(field, date, hour) {
+        gallons_a_minute(@farm.value, date, hour) <= @farm.well
+      }
+    }
+  }
+
+  open = @proposal else return
+  if open.is_empty() { return @drop_proposal() }
+  @past.push(@farm)
+  @switch_to(Frozen.of(open.planned), is_proposing: false)
 }
 
 // Returns false if there's nothing to undo.
 pub fn Season.undo(edit self) -> Bool {
-  @farm = @past.pop() else return false
-  @revision += 1
-  @refresh()
+  earlier = @past.pop() else return false
+  @switch_to(earlier, @is_proposing())
   true
 }
 

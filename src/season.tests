@@ -1,4 +1,5 @@
-import ./samples { july, july_at, two_fields }
+import ./farm { Shift }
+import ./samples { SomeDay, SomeFlow, SomeInches, july, july_at, two_fields }
 
 fn first_dry_day(season: Season) -> (Size, Int)? {
   (index, spot) = try season.first_to_dry()
@@ -41,4 +42,102 @@ test "the forecast grows as later days are looked at" {
   var season = Season(two_fields(), july_at(5, 8))
   season.look_at(season.farm.date_of(500))
   expect season.forecast.weather.size > 500
+}
+
+type SomeIndex = Int where 0 <= it <= 2
+type SomeHour = Int where 0 <= it < 24
+
+type Step =
+  | rain(SomeDay, SomeInches?)
+  | shift(SomeIndex, SomeDay, Shift?)
+  | well(SomeFlow)
+  | add_field
+  | remove_field(SomeIndex)
+  | propose
+  | drop
+  | accept
+  | undo
+  | clock(SomeDay, SomeHour)
+
+type Steps = List<Step> where it.size <= 12
+
+// The model is the farm, the farms before it, and whether starts are being proposed.
+test "after any steps, the farm is as she left it, and the proposal is made from it" (
+  steps: Steps,
+) {
+  set_time_limit(120s)
+  var season = Season(two_fields(), july_at(5, 8, 30))
+  season.propose()
+  var farm = two_fields(), past = List<Farm>(), is_proposing = true, next_hour = 9
+  for step in steps {
+    (before, revision) = (copy farm, season.revision)
+    match step {
+      :rain(day, inches) => {
+        season.enter(:rain(july(day)), inches.map(typed => "{typed}") else "")
+        _ = farm.rain.swap_remove(july(day))
+        if inches is some(typed) { farm.rain[july(day)] = typed }
+      }
+      :shift(index, day, shift) => if index < farm.fields.size {
+        text = shift.map(typed => "{typed.speed} {typed.from}-{typed.to}") else ""
+        season.enter(:shift(index, july(day)), text)
+        _ = farm.fields[index].shifts.swap_remove(july(day))
+        if shift is some(typed) { farm.fields[index].shifts[july(day)] = typed }
+      }
+      :well(flow) => {
+        season.enter(:well, "{flow}")
+        farm.well = flow
+      }
+      :add_field => {
+        season.add_field()
+        name = season.farm.fields[farm.fields.size].name
+        expect farm.fields.all(field => field.name != name)
+        farm.fields.push(Field { name })
+      }
+      :remove_field(index) => if index < farm.fields.size {
+        season.remove_field(index)
+        _ = farm.fields.remove(index)
+      }
+      :propose => {
+        season.propose()
+        is_proposing = true
+      }
+      :drop => {
+        season.drop_proposal()
+        is_proposing = false
+      }
+      :accept => {
+        farm = copy season.shown()
+        season.accept_proposal()
+        is_proposing = false
+      }
+      :undo => {
+        expect season.undo() == not past.is_empty()
+        if past.pop() is some(earlier) { farm = earlier }
+      }
+      :clock(day, hour) => {
+        season.set_time(july_at(day, hour, 30))
+        next_hour = (day - 5) * 24 + hour + 1
+      }
+    }
+
+    if farm != before and step is not :undo { past.push(before) }
+    expect season.farm.value == farm and (season.revision != revision) == (farm != before)
+    expect (season.proposal is not none) == is_proposing
+    expect season.shown()
+      == if is_proposing { planner.propose(farm, next_hour).planned } else { farm }
+  }
+}
+
+test "a proposal that's open follows an edit, a removed field and an undo" {
+  var season = Season(two_fields(), july_at(5, 8))
+  season.propose()
+  first = copy season.shown()
+  season.enter(:well, "499")
+  expect season.shown() == Farm { ..two_fields(), well: 499 }
+  expect season.undo() and season.shown() == first
+
+  season.remove_field(1)
+  season.accept_proposal()
+  expect season.farm.fields.map(field => field.name) == ["North"]
+  expect not season.farm.fields[0].shifts.is_empty()
 }
