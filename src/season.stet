@@ -4,6 +4,7 @@ import zone { LocalTime }
 import ./cell { Cell }
 import ./farm { Farm, Field, gallons_a_minute, runs }
 import ./forecast { DrySpot, Forecast }
+import ./ledger
 import ./planner
 import ./proposal { Proposal }
 
@@ -223,6 +224,13 @@ pub fn Season.undo(edit self) -> Bool {
 
 // The field that goes thirsty soonest, by its position, and where it does.
 pub fn Season.first_to_dry(self) -> (Size, DrySpot)? {
+  claim if result is some((index, spot)) {
+    @dry_spots[index] == spot
+      and @dry_spots.all(other => other is not some(found) or spot.hour <= found.hour)
+  } else {
+    @dry_spots.all(other => other is none)
+  }
+
   var first: (Size, DrySpot)? = none
   for index, found in @dry_spots {
     spot = found else continue
@@ -235,6 +243,11 @@ pub fn Season.first_to_dry(self) -> (Size, DrySpot)? {
 
 // Of the days that starts are proposed for, those on which some field is thirsty.
 pub fn Season.thirsty_days(self) -> Int {
+  spec plan = with_proposal(@farm.value, @proposal)
+  claim (result == 0) == every day in @this_hour() / 24..@this_hour() / 24 + planner.start_days {
+    every field in plan.fields { not ledger.is_thirsty_day(plan, field, day) }
+  }
+
   today = @this_hour() / 24
   var count = 0
   for day in today..today + planner.start_days {

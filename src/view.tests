@@ -1,6 +1,8 @@
 // A Session runs the view with no terminal.
-import ./samples { july, july_at, two_fields }
+import ./plain
+import ./samples { SomeFarm, july, july_at, two_fields }
 import ./farm
+import ./wording
 
 const up = "\x1b[A"
 const down = "\x1b[B"
@@ -41,6 +43,66 @@ test "thirsty days are colored, and no others" {
     .runs()
     .flat_map(row => row.filter(run => run.style == palette.alarm))
   expect red[..4].map(run => run.text.trim()) == ["Sat 10 Jul", "!46%", "Sun 11 Jul", "!42%"]
+}
+
+// What a row of the table should say after its weather, by the plain model.
+fn expected_cells(app: App, models: [plain.Model], day: Int) -> List<Text> {
+  plan = app.season.shown()
+  date = july(5 + day)
+  peak = plain.peak_draw(plan, date)
+  var cells = List<Text>()
+  if peak > 0 {
+    cells.push("{if peak > plan.well { "!" } else { "" }}{peak}")
+  }
+
+  for i, model in models {
+    if plan.fields[i].shifts.get(date) is some(shift) {
+      cells.push(
+        "{if app.season.farm.fields[i].shifts.has(date) { "" } else { "+" }}{shift.speed}°"
+      )
+      if shift.to - shift.from < 24 { cells.push("{shift.from}-{shift.to}") }
+    } else {
+      cells.push("·")
+    }
+
+    cells.push("{if model.dry_spot_on(day) is none { "" } else { "!" }}{model.lowest_on(day)}%")
+  }
+
+  cells
+}
+
+test "the table says what the plain model does, with or without proposed starts" (
+  drawn: SomeFarm,
+  is_proposing: Bool,
+) {
+  set_time_limit(120s)
+  var app = App(drawn.farm(), july_at(5, 0))
+  frame = frame_after(edit app, if is_proposing { "p" } else { "" }, (80, 32))
+  screen = frame.text()
+  plan = copy app.season.shown()
+  models = plan.fields.map(field => plain.follow(plan, field, 21))
+  for day in 0..14 {
+    cells = line(screen, wording.day(july(5 + day))).words().list()[5..].join(" ")
+    expect cells == expected_cells(app, models, day).join(" ")
+  }
+
+  spots = models.map(model => model.dry_spot(0, 21 * 24))
+  wedges = spots.map(spot => spot.map(((_, i)) => "{i * 10}-{i * 10 + 10}°") else "none in 21 days")
+  expect line(screen, "Wedge that") == "Wedge that dries out first {wedges.join(" ")}"
+
+  // With room for one field, a day is still red if a field that's out of sight is thirsty.
+  red = frame_after(edit app, "", (50, 32))
+    .runs()
+    .flat_map(row => row.filter(run => run.style == palette.alarm))
+    .map(run => run.text.words().list().join(" "))
+  var thirsty_days = 0
+  for day in 0..14 {
+    is_thirsty = models.any(model => model.dry_spot_on(day) is not none)
+    expect red.has(wording.day(july(5 + day))) == is_thirsty
+    if is_thirsty { thirsty_days += 1 }
+  }
+
+  expect app.season.thirsty_days() == thirsty_days
 }
 
 test "rain, crop use and speeds are typed into the table" {
