@@ -1,6 +1,8 @@
 // These tests run whole copies of the program on a simulated machine.
 import extra/tui
-import server/scenarios { HostProcess, becomes_true, power_loss, set_disk_fault, start_command }
+import server/scenarios {
+  HostProcess, becomes_true, power_loss, read_file, set_disk_fault, start_command, wait,
+}
 import ./main
 
 fn open_farm() -> HostProcess { start_command("home --today 2027-07-05", has_terminal: true) }
@@ -39,5 +41,32 @@ test "a save that failed is made once the disk has room" with scenarios {
     expect becomes_true(15s, () => not shows(first, "Not saved"))
     power_loss()
     press(open_farm(), "s", "137")
+  })
+}
+
+// Each of the two entries is one save, and the disk may fail or the power go at any point in
+// either.
+test "a crash or a failing disk during a save leaves a whole farm, and no older one"
+    with scenarios {
+  set_time_limit(120s)
+  scenarios.run(main.main, autostart: false, () => {
+    first = open_farm()
+    press(first, "nQuail Run\r", "Quail Run")
+    simulate(() => {
+      for keys in ["137\r", "650\r"] {
+        first.type_text(keys)
+        wait(1s)
+      }
+    })
+
+    shows_both = shows(first, "{"Flow (gal/min)".pad_end(29)}650")
+    looks_saved = shows_both and not shows(first, "Not saved")
+    power_loss()
+    saved = json.decode_saved<Farm>(read_file("home/farm.json") else panic("the farm is gone"))
+    expect saved.fields.map(field => field.name) == ["Quail Run"]
+    settings = (Int(saved.fields[0].acres), Int(saved.fields[0].flow))
+    expect [(120, 500), (137, 500), (137, 650)].has(settings)
+    if looks_saved { expect settings == (137, 650) }
+    press(open_farm(), "", "Quail Run")
   })
 }

@@ -24,6 +24,9 @@ data Options {
 
 Options is cli.Cli { folder as "FOLDER", today as "--today DATE" }
 
+// Files are written only through folder, where each save replaces a whole file or nothing.
+claim never uses files except [files.read, folder.lock, folder.save, folder.save_sheet]
+
 // How long the program has to finish after a signal such as SIGTERM.
 const time_to_stop = 5s
 
@@ -65,6 +68,11 @@ fn load_or_begin(path: Path, today: Date) -> Farm {
 }
 
 fn save_changes(path: Path, edit app: App) {
+  // A change counts as saved only once the farm as it is now has been saved.
+  claim before folder.save(_, saved) { identical(saved, old app.season.farm.value) }
+  claim if app.saved_revision != old app.saved_revision { folder.save returned _ }
+  claim if succeeds { app.saved_revision == app.season.revision }
+
   if app.saved_revision == app.season.revision { return }
   folder.save(path, app.season.farm.value)
   app.saved_revision = app.season.revision
