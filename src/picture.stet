@@ -62,5 +62,7 @@ test "the arm points at its bearing, and a thirsty wedge is red" {
   expect pixel(circle, 5.5, -0.5, 7.0) == palette.arm
   expect pixel(circle, -5.5, 0.5, 7.0) == palette.color(:thirsty)
   expect pixel(circle, -5.5, -0.5, 7.0) == palette.color(:full)
+  expect pixel(Circle { ..circle, thirsty_below: 49 }, -5.5, 0.5, 7.0)
+    == palette.color(:getting_dry)
   expect pixel(circle, 6.5, 6.5, 7.0) is none
 }

@@ -187,6 +187,15 @@ test "the wedges screen lists each wedge's water, a day at a time" {
   expect line(screen, "30-40°").starts_with("30-40° 3.60 5.00 72%")
 }
 
+test "the wedges screen marks thirst by the field's own level" {
+  var app = sample_app()
+  level = each(76, 77)
+  app.season.enter(:setting(0, :thirsty_below), "{level}")
+  screen = frame_after(edit app, "{right}{right}w").text()
+  expect line(screen, "300-310°")
+    .starts_with("300-310° 3.80 5.00 {if level == 77 { "!" } else { "" }}76%")
+}
+
 test "a patch of sandy soil dries out first" {
   screen = screen_after("{right}{right}w{down.repeat(13)}2\rr{escape}")
   expect screen.contains("First to dry: North 130-140°, Thu 8 Jul 00:00")
