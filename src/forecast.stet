@@ -55,7 +55,7 @@ pub fn hour_of(field: Field, weather: Weather, travel: Travel) -> Hour {
 }
 
 // Whether `typed` is what happens to the field in this hour of the season.
-spec fn is_hour(typed: Hour, plan: Farm, field: Field, hour: Int) -> Bool {
+pub spec fn is_hour(typed: Hour, plan: Farm, field: Field, hour: Int) -> Bool {
   typed.rain == ledger.hourly(farm.rain_on(plan, hour / 24))
     and typed.crop_use == ledger.hourly(farm.crop_use_on(plan, hour / 24))
     and typed.travel == ledger.travel_in(plan, field, hour)

@@ -9,6 +9,7 @@
 import ./arm { steps_per_turn, steps_per_wedge }
 import ./farm { Farm, Field, Shift, Weather }
 import ./forecast { Forecast }
+import ./ledger
 import ./proposal { Proposal }
 import ./soil { Circle, Hour }
 
@@ -43,22 +44,11 @@ data Trial { turn: List<Int>, thirst: Int, harm: Harm }
 pub fn propose(farm: Farm, from: Int) -> Proposal {
   claim identical(result.typed, farm)
 
-  midnight = from / 24 * 24
   outlook = Forecast(farm, from / 24 + window_days)
   weather = outlook.weather[from / 24..]
   var spare =
     List.filled_by(window_hours, hour => farm.well - farm.draw(weather[hour / 24].date, hour % 24))
-  var plots = List.filled_by(farm.fields.size, index => Plot {
-    field: farm.fields[index],
-    weather,
-    typed: List.filled_by(
-      window_hours,
-      hour => outlook.typed_hour(farm.fields[index], midnight + hour),
-    ),
-    settled: from - midnight,
-    circle: outlook.circle_at(farm, index, from),
-  })
-
+  var plots = List.filled_by(farm.fields.size, index => first_plot(farm, outlook, index, from))
   for edit plot in plots { plot.deadline = plot.find_deadline() }
   while most_urgent(plots) is some(index) { plots[index].book_next_turn(edit spare) }
 
@@ -78,6 +68,28 @@ pub fn propose(farm: Farm, from: Int) -> Proposal {
   }
 
   proposal
+}
+
+fn first_plot(farm: Farm, outlook: Forecast, index: Size, from: Int) -> Plot {
+  require index < farm.fields.size and from >= 0
+  proved require outlook.follows(farm)
+
+  // Planning begins from the arm and the soil as they are at `from`, and with what's typed for
+  // then.
+  claim ledger.is_at(result.circle, farm, farm.fields[index], from) and result.settled == from % 24
+  claim every hour, typed in result.typed {
+    forecast.is_hour(typed, farm, farm.fields[index], from - result.settled + hour)
+  }
+
+  field = farm.fields[index]
+  midnight = from / 24 * 24
+  Plot {
+    field,
+    weather: outlook.weather[from / 24..],
+    typed: List.filled_by(window_hours, hour => outlook.typed_hour(field, midnight + hour)),
+    settled: from - midnight,
+    circle: outlook.circle_at(farm, index, from),
+  }
 }
 
 fn most_urgent(plots: [Plot]) -> Size? {

@@ -22,6 +22,16 @@ test "a turn starts once the soil has room for it, and nothing goes thirsty" {
   expect thirsty_days(plan) == 0 and Forecast(plan, 22).tracks[0].inches_lost(22) == 0
 }
 
+test "the same turn is proposed at any hour before it's due" {
+  var typed = one_field(100)
+  typed.fields[0].shifts[july(5)] = Shift { speed: 50, from: 6, to: 20 }
+  typed.rain[july(6)] = 0.10
+  typed.crop_use[july(7)] = 0.25
+  first = planned(typed).fields[0].shifts.entry_list()[1]
+  expect first.key > july(8)
+  expect planned(typed, each(13, 24, 47, 3 * 24 + 20)).fields[0].shifts.entry_list()[1] == first
+}
+
 test "fields that share the well take turns, the drier one first" {
   var typed = two_fields()
   typed.crop_use[july(5)] = 0.15
