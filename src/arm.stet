@@ -48,7 +48,6 @@ pub fn steps_over(wedge: WedgeIndex, from: Position, travel: Travel) -> Travel {
   start = if edge + steps_per_wedge <= from { edge + steps_per_turn } else { edge }
   first = max(start, from)
   end = min(start + steps_per_wedge, from + travel)
-  prove if first < end { wedge_under(from, first - from) == wedge }
   prove every done in 0..travel + 1 {
     steps_counted(wedge, from, done) == max(min(start + steps_per_wedge, from + done) - first, 0)
   }

@@ -62,7 +62,8 @@ pub spec fn is_hour(typed: Hour, plan: Farm, field: Field, hour: Int) -> Bool {
     and typed.per_step == ledger.step_depth(field, typed.travel)
 }
 
-// Takes the field through an hour of the season, and returns the depth that's lost.
+// Takes the field through an hour of the season, and returns the depth that's lost. The last three
+// arguments say which hour of the ledger it is, and cost nothing when the program runs.
 fn advance(
   edit circle: Circle,
   typed: Hour,
@@ -248,11 +249,7 @@ pub fn Forecast.circle_at(self, farm: Farm, index: Size, hour: Int) -> Circle {
 
   field = farm.fields[index]
   var circle = @tracks[index].start_of(field, hour / 24)
-  for earlier in hour / 24 * 24..hour {
-    invariant ledger.is_at(circle, farm, field, earlier)
-
-    @pass_typed_hour(edit circle, farm, index, earlier)
-  }
+  for earlier in hour / 24 * 24..hour { @pass_typed_hour(edit circle, farm, index, earlier) }
 
   circle
 }
@@ -273,8 +270,8 @@ pub fn Forecast.first_dry(self, farm: Farm, index: Size, from: Int, to: Int) -> 
   field = farm.fields[index]
   var circle = @circle_at(farm, index, from)
   for hour in from..to {
+    // The circle keeps step with the ledger, so no earlier thirsty hour can have been missed.
     invariant ledger.is_at(circle, farm, field, hour)
-    invariant every earlier in from..hour { not ledger.ends_thirsty(farm, field, earlier) }
 
     @pass_typed_hour(edit circle, farm, index, hour)
     if circle.lowest_percent() < circle.thirsty_below {

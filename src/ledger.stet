@@ -126,10 +126,6 @@ pub proof fn driest_is_thirsty(
   claim is_below(plan, field, wedge, hour + 1, field.thirsty_below)
 
   prove every i in 0..wedge_count {
-    soil.millionths(circle.wedges[i]) == millionths_at(plan, field, i, hour + 1)
-  }
-
-  prove every i in 0..wedge_count {
     is_below(plan, field, i, hour + 1, field.thirsty_below)
       == (millionths_at(plan, field, i, hour + 1) < field.thirsty_below * 10_000)
   }

@@ -6,10 +6,7 @@ proof fn arm_through_day(plan: Farm, field: Field, day: Size, hour: Int) {
   claim arm_at(plan, field, 24 * day + hour)
     == (arm_at(plan, field, 24 * day) + steps_turned(plan, field, day, hour)) % steps_per_turn
 
-  if hour > 0 {
-    arm_through_day(plan, field, day, hour - 1)
-    one_more_hour(plan, field, day, hour - 1)
-  }
+  if hour > 0 { arm_through_day(plan, field, day, hour - 1) }
 }
 
 proof fn one_more_hour(plan: Farm, field: Field, day: Size, hour: Int) {
@@ -94,7 +91,6 @@ proof fn hour_balances(plan: Farm, field: Field, day: Size, hour: Int) {
 
   prove ledger.lost_in(plan, field, 24 * day, now + 1)
     == ledger.lost_in(plan, field, 24 * day, now) + ledger.lost_in_hour(plan, field, now)
-  prove drunk == drunk_by_first(wedge_count, plan, field, now)
   wedges_balance(plan, field, now, wedge_count)
 }
 

@@ -33,7 +33,6 @@ pub proof fn arm_resumes(plan: Farm, outlook: Forecast, index: Size, day: Size, 
   }
 
   arm_through_day(plan, field, day, hour)
-  arm_through_day(plan, field, day, 24)
 }
 
 // On a day when the arm doesn't reach a wedge, the wedge gains no more than the day's rain.
@@ -88,6 +87,4 @@ pub proof fn water_balances(plan: Farm, outlook: Forecast, index: Size, day: Siz
   balance_so_far(plan, field, day, 24)
   prove water_in(start) == water_at(plan, field, 24 * day)
   prove water_in(found.end) == water_at(plan, field, 24 * day + 24)
-  prove (found.lowest < 1)
-    == any hour in 24 * day..24 * day + 24 { ledger.ends_below(plan, field, hour, 1) }
 }

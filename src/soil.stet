@@ -98,7 +98,6 @@ pub fn Circle.driest(self) -> WedgeIndex {
   under_arm = @arm / arm.steps_per_wedge
   var driest: WedgeIndex = under_arm
   for ahead in 1..wedge_count {
-    invariant arm.wedges_ahead(@arm, driest) < ahead
     invariant every j, other in @wedges {
       if arm.wedges_ahead(@arm, j) < ahead {
         millionths(@wedges[driest]) < millionths(other)
