@@ -12,6 +12,8 @@ SPEC.md is a short brief. These are the guesses that its owner should look at fi
   evaporation.
 - **Should a setting apply only from the day it's changed?** It applies to the whole table here, so
   a new flow or acreage also changes the days that are past.
+- **May two fields have the same name?** They may here, but the crew's sheet then can't tell them
+  apart.
 
 ## Rules that must always hold
 1. A wedge gets irrigation only while the arm passes over it.
@@ -31,8 +33,9 @@ SPEC.md is a short brief. These are the guesses that its owner should look at fi
 - An arm has at most one shift a day, in whole hours. A speed of 0 parks it.
 - A wedge is thirsty when it's less full than the field's level, which starts at 50%. It's yellow
   within 10 points above that, and blue from 95%.
-- The wedge that dries out first is the driest one in the first thirsty hour of the next 21 days. In
-  a tie, it's the one that the arm reaches last.
+- Thirst is judged as each hour ends, so a wedge that's thirsty at midnight counts for the day before.
+- The wedge that dries out first is the driest one in the first thirsty hour of the next 21 days.
+  Wedges that are as full to a millionth tie, and then it's the one that the arm reaches last.
 - Water lost is shown as inches over the whole field, from the first day through the selected one.
 - A proposed turn is a whole circle at the field's usual speed, from the next whole hour at the
   earliest. It pauses while the well is taken and on days that have a typed shift for that field. It
