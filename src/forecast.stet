@@ -270,8 +270,11 @@ pub fn Forecast.first_dry(self, farm: Farm, index: Size, from: Int, to: Int) -> 
   field = farm.fields[index]
   var circle = @circle_at(farm, index, from)
   for hour in from..to {
-    // The circle keeps step with the ledger, so no earlier thirsty hour can have been missed.
+    // The circle keeps step with the ledger.
     invariant ledger.is_at(circle, farm, field, hour)
+
+    // No thirsty hour has been passed over.
+    invariant every earlier in from..hour { not ledger.ends_thirsty(farm, field, earlier) }
 
     @pass_typed_hour(edit circle, farm, index, hour)
     if circle.lowest_percent() < circle.thirsty_below {
