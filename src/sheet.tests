@@ -56,6 +56,23 @@ test "a sheet leaves out the days before the table's first" {
   expect not text.contains("Thu 8 Jul") and text.contains("START at 72°/day         arm at 0°")
 }
 
+test "a pivot is stopped, though its Monday was cleared after Sunday's sheet went out" {
+  var plan = two_fields()
+  for day in [11, 12] { plan.fields[0].shifts[july(day)] = Shift { speed: 72 } }
+  this_week = for_week(plan, july(11)).text
+  _ = plan.fields[0].shifts.swap_remove(july(12))
+  plan.fields[1].shifts[july(12)] = Shift { speed: 72 }
+  expect (this_week + for_week(plan, july(12)).text).contains("North  STOP")
+}
+
+test "a pivot is started, though its Monday was typed after Sunday's sheet went out" {
+  var plan = two_fields()
+  plan.fields[0].shifts[july(11)] = Shift { speed: 72 }
+  expect for_week(plan, july(11)).text.contains("24:00  North  STOP")
+  plan.fields[0].shifts[july(12)] = Shift { speed: 72 }
+  expect for_week(plan, july(12)).text.contains("00:00  North  START")
+}
+
 // A line for one pivot. `verb` is its order's first word, and a stop's `speed` is 0.
 data Order { hour: Int, index: Size, verb: Text, speed: Int, bearing: Int }
 
