@@ -93,10 +93,10 @@ fn read_order(plan: Farm, line: Str) -> Order? {
   }
 }
 
-// Reads the sheets for July 5 to 18.
-fn read_two_weeks(plan: Farm) -> List<Page> {
+// Reads the sheets for July 5 to 18. The first was made when the farm was `earlier`.
+fn read_two_weeks(earlier: Farm, plan: Farm) -> List<Page> {
   var pages = List<Page>()
-  for line in (for_week(plan, july(5)).text + for_week(plan, july(12)).text).lines() {
+  for line in (for_week(earlier, july(5)).text + for_week(plan, july(12)).text).lines() {
     if line.words().list() is [_, number, "Jul"] {
       pages.push(Page { day: number.to_int() else panic("a day has a number") })
     } else if read_order(plan, line) is some(order) {
@@ -121,13 +121,9 @@ fn named_farm(drawn: SomeFarm, first_day: SomeFirstDay) -> Farm {
 
 // The crew has only the printed words. It turns pivots on and off as they say, and checks each
 // bearing against where the arm has really got to.
-test "a crew that follows the sheets runs exactly what's in the table" (
-  drawn: SomeFarm,
-  first_day: SomeFirstDay,
-) {
-  plan = named_farm(drawn, first_day)
+fn expect_crew_to_run(plan: Farm, pages: [Page]) {
   var speeds = [0; 3], steps = plan.fields.map(field => field.first_bearing * 24)
-  for page in read_two_weeks(plan) {
+  for page in pages {
     expect page.orders.map(order => order.hour).is_sorted()
       and page.orders.all(order => 0 <= order.hour <= 24)
     for hour in 0..=24 {
@@ -154,13 +150,43 @@ test "a crew that follows the sheets runs exactly what's in the table" (
   }
 }
 
+test "a crew that follows the sheets runs exactly what's in the table" (
+  drawn: SomeFarm,
+  first_day: SomeFirstDay,
+) {
+  plan = named_farm(drawn, first_day)
+  expect_crew_to_run(plan, read_two_weeks(plan, plan))
+}
+
+// Drawn shifts seldom meet at midnight, so one field's Sunday and Monday are tried in every way.
+test "the crew runs what's in the table, however next week changed between the sheets" (
+  drawn: SomeFarm,
+  other: SomeFarm,
+) {
+  set_time_limit(120s)
+  var plan = named_farm(drawn, 5)
+  plan.fields[0].shifts[july(11)] = Shift { speed: 72, to: each(23, 24) }
+  plan.fields[0].shifts[july(12)] = Shift { speed: each(48, 72), from: each(0, 1) }
+
+  var earlier = copy plan
+  for i, edit field in earlier.fields {
+    field.shifts.retain((date, _) => date < july(12))
+    for (day, shift) in other.fields[i].shifts {
+      if day >= 12 { field.shifts[july(day)] = shift }
+    }
+  }
+
+  earlier.fields[0].shifts[july(12)] = Shift { speed: 72, from: each(0, 1) }
+  expect_crew_to_run(plan, read_two_weeks(earlier, plan))
+}
+
 test "a sheet warns of every overdrawn well and thirsty field, and of nothing else" (
   drawn: SomeFarm,
   first_day: SomeFirstDay,
 ) {
   plan = named_farm(drawn, first_day)
   models = plan.fields.map(field => plain.follow(plan, field, 14))
-  for day, page in read_two_weeks(plan) {
+  for day, page in read_two_weeks(plan, plan) {
     var expected = List<Text>()
     peak = plain.peak_draw(plan, july(page.day))
     if peak == 0 { expected.push("All pivots are off.") }
