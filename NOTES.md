@@ -44,7 +44,9 @@ SPEC.md is a short brief. These are the guesses that its owner should look at fi
   thirst, then the least lost water, and then the earliest.
 - While proposals are shown, the colors include them, and they're worked out again at each change
   and each hour. They aren't saved, and no sheet is made, until they're accepted or dropped.
-- A sheet runs from Monday to Sunday, and replaces any earlier one for that week.
+- A sheet runs from Monday to Sunday, and replaces any earlier one for that week. It starts and stops
+  its own pivots, so one that runs through Sunday midnight has a stop on one sheet and a start on
+  the next.
 - What's typed for days before the table's first is kept, but doesn't count.
 - Numbers have wide ranges, to catch slips, and the line under the table gives each cell's.
 - Undo reaches back to when the program was opened.

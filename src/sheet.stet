@@ -13,6 +13,9 @@ type Action = stop | keep_running | change_speed | start
 data Job { hour: Int, action: Action, index: Size, speed: farm.Speed }
 
 // The sheet for Monday to Sunday of the week that has this date.
+//
+// Another week's shifts may change between its sheet and this one, so each sheet starts and stops
+// its own pivots.
 pub fn for_week(plan: Farm, date: Date) -> Sheet {
   monday = date.monday()
   first = plan.day_of(monday)
@@ -21,11 +24,13 @@ pub fn for_week(plan: Farm, date: Date) -> Sheet {
     PIVOT SHEET, {wording.day(monday)} to {wording.day(plan.date_of(first + 6))} {plan.date_of(first + 6).year}
     The well supplies {plan.well} gal/min. Stop a pivot before you start the next.
     Arm bearings are clockwise from north. Leave each arm where it stops.
+    A pivot that the next sheet starts at 00:00 on Monday needn't stop on Sunday.
 
     """
-  for day in max(first, 0)..first + 7 {
+  (from, to) = (max(first, 0), first + 7)
+  for day in from..to {
     text.add("\n{wording.day(plan.date_of(day))}\n")
-    jobs = jobs_on(plan, day)
+    jobs = jobs_on(plan, day, is_first: day == from, is_last: day == to - 1)
     if jobs.is_empty() { text.add("  All pivots are off.\n") }
     for job in jobs { text.add("  {job_line(plan, outlook, day, job)}\n") }
     for warning in warnings(plan, outlook, day) { text.add("  ! {warning}\n") }
@@ -34,17 +39,14 @@ pub fn for_week(plan: Farm, date: Date) -> Sheet {
   Sheet { monday, text }
 }
 
-// What's typed before the first day isn't in the table, so it doesn't count.
-fn shift_on(plan: Farm, field: Field, day: Int) -> Shift? {
-  if day < 0 { none } else { field.shifts.get(plan.date_of(day)) }
-}
+fn shift_on(plan: Farm, field: Field, day: Int) -> Shift? { field.shifts.get(plan.date_of(day)) }
 
-// An arm that runs through midnight isn't stopped and started again.
-fn jobs_on(plan: Farm, day: Int) -> List<Job> {
+// An arm that runs through midnight isn't stopped and started again, except at the sheet's ends.
+fn jobs_on(plan: Farm, day: Int, is_first: Bool, is_last: Bool) -> List<Job> {
   var jobs = List<Job>()
   for index, field in plan.fields {
     shift = shift_on(plan, field, day) else continue
-    overnight_speed = if shift.from == 0 {
+    overnight_speed = if shift.from == 0 and not is_first {
       farm.travel(shift_on(plan, field, day - 1), 23)
     } else {
       0
@@ -58,7 +60,7 @@ fn jobs_on(plan: Farm, day: Int) -> List<Job> {
 
     jobs.push(Job { hour: shift.from, action, index, speed: shift.speed })
 
-    runs_on = shift.to == 24 and farm.travel(shift_on(plan, field, day + 1), 0) > 0
+    runs_on = shift.to == 24 and not is_last and farm.travel(shift_on(plan, field, day + 1), 0) > 0
     if not runs_on {
       jobs.push(Job { hour: shift.to, action: :stop, index, speed: shift.speed })
     }

@@ -15,6 +15,7 @@ test "a week's sheet" {
     PIVOT SHEET, Mon 5 Jul to Sun 11 Jul 2027
     The well supplies 600 gal/min. Stop a pivot before you start the next.
     Arm bearings are clockwise from north. Leave each arm where it stops.
+    A pivot that the next sheet starts at 00:00 on Monday needn't stop on Sunday.
 
     Mon 5 Jul
       [ ] 06:00  South  START at 72°/day         arm at 0°
