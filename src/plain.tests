@@ -68,6 +68,16 @@ pub fn Model.lost_on(self, day: Int) -> Int {
   @moments[24 * day + 24].lost - @moments[24 * day].lost
 }
 
+// How far below the thirsty level the wedges are as each hour ends, all added up.
+pub fn Model.thirst(self) -> Int {
+  var total = 0
+  for moment in @moments[1..] {
+    for i, held in moment.held { total += max(@capacities[i] * @thirsty_below - held * 100, 0) }
+  }
+
+  total
+}
+
 // As a whole percentage.
 pub fn Model.lowest_on(self, day: Int) -> Int {
   var lowest = 100

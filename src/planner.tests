@@ -1,3 +1,4 @@
+import ./plain
 import ./samples { SomeFarm, july, two_fields }
 
 fn planned(typed: Farm, from: Int = 0) -> Farm { propose(typed, from).planned }
@@ -8,6 +9,9 @@ fn thirsty_days(plan: Farm) -> Int {
 }
 
 fn hours_run(field: Field) -> Int { field.shifts.values().sum(shift => shift.to - shift.from) }
+
+// Over the days that are foreseen from a start on the first day.
+fn thirst(plan: Farm, index: Size) -> Int { plain.follow(plan, plan.fields[index], 22).thirst() }
 
 fn one_field(first_percent: soil.Percent) -> Farm {
   Farm { ..two_fields(), fields: [Field { name: "North", first_percent }] }
@@ -71,6 +75,28 @@ test "a turn that can't wait for the rain stops after it" {
   typed.rain[july(7)] = 4
   shifts = planned(typed).fields[0].shifts
   expect shifts.has(july(5)) and not shifts.has(july(8)) and not shifts.has(july(9))
+}
+
+test "a turn that rain cuts short doesn't leave its field thirstier" {
+  var typed = Farm {
+    first_day: july(5),
+    well: 800,
+    fields: [
+      Field { name: "North", flow: 800, usual_speed: 96, first_percent: 75 },
+      Field { name: "South", flow: 800, usual_speed: 48, first_percent: 85 },
+      Field { name: "East", flow: 800, usual_speed: 84 },
+    ],
+  }
+
+  typed.crop_use[july(5)] = 0.13
+  typed.rain[july(12)] = 1.65
+  typed.fields[0].capacities[10] = 3
+  typed.fields[1].capacities[3] = 3.5
+  for (index, day) in [(0, 12), (0, 13), (0, 16), (1, 16), (2, 9)] {
+    typed.fields[index].shifts[july(day)] = Shift { speed: 72 }
+  }
+
+  expect thirst(planned(typed), 0) < thirst(typed, 0)
 }
 
 test "a turn pauses while a typed shift has the well" {
