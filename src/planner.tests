@@ -153,3 +153,37 @@ test "where the pivots and the well can keep up, nothing goes thirsty" (
 
   expect thirsty_days(planned(typed)) == 0
 }
+
+// Any field that's given a shift has to be less thirsty for it.
+fn expect_starts_to_help(typed: Farm) {
+  plan = planned(typed)
+  for i, field in typed.fields {
+    if plan.fields[i] != field { expect thirst(plan, i) < thirst(typed, i) }
+  }
+}
+
+test "proposed shifts always lessen their field's thirst" (drawn: SomeFarm) {
+  set_time_limit(120s)
+  expect_starts_to_help(drawn.farm())
+}
+
+type GentleUse = farm.Inches where 0.05 <= it <= 0.12
+type SandyCapacity = farm.Inches where 2 <= it <= 3.5
+type SlowSpeed = Int where 36 <= it <= 96
+type ShowerDay = Int where 5 <= it <= 20
+
+// Here only one wedge needs water, so a turn that stops short of it does no good.
+test "they lessen it wherever a sandy wedge is, and whenever a shower falls" (
+  crop_use: GentleUse,
+  patch: (arm.WedgeIndex, SandyCapacity),
+  usual_speed: SlowSpeed,
+  shower: ShowerDay,
+) {
+  set_time_limit(120s)
+  var typed = one_field(95)
+  typed.crop_use[july(5)] = crop_use
+  typed.rain[july(shower)] = 0.05
+  typed.fields[0].usual_speed = usual_speed
+  typed.fields[0].capacities[patch.0] = patch.1
+  expect_starts_to_help(typed)
+}
