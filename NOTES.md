@@ -39,9 +39,11 @@ SPEC.md is a short brief. These are the guesses that its owner should look at fi
 - Water lost is shown as inches over the whole field, from the first day through the selected one.
 - A proposed turn is a whole circle at the field's usual speed, from the next whole hour at the
   earliest. It pauses while the well is taken and on days that have a typed shift for that field. It
-  ends early after a day of rain, or 21 days after the day that planning starts.
-- A turn is proposed only if it lessens thirst in that time. Its start is the one with the least
-  thirst, then the least lost water, and then the earliest.
+  ends early after a day of rain, if it lessens thirst without the rest. It also ends 21 days after
+  the day that planning starts.
+- A turn is proposed only if it lessens thirst in that time, counted as how far below their level
+  the wedges are, hour by hour. Its start is the one with the least thirst until the turn is done,
+  then the least lost water, and then the earliest.
 - While proposals are shown, the colors include them, and they're worked out again at each change
   and each hour. They aren't saved, and no sheet is made, until they're accepted or dropped.
 - A sheet runs from Monday to Sunday, and replaces any earlier one for that week. It starts and stops

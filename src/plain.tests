@@ -72,7 +72,9 @@ pub fn Model.lost_on(self, day: Int) -> Int {
 pub fn Model.thirst(self) -> Int {
   var total = 0
   for moment in @moments[1..] {
-    for i, held in moment.held { total += max(@capacities[i] * @thirsty_below - held * 100, 0) }
+    for i, held in moment.held {
+      total += max(@capacities[i] * @thirsty_below - held * 100, 0)
+    }
   }
 
   total

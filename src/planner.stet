@@ -119,10 +119,7 @@ fn Plot.book_next_turn(edit self, edit spare: List<Int>) {
   turn = @best_turn(spare) else return
   if turn[0] >= start_days * 24 { return }
 
-  // After a day of rain, the rest of the turn may not be needed, so it's weighed again.
-  first_day = turn[0] / 24
-  days_to_rain = @weather[first_day..].find_where(day => day.rain > 0) else window_days
-  kept = turn.filter(hour => hour / 24 <= first_day + days_to_rain)
+  kept = @cut_at_rain(turn)
   for hour in kept { spare[hour] -= @field.flow }
   @booked.extend(kept)
 
@@ -133,11 +130,27 @@ fn Plot.book_next_turn(edit self, edit spare: List<Int>) {
   @deadline = @find_deadline()
 }
 
+// After a day of rain, the rest of a turn may not be needed, so it's weighed again. The rest may
+// then never be booked, so the turn ends there only if it has done some good by itself.
+fn Plot.cut_at_rain(self, take turn: List<Int>) -> List<Int> {
+  for day in turn[0] / 24..turn[turn.size - 1] / 24 {
+    if @weather[day].rain == 0 { continue }
+    so_far = turn.filter(hour => hour / 24 <= day)
+    if @harm_with(so_far).thirst < @harm_with([]).thirst { return so_far }
+  }
+
+  turn
+}
+
+// The harm in the rest of the window, if the arm runs in just these hours and the typed ones.
+fn Plot.harm_with(self, turn: [Int]) -> Harm {
+  var circle = @circle
+  @play(edit circle, @settled, window_hours, turn)
+}
+
 // Returns none if no turn would leave the field less thirsty than it is without one.
 fn Plot.best_turn(self, spare: [Int]) -> List<Int>? {
-  var parked = @circle
-  without = @play(edit parked, @settled, window_hours, [])
-
+  without = @harm_with([])
   var circle = @circle, before = Harm {}, best: Trial? = none
   for start in @settled..window_hours {
     // Waiting longer can't undo the thirst so far, or lose less water than not running at all.
