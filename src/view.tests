@@ -131,6 +131,15 @@ test "r repeats the day above, Delete clears and u undoes" {
   expect app.season.farm.fields[0].shifts.keys() == [july(5), july(6), july(7)]
 }
 
+test "r under a proposed shift repeats it, and doesn't clear her own" {
+  var app = sample_app()
+  app.season.enter(:shift(1, july(7)), "60")
+  screen = frame_after(edit app, "p{right}{right}{right}{down}{down}").text()
+  expect line(screen, "Tue 6 Jul").contains("+72°")
+  _ = frame_after(edit app, "r")
+  expect app.season.farm.fields[1].shifts.get(july(7)) == farm.Shift { speed: 72 }
+}
+
 test "typing more than the well supplies is flagged" {
   screen = screen_after("{right}{right}72\r{up}{right}72 23-\r")
   expect line(screen, "Mon 5 Jul").contains("!1000")
