@@ -140,6 +140,37 @@ test "r under a proposed shift repeats it, and doesn't clear her own" {
   expect app.season.farm.fields[1].shifts.get(july(7)) == farm.Shift { speed: 72 }
 }
 
+type SomeColumn = Int where 0 <= it <= 4
+
+// The rain, the crop use or a field's shift, as the table has it.
+fn shown_in(app: App, column: Int, day: Int) -> (farm.Inches?, farm.Shift?) {
+  weather = app.season.forecast.weather[day - 5]
+  match column {
+    0 => (weather.rain, none)
+    1 => (weather.crop_use, none)
+    else => (none, app.season.shown().fields[column - 2].shifts.get(july(day)))
+  }
+}
+
+test "r and Enter start from what the table shows, with or without proposed starts" (
+  drawn: SomeFarm,
+  is_proposing: Bool,
+  column: SomeColumn,
+  day: samples.SomeDay,
+) {
+  set_time_limit(120s)
+  var app = App(drawn.farm(), july_at(5, 0))
+  keys = "{if is_proposing { "p" } else { "" }}{right.repeat(column)}{down.repeat(day - 5)}"
+  _ = frame_after(edit app, keys)
+  shown = shown_in(app, column, day)
+
+  // Each keeps it in a cell: Enter in the same one, and r in the one below.
+  (keeping, kept_on) = each(("\r\r", day), ("{down}r", day + 1))
+  _ = frame_after(edit app, keeping)
+  app.season.drop_proposal()
+  expect shown_in(app, column, kept_on) == shown
+}
+
 test "typing more than the well supplies is flagged" {
   screen = screen_after("{right}{right}72\r{up}{right}72 23-\r")
   expect line(screen, "Mon 5 Jul").contains("!1000")
