@@ -46,6 +46,7 @@ SPEC.md is a short brief. These are the guesses that its owner should look at fi
   then the least lost water, and then the earliest.
 - While proposals are shown, the colors include them, and they're worked out again at each change
   and each hour. They aren't saved, and no sheet is made, until they're accepted or dropped.
+- A proposed shift that's repeated with `r`, or opened and kept with Enter, counts as typed there.
 - A sheet runs from Monday to Sunday, and replaces any earlier one for that week. It starts and stops
   its own pivots, so one that runs through Sunday midnight has a stop on one sheet and a start on
   the next.

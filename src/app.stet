@@ -59,6 +59,9 @@ pub fn App.cell(self) -> Cell {
   }
 }
 
+// What the selected cell shows, which may be a proposed shift, as it would be typed.
+pub fn App.cell_text(self) -> Text { @cell().text(@season.shown()) }
+
 fn App.keep_cursor_in_table(edit self) {
   field_count = @season.farm.fields.size
   first_column = if @screen is :days or field_count == 0 { 0 } else { weather_columns }
@@ -129,7 +132,7 @@ pub fn App.finish_draft(edit self, then_down: Int) {
 pub fn App.repeat_above(edit self) {
   if @screen is :days and @day() == 0 { return }
   @move(down: -1)
-  text = @cell().text(@season.farm.value)
+  text = @cell_text()
   @move(down: 1)
   if @enter(text) { @move(down: 1) }
 }

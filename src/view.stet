@@ -121,7 +121,7 @@ fn editing_keys(edit app: App) {
     if ui.is_pressed(:char(char)) { app.draft = "{char}" }
   }
 
-  if ui.is_pressed(:enter) { app.draft = app.cell().text(app.season.farm.value) }
+  if ui.is_pressed(:enter) { app.draft = app.cell_text() }
   if ui.is_pressed(:char('u')) { app.undo() }
 }
 
