@@ -37,6 +37,13 @@ test "the table shows each day's soil, and which wedge dries out first" {
   expect screen.contains("First to dry: South 350-360°, Sat 10 Jul 00:00")
 }
 
+test "of two fields that are thirsty now, the drier is named first" {
+  var app = sample_app()
+  app.season.enter(:setting(0, :first_percent), "49")
+  app.season.enter(:setting(1, :first_percent), "10")
+  expect line(frame_after(edit app, "").text(), "Water for").ends_with("South 350-360°, now")
+}
+
 test "thirsty days are colored, and no others" {
   var app = sample_app()
   red = frame_after(edit app, "")
