@@ -222,13 +222,25 @@ pub fn Season.undo(edit self) -> Bool {
   true
 }
 
-// The field that goes thirsty soonest, by its position, and where it does.
+// The field that goes thirsty soonest, by its position, and where it does. Of those that do in the
+// same hour, it's the one with the driest wedge.
 pub fn Season.first_to_dry(self) -> (Size, DrySpot)? {
   claim if result is some((index, spot)) {
     @dry_spots[index] == spot
       and @dry_spots.all(other => other is not some(found) or spot.hour <= found.hour)
   } else {
     @dry_spots.all(other => other is none)
+  }
+
+  // No field that's thirsty in that hour has a drier wedge.
+  spec plan = with_proposal(@farm.value, @proposal)
+  claim if result is some((index, spot)) {
+    every i, other in @dry_spots {
+      if other is some(rival) and rival.hour == spot.hour {
+        ledger.millionths_at(plan, plan.fields[index], spot.wedge, spot.hour + 1)
+          <= ledger.millionths_at(plan, plan.fields[i], rival.wedge, spot.hour + 1)
+      }
+    }
   }
 
   var first: (Size, DrySpot)? = none
