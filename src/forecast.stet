@@ -16,8 +16,9 @@ pub data Track { days: List<FieldDay> }
 // `tracks` has an item for each field.
 pub data Forecast { weather: List<Weather>, tracks: List<Track> }
 
-// Hours are numbered from the start of the first day.
-pub data DrySpot { hour: Int, wedge: WedgeIndex }
+// Hours are numbered from the start of the first day. `share` is how full the wedge is as that hour
+// ends, in millionths.
+pub data DrySpot { hour: Int, wedge: WedgeIndex, share: Int }
 
 pub fn FieldDay.is_thirsty(self) -> Bool {
   // A day is marked exactly when one of its hours leaves a wedge thirsty.
@@ -260,6 +261,7 @@ pub spec fn is_first_dry(found: DrySpot?, plan: Farm, field: Field, from: Int, t
     and every earlier in from..spot.hour { not ledger.ends_thirsty(plan, field, earlier) }
     and ledger.is_below(plan, field, spot.wedge, spot.hour + 1, field.thirsty_below)
     and ledger.is_driest(plan, field, spot.wedge, spot.hour + 1)
+    and spot.share == ledger.millionths_at(plan, field, spot.wedge, spot.hour + 1)
 }
 
 // Finds the first hour in `from..to` that leaves a wedge thirsty, and the driest wedge then.
@@ -280,7 +282,7 @@ pub fn Forecast.first_dry(self, farm: Farm, index: Size, from: Int, to: Int) -> 
     if circle.lowest_percent() < circle.thirsty_below {
       wedge = circle.driest()
       proof ledger.driest_is_thirsty(circle, farm, field, hour, wedge)
-      return DrySpot { hour, wedge }
+      return DrySpot { hour, wedge, share: circle.wedges[wedge].share() }
     }
   }
 

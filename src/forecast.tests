@@ -25,7 +25,8 @@ test "the wedge that the arm didn't reach dries out first" {
   forecast = Forecast(plan, 14)
 
   // 70% of five inches is an inch above the level, which lasts five days.
-  expect forecast.first_dry(plan, 1, 0, 14 * 24) == DrySpot { hour: 5 * 24, wedge: 35 }
+  expect forecast.first_dry(plan, 1, 0, 14 * 24)
+    == DrySpot { hour: 5 * 24, wedge: 35, share: 498_333 }
 }
 
 test "a day is thirsty even if the arm has put it right by midnight" {

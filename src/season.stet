@@ -246,7 +246,10 @@ pub fn Season.first_to_dry(self) -> (Size, DrySpot)? {
   var first: (Size, DrySpot)? = none
   for index, found in @dry_spots {
     spot = found else continue
-    if first is some((_, earlier)) and earlier.hour <= spot.hour { continue }
+    if first is some((_, earlier)) and (earlier.hour, earlier.share) <= (spot.hour, spot.share) {
+      continue
+    }
+
     first = (index, spot)
   }
 

@@ -114,7 +114,7 @@ pub fn Circle.driest(self) -> WedgeIndex {
 }
 
 // How full the wedge is, in millionths.
-fn Wedge.share(self) -> Int { @held * 1_000_000 / @capacity }
+pub fn Wedge.share(self) -> Int { @held * 1_000_000 / @capacity }
 
 // How full the driest wedge is.
 pub fn Circle.lowest_percent(self) -> Percent {
