@@ -13,7 +13,17 @@ SPEC.md is a short brief. These are the guesses that its owner should look at fi
 - **Should a setting apply only from the day it's changed?** It applies to the whole table here, so
   a new flow or acreage also changes the days that are past.
 - **May two fields have the same name?** They may here, but the crew's sheet then can't tell them
-  apart.
+  apart. Nor can the table, if long names differ only at the end: "Johnson Farm Pivot 1" and its
+  neighbor both show as "Johnson Farm Pi…". Such a name could be refused.
+- **Should a speed of 0 keep proposals off that day?** It only empties the cell here, so a start may
+  be proposed on a day when she meant the arm to stay parked. The 0 could be kept as a typed shift.
+- **Should a later first day keep the crop use from before it?** It doesn't here. Until she types one
+  again, the use is 0.00 and nothing looks thirsty. The arms also go back to their first bearings.
+- **Should a field be watered early to free the well for another?** It isn't here, if that loses
+  water. So on a tight well, a proposal can have thirsty days that taking turns from today would
+  avoid.
+- **Is a stop at Sunday midnight acceptable?** Each sheet ends with every pivot off, since next week
+  may yet change. A crew that has the next sheet by then can let a pivot run on.
 
 ## Rules that must always hold
 1. A wedge gets irrigation only while the arm passes over it.
@@ -54,5 +64,6 @@ SPEC.md is a short brief. These are the guesses that its owner should look at fi
 - Numbers have wide ranges, to catch slips, and the line under the table gives each cell's.
 - Undo reaches back to when the program was opened.
 - Only one copy of the program can have a farm open. A damaged farm.json is refused and left alone.
+  It's read only on opening, so the next save overwrites whatever else has changed it since.
 - If a save fails, the screen says so, and it's tried again every 10 seconds. If it still fails on
-  quitting, the farm is printed and the exit code is 1.
+  quitting, the farm is printed and the exit code is 1, or that of the signal that stopped it.
