@@ -1,29 +1,8 @@
 # Notes
 
 ## Open questions
-SPEC.md is a short brief. These are the guesses that its owner should look at first.
-
-- **Is speed in degrees a day?** It is here, so 72 is a turn in five days. Many pivot panels take a
-  percentage instead, which the crew would have to convert.
-- **May a start fall at night?** It may here, on any whole hour, so that the well isn't left idle.
-- **May she type more than the well supplies?** She may, since it can be a record of what happened.
-  The table and the crew's sheet flag it, and the soil is still credited with each pivot's full flow.
-- **Does all the pumped water reach the soil?** It does here. Nothing is taken off for wind or
-  evaporation.
-- **Should a setting apply only from the day it's changed?** It applies to the whole table here, so
-  a new flow or acreage also changes the days that are past.
-- **May two fields have the same name?** They may here, but the crew's sheet then can't tell them
-  apart. Nor can the table, if long names differ only at the end: "Johnson Farm Pivot 1" and its
-  neighbor both show as "Johnson Farm Pi…". Such a name could be refused.
-- **Should a speed of 0 keep proposals off that day?** It only empties the cell here, so a start may
-  be proposed on a day when she meant the arm to stay parked. The 0 could be kept as a typed shift.
-- **Should a later first day keep the crop use from before it?** It doesn't here. Until she types one
-  again, the use is 0.00 and nothing looks thirsty. The arms also go back to their first bearings.
-- **Should a field be watered early to free the well for another?** It isn't here, if that loses
-  water. So on a tight well, a proposal can have thirsty days that taking turns from today would
-  avoid.
-- **Is a stop at Sunday midnight acceptable?** Each sheet ends with every pivot off, since next week
-  may yet change. A crew that has the next sheet by then can let a pivot run on.
+- **Which 14 days count if the table's first day is still to come?** Here they're the table's first
+  14, as in the line that sums up a proposal, and not the 14 from today.
 
 ## Rules that must always hold
 1. A wedge gets irrigation only while the arm passes over it.
@@ -33,13 +12,20 @@ SPEC.md is a short brief. These are the guesses that its owner should look at fi
 5. A day on which any wedge goes thirsty is never shown as fine.
 6. What I typed stays as I typed it: no proposal changes it, and no crash loses what was saved.
 7. The crew's sheet says what my table says.
+8. A day that I parked stays parked.
+9. A proposal never leaves more thirsty days than taking turns would.
+10. No sheet gives two fields the same name.
 
 ## Other rules
 - A day has 24 hours by the wall clock, even when the clocks change. Its rain and crop use are spread
   evenly over them, and water is balanced once an hour.
 - The crop drinks at the typed rate until a wedge is empty, however thirsty it is. Until a crop use
   is typed, it's 0.
-- Arms turn clockwise only, and always water while they move. A slower arm puts on more.
+- Arms turn clockwise only, and always water while they move. A slower arm puts on more. All that's
+  pumped reaches the soil, even from a typed shift that overdraws the well.
+- A setting applies to the whole table, so a new flow or acreage also changes the days that are past.
+- Changing the first day leaves each field's first soil and arm as typed, and says to check them.
+- If no crop use is typed on any day and no field goes thirsty, the top line says that none is typed.
 - An arm has at most one shift a day, in whole hours. A speed of 0 parks it.
 - A wedge is thirsty when it's less full than the field's level, which starts at 50%. It's yellow
   within 10 points above that, and blue from 95%.
