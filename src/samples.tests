@@ -1,9 +1,12 @@
 // Farms for the tests.
+import json
 import time { Date }
 import zone { LocalTime }
 import ./arm
 import ./farm { Farm, Field }
 import ./soil
+
+const example_file: [u8] = embed "../example/farm.json"
 
 // July 5, 2027 is a Monday.
 pub fn july(day: Int) -> Date { Date.of(2027, 7, day) else panic("July has no such day") }
@@ -20,6 +23,11 @@ pub fn two_fields() -> Farm {
     fields: [Field { name: "North" }, Field { name: "South", first_percent: 70 }],
     crop_use: Map.of_pairs([(july(5), 0.20)]),
   }
+}
+
+// The example farm, which the grower's reports take with today as July 9.
+pub fn example() -> Farm {
+  json.decode_saved<Farm>(example_file) catch _ { panic("the example is a farm") }
 }
 
 // Small types to generate a farm from, so that shifts overlap and soil both fills and dries.

@@ -12,6 +12,8 @@ const escape = "\x1b"
 
 fn sample_app() -> App { App(two_fields(), july_at(5, 8, 30)) }
 
+fn example_app() -> App { App(samples.example(), july_at(9, 0)) }
+
 // Types the keys, and returns what's on the screen then.
 fn frame_after(edit app: App, keys: Str, size: (Int, Int) = (80, 24)) -> tui.Frame {
   var session = ui.Session.new(size)
@@ -223,6 +225,15 @@ test "an earlier first day leaves what's typed on its own date" {
   screen = screen_after("1\rs2027-07-04\r{escape}")
   expect line(screen, "Sun 4 Jul").starts_with("Sun 4 Jul ·")
   expect line(screen, "Mon 5 Jul").starts_with("Mon 5 Jul 1.00")
+}
+
+test "a later first day keeps the crop use from before it" {
+  var app = example_app()
+  screen = frame_after(edit app, "s2027-07-14\r{escape}").text()
+  expect line(screen, "Wed 14 Jul") == "Wed 14 Jul · 0.22 · 75% · 77% · 83%"
+  expect line(screen, "Wedge that").ends_with("350-360° 70-80° 80-90°")
+  expect line(screen, "It's thirsty")
+    .ends_with("Tue 20 Jul 19:00 Sun 18 Jul 10:00 Thu 22 Jul 15:00")
 }
 
 test "the wedges screen lists each wedge's water, a day at a time" {
