@@ -83,9 +83,16 @@ pub spec fn rain_on(farm: Farm, day: Int) -> Inches {
   farm.rain.get(calendar_date(farm, day)) else 0
 }
 
-// A day with no crop use typed is like the day before.
+// The number of the earliest day that has a date, which is in the year 0.
+spec fn earliest_day(farm: Farm) -> Int {
+  time.epoch_day(Date { year: 0, month: 1, day: 1 }) - time.epoch_day(farm.first_day)
+}
+
+// A day with no crop use typed is like the day before, even if that's not in the table.
 pub spec fn crop_use_on(farm: Farm, day: Int) -> Inches {
-  if day < 0 { return 0 }
+  decreases day - earliest_day(farm) + 1
+
+  if day < earliest_day(farm) { return 0 }
   farm.crop_use.get(calendar_date(farm, day)) else crop_use_on(farm, day - 1)
 }
 

@@ -1,4 +1,5 @@
-import ./samples { july, two_fields }
+import ./plain
+import ./samples { SomeDay, SomeUse, july, two_fields }
 
 test "crop use carries forward until another is typed, and rain doesn't" {
   var farm = two_fields()
@@ -8,6 +9,19 @@ test "crop use carries forward until another is typed, and rain doesn't" {
   expect days.map(day => "{day.rain} {day.crop_use}")
     == ["0.00 0.20", "1.50 0.20", "0.00 0.31", "0.00 0.31"]
   expect days[3].date == july(8) and farm.day_of(july(8)) == 3
+}
+
+test "a day's crop use is the last one typed, in any order and wherever the table begins" (
+  typed: List<(SomeDay, SomeUse)>,
+  any_time: (Date, SomeUse)?,
+  first_day: SomeDay,
+) {
+  var farm = Farm { first_day: july(first_day) }
+  for (day, inches) in typed { farm.crop_use[july(day)] = inches }
+  if any_time is some((date, inches)) { farm.crop_use[date] = inches }
+  for day in farm.weather(12) {
+    expect day.crop_use.units == plain.crop_use_on(farm, day.date)
+  }
 }
 
 test "pivots share the well only in the hours when both run" {

@@ -14,15 +14,21 @@ pub data Snapshot { arm: Int, held: List<Int>, lost: Int }
 // `moments` has an item for the start of each hour, and one for the end of the last.
 pub data Model { capacities: List<Int>, thirsty_below: Int, moments: List<Snapshot> }
 
+// The last one that's typed for this date or any before it, in hundredths of an inch.
+pub fn crop_use_on(plan: Farm, date: Date) -> Int {
+  latest = plan.crop_use.keys().filter(typed => typed <= date).max() else return 0
+  plan.crop_use[latest].units
+}
+
 pub fn follow(plan: Farm, field: Field, day_count: Int) -> Model {
   capacities = field.capacities.map(inches => inches.units * hundredth)
   held = capacities.map(capacity => capacity * field.first_percent / 100)
   var now = Snapshot { arm: field.first_bearing * 24, held, lost: 0 }
-  var moments: List<Snapshot> = [now], crop_use = 0
+  var moments: List<Snapshot> = [now]
   for day in 0..day_count {
     date = plan.first_day.plus_days(day) else panic("the tests' farms are in this century")
     rain = (plan.rain.get(date)?.units else 0) * hundredth
-    if plan.crop_use.get(date) is some(typed) { crop_use = typed.units * hundredth }
+    crop_use = crop_use_on(plan, date) * hundredth
     for hour in 0..24 {
       if field.shifts.get(date) is some(shift) and shift.from <= hour < shift.to {
         // An hour's gallons on one wedge, shared among the hour's steps.
