@@ -46,7 +46,8 @@
 - A sheet runs from Monday to Sunday, and replaces any earlier one for that week. It starts and stops
   its own pivots, so one that runs through Sunday midnight has a stop on one sheet and a start on
   the next.
-- What's typed for days before the table's first is kept, but doesn't count.
+- Rain and shifts before the table's first day are kept, but don't count. A crop use from before it
+  holds until the next one.
 - Numbers have wide ranges, to catch slips, and the line under the table gives each cell's.
 - Undo reaches back to when the program was opened.
 - Only one copy of the program can have a farm open. A damaged farm.json is refused and left alone.

@@ -104,11 +104,44 @@ pub spec fn weather_on(farm: Farm, day: Int) -> Weather {
   }
 }
 
+// The crop use that holds as the table begins, which is the last one typed before its first day.
+fn Farm.earlier_crop_use(self) -> Inches {
+  claim result == crop_use_on(self, -1)
+
+  var latest: Int? = none, crop_use: Inches = 0
+  for date, inches in @crop_use {
+    invariant if latest is some(found) {
+      earliest_day(self) <= found < 0 and @crop_use.get(calendar_date(self, found)) == crop_use
+    } else {
+      crop_use == 0
+    }
+
+    invariant every typed, _ in @crop_use {
+      _rest.has(typed) or @day_of(typed) >= 0 or (latest is some(found) and @day_of(typed) <= found)
+    }
+
+    day = @day_of(date)
+    if day < 0 and (latest is not some(found) or day > found) { (latest, crop_use) = (day, inches) }
+  }
+
+  proof use_holds(self, latest else earliest_day(self) - 1, -1)
+  crop_use
+}
+
+proof fn use_holds(farm: Farm, from: Int, to: Int) {
+  require earliest_day(farm) - 1 <= from <= to < 0
+  require every typed, _ in farm.crop_use { not (from < farm.day_of(typed) <= to) }
+  claim crop_use_on(farm, to) == crop_use_on(farm, from)
+  decreases to - from
+
+  if from < to { use_holds(farm, from, to - 1) }
+}
+
 pub fn Farm.weather(self, day_count: Size) -> List<Weather> {
   claim result.size == day_count
   claim every day, found in result { found == weather_on(self, day) }
 
-  var days = List<Weather>(), crop_use: Inches = 0
+  var days = List<Weather>(), crop_use = @earlier_crop_use()
   for day in 0..day_count {
     invariant crop_use == crop_use_on(self, day - 1)
 
