@@ -109,13 +109,17 @@ pub fn App.go_to_today(edit self) {
 
 // Returns false if the text doesn't suit the selected cell.
 pub fn App.enter(edit self, text: Str) -> Bool {
-  cell = @cell()
+  (cell, first_day) = (@cell(), @season.farm.first_day)
   @season.enter(cell, text) catch _ {
     @notice = :problem(cell.hint())
     return false
   }
 
   if cell is :first_day { @date = @season.now.date }
+  if @season.farm.first_day != first_day {
+    @notice = :done("Check each field's soil and arm for the new first day.")
+  }
+
   @keep_cursor_in_table()
   true
 }

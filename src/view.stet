@@ -49,6 +49,8 @@ fn title_line(app: App) {
       name = tui.truncate(app.season.farm.fields[index].name, 12)
       when = days_screen.dry_time(app, spot.hour)
       ui.label("First to dry: {name} {arm.wedge_name(spot.wedge)}, {when}", style: palette.heading)
+    } else if app.season.farm.crop_use.is_empty() {
+      ui.label("No crop use typed yet", style: palette.heading)
     }
   })
 }

@@ -1,4 +1,5 @@
 // A Session runs the view with no terminal.
+import ./cell { Cell }
 import ./plain
 import ./samples { SomeFarm, july, july_at, two_fields }
 import ./farm
@@ -234,6 +235,26 @@ test "a later first day keeps the crop use from before it" {
   expect line(screen, "Wedge that").ends_with("350-360° 70-80° 80-90°")
   expect line(screen, "It's thirsty")
     .ends_with("Tue 20 Jul 19:00 Sun 18 Jul 10:00 Thu 22 Jul 15:00")
+}
+
+test "a changed first day, and nothing else, says to check the soil and arms" {
+  reminder = "Check each field's soil and arm for the new first day."
+  expect screen_after("s{each("2027-07-04", "2027-07-14")}\r").contains(reminder)
+  expect not screen_after("s{each("2027-07-05", "2027-13-01", "{down}800")}\r").contains(reminder)
+}
+
+test "the top line says so if no crop use is typed, unless a field is thirsty" {
+  var app = App(farm.Farm { first_day: july(5) }, july_at(5, 8))
+  expect line(frame_after(edit app, "nWest\r{escape}").text(), "Water for")
+    == "Water for the Pivots No crop use typed yet"
+
+  (cell, text, expected) = each(
+    (Cell.crop_use(july(5)), "0.20", " First to dry: West 350-360°, Mon 12 Jul 12:00"),
+    (Cell.setting(0, :first_percent), "40", " First to dry: West 350-360°, now"),
+    (Cell.crop_use(july(each(1, 5, 30))), "0", ""),
+  )
+  app.season.enter(cell, text)
+  expect line(frame_after(edit app, "").text(), "Water for") == "Water for the Pivots{expected}"
 }
 
 test "the wedges screen lists each wedge's water, a day at a time" {
