@@ -150,6 +150,20 @@ test "r under a proposed shift repeats it, and doesn't clear her own" {
   expect app.season.farm.fields[1].shifts.get(july(7)) == farm.Shift { speed: 72 }
 }
 
+// Types 0 for the example's Quail Run on July 13, and repeats it on the 14th.
+fn park_quail_run(edit app: App) -> Text {
+  frame_after(edit app, "{right.repeat(3)}{down.repeat(4)}0\rr{up}").text()
+}
+
+test "no start is proposed on a day that she parked" {
+  var app = example_app()
+  _ = park_quail_run(edit app)
+  _ = frame_after(edit app, "pa")
+  for day in [13, 14] {
+    expect not app.season.farm.fields[1].is_running(july(day), each(0, 23))
+  }
+}
+
 type SomeColumn = Int where 0 <= it <= 4
 
 // The rain, the crop use or a field's shift, as the table has it.
