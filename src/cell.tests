@@ -62,6 +62,15 @@ test "any shift reads back from its text" (shift: Shift) {
   expect read_shift(shift_text(shift)) == shift
 }
 
+type SomeNumber = Int where 0 <= it <= 1000
+
+// An empty cell is filled in for her, from the day before or by a proposal.
+test "no number that's accepted leaves its cell empty" (number: SomeNumber, setting: Setting) {
+  cell = each(rain, north, Cell.crop_use(july(6)), Cell.well, Cell.setting(0, setting))
+  shown = after_typing(cell, ["{number}"]) catch _ { return }
+  expect not shown.is_empty()
+}
+
 test "what's refused changes nothing" (text: Text, setting: Setting) {
   var plan = two_fields()
   cell = each(rain, north, Cell.first_day, Cell.well, Cell.setting(0, setting))

@@ -1,4 +1,5 @@
 import ./farm { Shift }
+import ./plain
 import ./samples { SomeDay, SomeFlow, SomeInches, july, july_at, two_fields }
 
 fn first_dry_day(season: Season) -> (Size, Int)? {
@@ -125,6 +126,26 @@ test "after any steps, the farm is as she left it, and the proposal is made from
     expect (season.proposal is not none) == is_proposing
     expect season.shown()
       == if is_proposing { planner.propose(farm, next_hour).planned } else { farm }
+  }
+}
+
+test "an arm stays put on the days that she parked, whenever starts are proposed" (
+  drawn: samples.SomeFarm,
+  parked: [(SomeIndex, SomeDay); 4],
+  hour: SomeHour,
+  is_proposed_first: Bool,
+) {
+  set_time_limit(120s)
+  var season = Season(drawn.farm(), july_at(5, hour))
+  if is_proposed_first { season.propose() }
+  for (index, day) in parked { season.enter(:shift(index, july(day)), "0") }
+  season.propose()
+  season.accept_proposal()
+  for (index, day) in parked {
+    model = plain.follow(season.farm.value, season.farm.fields[index], day - 4)
+    expect model.moments[24 * (day - 5)..].all(
+      moment => moment.arm == model.moments[24 * (day - 5)].arm
+    )
   }
 }
 
