@@ -26,7 +26,8 @@
 - A setting applies to the whole table, so a new flow or acreage also changes the days that are past.
 - Changing the first day leaves each field's first soil and arm as typed, and says to check them.
 - If no crop use is typed on any day and no field goes thirsty, the top line says that none is typed.
-- An arm has at most one shift a day, in whole hours. A speed of 0 parks it.
+- An arm has at most one shift a day, in whole hours. A typed 0 is a shift that parks it all day.
+  For the soil, the well and the sheet, that's like an empty cell.
 - A wedge is thirsty when it's less full than the field's level, which starts at 50%. It's yellow
   within 10 points above that, and blue from 95%.
 - Thirst is judged as each hour ends, so a wedge that's thirsty at midnight counts for the day before.

@@ -35,7 +35,7 @@ pub fn Cell.hint(self) -> Str {
   match self {
     :rain(_) => "Inches of rain, from 0 to 99.99, such as 0.5"
     :crop_use(_) => "Inches the crop uses a day, 0 to 99.99. It holds until you type another"
-    :shift(_, _) => "Degrees a day (1 to 999), then hours if not all day: 72, 72 6-18 or 72 6-"
+    :shift(_, _) => "Degrees a day (1 to 999), then any hours: 72, 72 6-18 or 72 6-. 0 parks it"
     :first_day => "The table's first day, such as 2027-05-01, in the years 2000 to 2099"
     :well => "Gallons a minute that the well supplies, from 1 to 99999"
     :setting(_, setting) => setting.hint
@@ -127,9 +127,9 @@ fn read_hour(text: Str, if_missing: HourOfDay) -> HourOfDay {
   if text.is_blank() { if_missing } else { suitable(HourOfDay.of(read_whole(text.trim()))) }
 }
 
-// A speed of 0 parks the arm, as an empty cell does.
 fn read_shift(text: Str) -> Shift? {
-  if text.is_empty() or text == "0" { return none }
+  if text.is_empty() { return none }
+  if text == "0" { return Shift { speed: 0 } }
   (number, rest) = text.cut(' ')
   speed = suitable(Speed.of(read_whole(number)))
   hours = rest else return Shift { speed }

@@ -19,12 +19,14 @@ test "inches are read as people write them" {
 test "a shift is a speed, with or without hours" {
   expect after_typing(north, ["72"]) == "72" and after_typing(north, ["72 0-24"]) == "72"
   expect after_typing(north, ["72 6-"]) == "72 6-24" and after_typing(north, ["9 -6"]) == "9 0-6"
-  expect after_typing(north, ["72", each("", "0")]) == ""
+  expect after_typing(north, ["72", "0"]) == "0"
+    and after_typing(north, [each("72", "0"), ""]) == ""
 }
 
 test "a shift that makes no sense is refused" {
   text = each("1000", "-5", "7.5", "72 6", "72 18-6", "72 6-6", "72 6-25", "72 1-2-3", "0 1-2")
   expect after_typing(north, [text]) fails Unsuitable {}
+  expect after_typing(north, [each("0 0-24", "0 -")]) fails Unsuitable {}
 }
 
 test "settings have ranges, and can't be empty" {

@@ -138,5 +138,6 @@ fn draw_field(edit frame: Frame, app: App, column: Column, day: Int, row: Int) {
 }
 
 fn shift_label(shift: Shift) -> Text {
+  if shift.is_parked() { return "parked" }
   if shift.is_all_day() { "{shift.speed}°" } else { "{shift.speed}° {shift.from}-{shift.to}" }
 }

@@ -18,8 +18,12 @@ pub type Name = Text where not it.is_blank() and not it.chars.any(char => char.i
 
 pub type HourOfDay = Int where 0 <= it <= 24
 
-// One arm's work on one day. It runs from the start of the hour `from` to the start of `to`.
-pub data Shift { speed: Speed, from: HourOfDay = 0, to: HourOfDay = 24 } where from < to
+pub type SpeedOrZero = Int where 0 <= it <= 999
+
+// One arm's work on one day. It runs from the start of the hour `from` to the start of `to`. A
+// speed of 0 parks it, and is always for the whole day.
+pub data Shift { speed: SpeedOrZero, from: HourOfDay = 0, to: HourOfDay = 24 }
+  where from < to and (speed > 0 or to - from == 24)
 
 // The defaults are those of a quarter-section pivot on loam.
 pub data Field {
@@ -46,7 +50,9 @@ pub Farm is Json { is_saved = true }
 
 pub data Weather { date: Date, rain: Inches, crop_use: Inches }
 
-pub fn Shift.covers(self, hour: Int) -> Bool { @from <= hour < @to }
+pub fn Shift.is_parked(self) -> Bool { @speed == 0 }
+
+pub fn Shift.covers(self, hour: Int) -> Bool { not @is_parked() and @from <= hour < @to }
 
 pub fn Shift.is_all_day(self) -> Bool { @from == 0 and @to == 24 }
 
@@ -154,7 +160,7 @@ pub fn Farm.weather(self, day_count: Size) -> List<Weather> {
 }
 
 pub spec fn runs(field: Field, date: Date, hour: Int) -> Bool {
-  field.shifts.get(date) is some(shift) and shift.from <= hour and hour < shift.to
+  field.shifts.get(date) is some(shift) and shift.speed > 0 and shift.from <= hour < shift.to
 }
 
 pub spec fn gallons_a_minute(farm: Farm, date: Date, hour: Int) -> Int {

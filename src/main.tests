@@ -102,6 +102,26 @@ test "c saves the selected week's sheet, once the proposed starts are accepted" 
   expect io.read_text("home/crew-2027-07-05.txt").contains("Wed 7 Jul\n  [ ] 00:00  South  START")
 }
 
+test "parked days are saved, and stay off the sheet" {
+  run_as_written()
+  Env.arguments = ["home", "--today", "2027-07-09"]
+  Fs.files["home/farm.json"] = copy folder.file_text(samples.example()).bytes
+  to_july_13 = "\x1b[C".repeat(3) + "\x1b[B".repeat(4)
+  Stdin.after(1s, "{to_july_13}0\rrpaq")
+  expect main() == 0
+
+  Stdin.after(1s, "{to_july_13}cq")
+  expect main() == 0
+  saved = folder.load("home") else panic("the farm was saved")
+  expect saved.fields[1].shifts.get(july(each(13, 14))) == farm.Shift { speed: 0 }
+
+  week = io.read_text("home/crew-2027-07-12.txt")
+  parked_days =
+    week.cut_text("Tue 13 Jul").1?.cut_text("Thu 15 Jul").0 else panic("it has each day")
+  expect parked_days.lines()
+    .all(line => not line.contains("Quail Run") or line.contains("is thirsty"))
+}
+
 test "it says so if the sheet can't be saved" {
   run_as_written()
   Fs.free_bytes = 0

@@ -4,7 +4,7 @@
 //
 // It counts in the program's units, so its answers are exact even at a tie or at the thirsty level.
 import time { Date }
-import ./farm { Farm, Field }
+import ./farm { Farm, Field, Shift }
 
 const hundredth = 24_000_000
 
@@ -20,6 +20,12 @@ pub fn crop_use_on(plan: Farm, date: Date) -> Int {
   plan.crop_use[latest].units
 }
 
+// For the soil and the well, a parked day is like an empty cell.
+pub fn work_on(field: Field, date: Date) -> Shift? {
+  shift = try field.shifts.get(date)
+  if shift.speed == 0 { none } else { shift }
+}
+
 pub fn follow(plan: Farm, field: Field, day_count: Int) -> Model {
   capacities = field.capacities.map(inches => inches.units * hundredth)
   held = capacities.map(capacity => capacity * field.first_percent / 100)
@@ -30,7 +36,7 @@ pub fn follow(plan: Farm, field: Field, day_count: Int) -> Model {
     rain = (plan.rain.get(date)?.units else 0) * hundredth
     crop_use = crop_use_on(plan, date) * hundredth
     for hour in 0..24 {
-      if field.shifts.get(date) is some(shift) and shift.from <= hour < shift.to {
+      if work_on(field, date) is some(shift) and shift.from <= hour < shift.to {
         // An hour's gallons on one wedge, shared among the hour's steps.
         depth = field.flow * 60 * 100 * hundredth * 36 / 27_154 / field.acres / shift.speed
         for _ in 0..shift.speed {
@@ -100,7 +106,7 @@ pub fn Model.lowest_on(self, day: Int) -> Int {
 pub fn peak_draw(plan: Farm, date: Date) -> Int {
   var gallons = [0; 24]
   for field in plan.fields {
-    shift = field.shifts.get(date) else continue
+    shift = work_on(field, date) else continue
     for hour in shift.from..shift.to { gallons[hour] += field.flow }
   }
 

@@ -123,7 +123,7 @@ test "proposals fit the well, keep to the future and leave typed shifts alone" (
     for i, field in plan.fields {
       shift = field.shifts.get(date)
       if typed.fields[i].shifts.get(date) is some(hers) { expect shift == hers }
-      if shift is some(work) and work.from <= hour % 24 < work.to {
+      if plain.work_on(field, date) is some(work) and work.from <= hour % 24 < work.to {
         gallons += field.flow
         is_proposed = is_proposed or not typed.fields[i].shifts.has(date)
       }

@@ -17,6 +17,15 @@ pub type Proposal { pub readonly typed: Farm, pub readonly planned: Farm }
     every date, shift in field.shifts { @planned.fields[i].shifts.get(date) == shift }
   }
 
+  // No arm runs on a day that she parked it.
+  claim every i, field in @typed.fields {
+    every date: Date, hour: Int {
+      if field.shifts.get(date) is some(shift) and shift.speed == 0 {
+        not runs(@planned.fields[i], date, hour)
+      }
+    }
+  }
+
   // In any hour when a proposed shift runs, the well can supply every pivot that's running.
   claim every i, field in @typed.fields {
     every date: Date, hour: Int {
@@ -34,7 +43,7 @@ pub fn Proposal.new(take farm: Farm) -> Proposal {
 
 // Returns false if the field has a shift that day already, or the well has no room for this one.
 pub fn Proposal.add(edit self, index: Size, date: Date, shift: Shift) -> Bool {
-  require index < @planned.fields.size
+  require index < @planned.fields.size and not shift.is_parked()
   claim identical(@typed, old @typed)
   claim result
     == (not (old @planned).fields[index].shifts.has(date) and every hour in shift.from..shift.to {

@@ -48,6 +48,7 @@ pub data SomeField {
   capacity: SomeCapacity,
   patch: (arm.WedgeIndex, SomeCapacity),
   shifts: List<(SomeDay, farm.Shift)>,
+  parked: SomeDay?,
 }
 
 pub data SomeFarm {
@@ -72,6 +73,7 @@ fn SomeField.field(self) -> Field {
 
   field.capacities[@patch.0] = @patch.1
   for (day, shift) in @shifts { field.shifts[july(day)] = shift }
+  if @parked is some(day) { field.shifts[july(day)] = farm.Shift { speed: 0 } }
   field
 }
 

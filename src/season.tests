@@ -79,7 +79,12 @@ test "after any steps, the farm is as she left it, and the proposal is made from
         if inches is some(typed) { farm.rain[july(day)] = typed }
       }
       :shift(index, day, shift) => if index < farm.fields.size {
-        text = shift.map(typed => "{typed.speed} {typed.from}-{typed.to}") else ""
+        text = match shift {
+          some(typed) if typed.speed == 0 => "0"
+          some(typed) => "{typed.speed} {typed.from}-{typed.to}"
+          none => ""
+        }
+
         season.enter(:shift(index, july(day)), text)
         _ = farm.fields[index].shifts.swap_remove(july(day))
         if shift is some(typed) { farm.fields[index].shifts[july(day)] = typed }

@@ -46,6 +46,7 @@ fn jobs_on(plan: Farm, day: Int, is_first: Bool, is_last: Bool) -> List<Job> {
   var jobs = List<Job>()
   for index, field in plan.fields {
     shift = shift_on(plan, field, day) else continue
+    if shift.is_parked() { continue }
     overnight_speed = if shift.from == 0 and not is_first {
       farm.travel(shift_on(plan, field, day - 1), 23)
     } else {

@@ -74,6 +74,14 @@ test "a pivot is started, though its Monday was typed after Sunday's sheet went 
   expect for_week(plan, july(12)).text.contains("00:00  North  START")
 }
 
+test "on a sheet, a parked day is like an empty one" {
+  var plan = two_fields()
+  for day in [6, 8] { plan.fields[0].shifts[july(day)] = Shift { speed: 72 } }
+  without = for_week(plan, july(5))
+  plan.fields[0].shifts[july(each(5, 7, 11))] = Shift { speed: 0 }
+  expect for_week(plan, july(5)) == without
+}
+
 // A line for one pivot. `verb` is its order's first word, and a stop's `speed` is 0.
 data Order { hour: Int, index: Size, verb: Text, speed: Int, bearing: Int }
 

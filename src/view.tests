@@ -66,13 +66,13 @@ fn expected_cells(app: App, models: [plain.Model], day: Int) -> List<Text> {
   }
 
   for i, model in models {
-    if plan.fields[i].shifts.get(date) is some(shift) {
+    if plain.work_on(plan.fields[i], date) is some(shift) {
       cells.push(
         "{if app.season.farm.fields[i].shifts.has(date) { "" } else { "+" }}{shift.speed}°"
       )
       if shift.to - shift.from < 24 { cells.push("{shift.from}-{shift.to}") }
     } else {
-      cells.push("·")
+      cells.push(if plan.fields[i].shifts.has(date) { "parked" } else { "·" })
     }
 
     cells.push("{if model.dry_spot_on(day) is none { "" } else { "!" }}{model.lowest_on(day)}%")
@@ -162,6 +162,18 @@ test "no start is proposed on a day that she parked" {
   for day in [13, 14] {
     expect not app.season.farm.fields[1].is_running(july(day), each(0, 23))
   }
+}
+
+test "a parked day shows as one, and is cleared and undone like any shift" {
+  var app = example_app()
+  screen = park_quail_run(edit app)
+  expect line(screen, "Tue 13 Jul") == "Tue 13 Jul · 0.22 · 53% parked 53% · 61%"
+  expect line(screen, "Wed 14 Jul") == "Wed 14 Jul · 0.22 · !48% parked !47% · 56%"
+
+  expect line(frame_after(edit app, delete).text(), "Wed 14 Jul").contains("!48% · !47%")
+  expect line(frame_after(edit app, "u").text(), "Wed 14 Jul").contains("parked")
+  refused = frame_after(edit app, "0 6-18\r").text()
+  expect refused.contains("! Degrees a day") and line(refused, "Wed 14 Jul").contains("parked")
 }
 
 type SomeColumn = Int where 0 <= it <= 4
