@@ -44,6 +44,18 @@ test "fields that share the well take turns, the drier one first" {
   expect plan.fields[1].shifts.keys()[0] == july(5) and plan.fields[0].shifts.keys()[0] == july(10)
 }
 
+// Two fields that are full, and a well that can supply only one at a time.
+fn full_fields(crop_use: farm.Inches) -> Farm {
+  fields = ["North", "South"].map(name => Field { name, first_percent: 100 })
+  Farm { first_day: july(5), well: 500, fields, crop_use: Map.of_pairs([(july(5), crop_use)]) }
+}
+
+test "a full field is watered early if that frees the well for another" {
+  plan = planned(full_fields(0.23))
+  expect thirsty_days(plan) == 0
+  for day in 0..window_days { expect plain.peak_draw(plan, july(5 + day)) <= 500 }
+}
+
 test "a well that can't keep up is shared, and is never idle" {
   var typed = two_fields()
   typed.crop_use[july(5)] = 0.40
