@@ -112,3 +112,42 @@ pub fn peak_draw(plan: Farm, date: Date) -> Int {
 
   gallons.sorted()[23]
 }
+
+// The thirsty days of every field in the 14 from `today`, added up.
+pub fn thirsty_days(plan: Farm, today: Int) -> Int {
+  var count = 0
+  for field in plan.fields {
+    model = follow(plan, field, today + 14)
+    for day in today..today + 14 {
+      if model.lowest_on(day) < field.thirsty_below { count += 1 }
+    }
+  }
+
+  count
+}
+
+// How full the field's driest wedge is as the day begins, in millionths.
+fn driest_at_midnight(plan: Farm, field: Field, day: Int) -> Int {
+  model = follow(plan, field, day)
+  List.filled_by(36, wedge => model.share_after(24 * day - 1, wedge)).sorted()[0]
+}
+
+// The farm once its fields have taken turns, at each midnight from the hour `from` until the day
+// `end`.
+pub fn taking_turns(typed: Farm, from: Int, end: Int) -> Farm {
+  var plan = copy typed
+  for day in 0..end {
+    if 24 * day < from { continue }
+    date = plan.first_day.plus_days(day) else panic("the tests' farms are in this century")
+    order =
+      List.filled_by(plan.fields.size, i => (driest_at_midnight(plan, plan.fields[i], day), i))
+    for (_, i) in order.sorted() {
+      has_room = peak_draw(plan, date) + plan.fields[i].flow <= plan.well
+      if has_room and not plan.fields[i].shifts.has(date) {
+        plan.fields[i].shifts[date] = Shift { speed: plan.fields[i].usual_speed }
+      }
+    }
+  }
+
+  plan
+}

@@ -50,6 +50,14 @@ fn full_fields(crop_use: farm.Inches) -> Farm {
   Farm { first_day: july(5), well: 500, fields, crop_use: Map.of_pairs([(july(5), crop_use)]) }
 }
 
+test "the plain model takes turns as the grower does" {
+  plan = plain.taking_turns(full_fields(0.23), 0, 14)
+  expect plan.fields.map(field => field.shifts.keys().map(date => Int(date.day)))
+    == [[5, 6, 7, 8, 9, 15, 16, 17, 18], [10, 11, 12, 13, 14]]
+  models = plan.fields.map(field => plain.follow(plan, field, 14))
+  expect models.flat_map(model => List.filled_by(14, day => model.lowest_on(day))).min() == 54
+}
+
 test "a full field is watered early if that frees the well for another" {
   plan = planned(full_fields(0.23))
   expect thirsty_days(plan) == 0

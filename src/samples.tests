@@ -1,5 +1,6 @@
 // Farms for the tests.
 import json
+import random
 import time { Date }
 import zone { LocalTime }
 import ./arm
@@ -82,5 +83,37 @@ pub fn SomeFarm.farm(self) -> Farm {
   made.crop_use[july(5)] = @first_use
   for (day, inches) in @rain { made.rain[july(day)] = inches }
   for (day, inches) in @crop_use { made.crop_use[july(day)] = inches }
+  made
+}
+
+// A likely farm whose well barely keeps up, so that it matters how the well is shared. It's made
+// from a seed because generated numbers lean to the ends of their ranges, where that seldom does.
+pub fn tight_farm(seed: u32) -> Farm {
+  var rng = random.new(seed)
+  var made = Farm { first_day: july(5), well: 900 + rng.below(700) }
+  made.crop_use[july(5)] = farm.Hundredths.units(14 + rng.below(16))
+  if rng.below(3) == 0 {
+    made.rain[july(5 + rng.below(14))] = farm.Hundredths.units(rng.below(150))
+  }
+
+  for i in 0..2 + rng.below(3) {
+    var field = Field {
+      name: "F{i}",
+      flow: 500 + rng.below(400),
+      usual_speed: 45 + rng.below(75),
+      first_bearing: rng.below(360),
+      first_percent: 70 + rng.below(31),
+      capacities: [farm.Hundredths.units(400 + rng.below(200)); 36],
+    }
+
+    hers = [
+      farm.Shift { speed: 0 },
+      farm.Shift { speed: 72 },
+      farm.Shift { speed: 60, from: 6, to: 18 },
+    ]
+    if hers.get(rng.below(6)) is some(shift) { field.shifts[july(5 + rng.below(14))] = shift }
+    made.fields.push(field)
+  }
+
   made
 }

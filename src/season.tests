@@ -167,3 +167,28 @@ test "a proposal that's open follows an edit, a removed field and an undo" {
   expect season.farm.fields.map(field => field.name) == ["North"]
   expect not season.farm.fields[0].shifts.is_empty()
 }
+
+type EarlyDay = Int where 3 <= it <= 8
+
+// The table begins on July 5, and the days are counted from there if it's earlier than that.
+fn expect_to_match_taking_turns(typed: Farm, day: EarlyDay, hour: SomeHour) {
+  var season = Season(typed, july_at(day, hour, 30))
+  season.propose()
+  today = max(day - 5, 0)
+  turns = plain.taking_turns(typed, (day - 5) * 24 + hour + 1, today + 14)
+  expect plain.thirsty_days(season.shown(), today) <= plain.thirsty_days(turns, today)
+}
+
+test "on a tight well, a proposal has no more thirsty days than taking turns" (
+  seed: u32,
+  day: EarlyDay,
+  hour: SomeHour,
+) {
+  set_time_limit(120s)
+  expect_to_match_taking_turns(samples.tight_farm(seed), day, hour)
+}
+
+test "nor has it on any other farm" (drawn: samples.SomeFarm, day: EarlyDay, hour: SomeHour) {
+  set_time_limit(120s)
+  expect_to_match_taking_turns(drawn.farm(), day, hour)
+}
