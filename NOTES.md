@@ -41,6 +41,13 @@
 - A turn is proposed only if it lessens thirst in that time, counted as how far below their level
   the wedges are, hour by hour. Its start is the one with the least thirst until the turn is done,
   then the least lost water, and then the earliest.
+- If those turns leave a thirsty day in the 14 that begin today, taking turns is tried too. At each
+  midnight from the next whole hour on, the fields pick driest first, to a millionth, and in a tie
+  in table order. Each runs all day at its usual speed if its cell is empty and the well has room
+  all day. Shifts are then dropped, earliest first, where that adds no thirst and no thirsty day,
+  and whole turns fill the time that's left, unless they add a thirsty day. That plan is proposed
+  if it has fewer thirsty days, added up over the fields.
+- A field that wouldn't go thirsty in the 22 days that planning looks at gets no shifts.
 - While proposals are shown, the colors include them, and they're worked out again at each change
   and each hour. They aren't saved, and no sheet is made, until they're accepted or dropped.
 - A proposed shift that's repeated with `r`, or opened and kept with Enter, counts as typed there.

@@ -87,6 +87,11 @@ pub spec fn is_thirsty_day(plan: Farm, field: Field, day: Int) -> Bool {
   any hour in 24 * day..24 * day + 24 { ends_thirsty(plan, field, hour) }
 }
 
+// The thirsty days of every field in the days `from..to`, added up.
+pub spec fn thirsty_days(plan: Farm, from: Int, to: Int) -> Int {
+  plan.fields.sum(field => range_list(from, to).count(day => is_thirsty_day(plan, field, day)))
+}
+
 // How full the wedge is as this hour begins.
 pub spec fn millionths_at(plan: Farm, field: Field, wedge: WedgeIndex, hour: Int) -> Int {
   held_at(plan, field, wedge, hour) * 1_000_000 / capacity(field, wedge)

@@ -5,12 +5,16 @@
 // thirst until the turn is done, then the one that loses the least water, and then the earliest,
 // which leaves the well free for the others.
 //
+// That never waters a field early for another's sake. So if it leaves a thirsty day, it's weighed
+// against plans that are made from taking turns, and the one with the fewest such days is proposed.
+//
 // Hours here are counted from the midnight before the first hour that may be planned.
 import ./arm { steps_per_turn, steps_per_wedge }
 import ./farm { Farm, Field, Shift, Weather }
 import ./forecast { Forecast }
 import ./ledger
 import ./proposal { Proposal }
+import ./rota
 import ./soil { Circle, Hour }
 
 // Starts are proposed for this many days.
@@ -40,10 +44,40 @@ data Harm { thirst: Int = 0, lost: Int = 0 }
 // `thirst` is the thirst until the turn is done, and `harm` is for the whole window.
 data Trial { turn: List<Int>, thirst: Int, harm: Harm }
 
-// `from` counts from the start of the farm's first day, and no shift is proposed before it.
-pub fn propose(farm: Farm, from: Int) -> Proposal {
+// The day `today` and the hour `from` count from the start of the farm's first day. No shift is
+// proposed before `from`, which is today or at the midnight that ends it.
+pub fn propose(farm: Farm, today: Size, from: Int) -> Proposal {
   claim identical(result.typed, farm)
 
+  // It never leaves more thirsty days than taking turns would.
+  claim if rota.take_turns(farm, from, today + start_days) returns turns {
+    ledger.thirsty_days(result.planned, today, today + start_days)
+      <= ledger.thirsty_days(turns.planned, today, today + start_days)
+  }
+
+  booked = book_turns(Proposal(farm), from)
+  if count_thirsty(booked.planned, today) == 0 { return booked }
+
+  turns = rota.take_turns(farm, from, today + start_days)
+  needed = rota.without_waste(turns, today, today + start_days, from / 24 + window_days)
+
+  // In a tie the earlier plan wins, so `turns`, which may pump for nothing, only sets the limit.
+  plans = [booked, book_turns(needed, from), needed, turns]
+  plans.min_by(plan => count_thirsty(plan.planned, today)) else panic("there are four plans")
+}
+
+fn count_thirsty(plan: Farm, today: Size) -> Int {
+  claim result == ledger.thirsty_days(plan, today, today + start_days)
+
+  outlook = Forecast(plan, today + start_days)
+  outlook.tracks.sum(track => track.days[today..].count(day => day.is_thirsty()))
+}
+
+// Adds whole turns to the shifts that `base` has.
+fn book_turns(base: Proposal, from: Int) -> Proposal {
+  claim identical(result.typed, base.typed)
+
+  farm = base.planned
   outlook = Forecast(farm, from / 24 + window_days)
   weather = outlook.weather[from / 24..]
   var spare =
@@ -52,7 +86,7 @@ pub fn propose(farm: Farm, from: Int) -> Proposal {
   for edit plot in plots { plot.deadline = plot.find_deadline() }
   while most_urgent(plots) is some(index) { plots[index].book_next_turn(edit spare) }
 
-  var proposal = Proposal(farm)
+  var proposal = copy base
   for index, plot in plots {
     for hours in plot.booked.chunks_by(hour => hour / 24) {
       shift = Shift {

@@ -1,7 +1,7 @@
 import ./plain
 import ./samples { SomeFarm, july, two_fields }
 
-fn planned(typed: Farm, from: Int = 0) -> Farm { propose(typed, from).planned }
+fn planned(typed: Farm, from: Int = 0) -> Farm { propose(typed, from / 24, from).planned }
 
 // Over the days that starts are proposed for.
 fn thirsty_days(plan: Farm) -> Int {
@@ -62,6 +62,32 @@ test "a full field is watered early if that frees the well for another" {
   plan = planned(full_fields(0.23))
   expect thirsty_days(plan) == 0
   for day in 0..window_days { expect plain.peak_draw(plan, july(5 + day)) <= 500 }
+}
+
+test "full fields that won't go thirsty don't take turns" {
+  expect planned(full_fields(0.05)) == full_fields(0.05)
+}
+
+// It's the driest, so it takes the well whenever the fields take turns.
+test "a field that won't go thirsty gets no shifts, however the others share the well" (seed: u32) {
+  set_time_limit(120s)
+  var typed = samples.tight_farm(seed)
+  typed.fields.push(Field { name: "Deep", first_percent: 65, capacities: [99; 36] })
+  expect planned(typed).fields.last() == typed.fields.last()
+}
+
+test "whole turns are kept unless another plan has fewer thirsty days" (seed: u32) {
+  set_time_limit(120s)
+  typed = samples.tight_farm(seed)
+  (plan, booked) = (planned(typed), book_turns(Proposal(typed), 0).planned)
+  expect plan == booked or plain.thirsty_days(plan, 0) < plain.thirsty_days(booked, 0)
+}
+
+test "the hours that taking turns leaves idle are used" {
+  var typed = full_fields(0.23)
+  typed.fields[0].first_percent = 90
+  plan = planned(typed, 9)
+  expect plan != book_turns(Proposal(typed), 9).planned and plan.peak_draw(july(5)) == 500
 }
 
 test "a well that can't keep up is shared, and is never idle" {

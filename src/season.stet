@@ -32,7 +32,10 @@ pub type Season {
   // The proposal is the one for the farm as it is now, from the next whole hour.
   claim if @proposal is some(open) { identical(open.typed, @farm.value) }
   claim if @proposal is some(open) {
-    identical(open.value, planner.propose(@farm.value, next_hour_of(@farm.value, @now)))
+    identical(
+      open.value,
+      planner.propose(@farm.value, today_of(@farm.value, @now), next_hour_of(@farm.value, @now)),
+    )
   }
 
   // The forecast and the dry spots are those of the farm that's shown.
@@ -79,6 +82,8 @@ fn this_hour_of(farm: Farm, now: LocalTime) -> Int {
   max(farm.day_of(now.date) * 24 + now.time.hour, 0)
 }
 
+fn today_of(farm: Farm, now: LocalTime) -> Size { this_hour_of(farm, now) / 24 }
+
 // The first whole hour that hasn't begun.
 fn next_hour_of(farm: Farm, now: LocalTime) -> Int {
   max(farm.day_of(now.date) * 24 + now.time.ms_since_midnight().ceil_div(3_600_000), 0)
@@ -103,14 +108,14 @@ fn work_out(
   claim (result.0 is not none) == is_proposing
   claim if result.0 is some(open) {
     identical(open.typed, farm)
-      and identical(open.value, planner.propose(farm, next_hour_of(farm, now)))
+      and identical(open.value, planner.propose(farm, today_of(farm, now), next_hour_of(farm, now)))
   }
 
   claim result.1.follows(with_proposal(farm, result.0))
   claim are_dry_spots(result.2, with_proposal(farm, result.0), this_hour_of(farm, now))
 
   proposal: Frozen<Proposal>? = if is_proposing {
-    Frozen.of(planner.propose(farm, next_hour_of(farm, now)))
+    Frozen.of(planner.propose(farm, today_of(farm, now), next_hour_of(farm, now)))
   } else {
     none
   }

@@ -130,7 +130,11 @@ test "after any steps, the farm is as she left it, and the proposal is made from
     expect season.farm.value == farm and (season.revision != revision) == (farm != before)
     expect (season.proposal is not none) == is_proposing
     expect season.shown()
-      == if is_proposing { planner.propose(farm, next_hour).planned } else { farm }
+      == if is_proposing {
+        planner.propose(farm, (next_hour - 1) / 24, next_hour).planned
+      } else {
+        farm
+      }
   }
 }
 

@@ -1,0 +1,49 @@
+import ./plain
+import ./samples { SomeFarm, july, two_fields }
+
+type SomeHour = Int where 0 <= it < 72
+
+fn days_run(turns: Proposal) -> List<List<Int>> {
+  turns.planned.fields.map(field => field.shifts.keys().map(date => Int(date.day)))
+}
+
+test "fields take turns as they do in the plain model" (
+  drawn: SomeFarm,
+  seed: u32,
+  from: SomeHour,
+) {
+  set_time_limit(120s)
+  typed = each(drawn.farm(), samples.tight_farm(seed))
+  expect take_turns(typed, from, 14).planned == plain.taking_turns(typed, from, 14)
+}
+
+test "the driest picks first, from the next midnight, and needs the well all day" {
+  var typed = two_fields()
+  typed.fields[1].shifts[july(7)] = Shift { speed: 0 }
+  typed.fields[0].shifts[july(8)] = Shift { speed: 72, from: 23 }
+  expect days_run(take_turns(typed, 1, 5)) == [[8, 7], [7, 6, 9]]
+}
+
+test "shifts on full soil are left out, and so are all of a field's if it won't go thirsty" {
+  var typed = Farm { ..two_fields(), well: 2000 }
+  typed.fields[0].first_percent = 100
+  typed.fields[0].flow = 1000
+  typed.fields[1].thirsty_below = 0
+  turns = take_turns(typed, 0, 14)
+  expect days_run(turns).map(days => days.size) == [14, 14]
+
+  // North's last wedge is thirsty from noon on the 17th, and the arm takes five days to get there.
+  expect days_run(without_waste(turns, 0, 14, 14)) == [[12, 13, 14, 15, 16], []]
+}
+
+test "leaving out waste makes no field thirstier" (drawn: SomeFarm, seed: u32, from: SomeHour) {
+  set_time_limit(120s)
+  today = from / 24
+  turns = take_turns(each(drawn.farm(), samples.tight_farm(seed)), from, today + 14)
+  (all, fewer) = (turns.planned, without_waste(turns, today, today + 14, today + 22).planned)
+  expect plain.thirsty_days(fewer, today) <= plain.thirsty_days(all, today)
+  for i, field in all.fields {
+    expect plain.follow(fewer, fewer.fields[i], today + 22).thirst()
+      <= plain.follow(all, field, today + 22).thirst()
+  }
+}
