@@ -9,6 +9,7 @@ const up = "\x1b[A"
 const down = "\x1b[B"
 const right = "\x1b[C"
 const delete = "\x1b[3~"
+const backspace = "\x7f"
 const escape = "\x1b"
 
 fn sample_app() -> App { App(two_fields(), july_at(5, 8, 30)) }
@@ -229,6 +230,25 @@ test "a new farm opens on the setup, where a field is added" {
   screen = frame_after(edit app, "{down}800\rnQuail Run\r130\r{escape}").text()
   expect screen.contains("Quail Run") and line(screen, "Mon 5 Jul").ends_with("80%")
   expect app.season.farm.well == 800 and app.season.farm.fields[0].acres == 130
+}
+
+test "a name that another field has is refused, whatever its case" {
+  var app = example_app()
+  screen = frame_after(edit app, "s{down}{down}{right}\r{backspace.repeat(9)}home place\r").text()
+  expect screen.contains("! Another field has that name.")
+  expect app.season.farm.value == samples.example()
+}
+
+test "a saved farm's fields with one name get no sheet until one is renamed" {
+  var saved = samples.example()
+  saved.fields[1].name = "Home Place"
+  var app = App(saved, july_at(9, 0))
+  screen = frame_after(edit app, "1\rc").text()
+  expect app.sheet_to_save is none and line(screen, "!").contains(`"Home Place"`)
+  expect app.season.farm.rain.has(july(9))
+
+  _ = frame_after(edit app, "s{down}{down}\r 2\r{escape}c")
+  expect app.sheet_to_save is some(week) and week.text.contains("Home Place 2")
 }
 
 test "a removed field comes back with its shifts" {
