@@ -1,6 +1,7 @@
 // All that the grower types: her well, her fields and the table of days.
 import json { Json }
 import time { Date }
+import unicode
 import ./arm { Travel, wedge_count }
 import ./soil { Percent }
 
@@ -69,6 +70,16 @@ pub fn Field.is_running(self, date: Date, hour: Int) -> Bool {
 pub fn Field.capacity_range(self) -> (Capacity, Capacity) {
   sorted = @capacities.sorted()
   (sorted[0], sorted[wedge_count - 1])
+}
+
+// Whether no two fields have the same name, ignoring case. A farm that was saved by an earlier
+// version may not be like this.
+pub spec fn names_differ(farm: Farm) -> Bool {
+  every i, field in farm.fields {
+    every j, other in farm.fields {
+      i == j or unicode.name_key(field.name) != unicode.name_key(other.name)
+    }
+  }
 }
 
 // Days are numbered from 0, which is the first day.

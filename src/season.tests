@@ -196,3 +196,48 @@ test "nor has it on any other farm" (drawn: samples.SomeFarm, day: EarlyDay, hou
   set_time_limit(120s)
   expect_to_match_taking_turns(drawn.farm(), day, hour)
 }
+
+type Naming = add | rename(SomeIndex, SomeName) | remove(SomeIndex) | undo
+type Namings = List<Naming> where it.size <= 12
+
+// Names in one group are the same but for case, spaces at the ends or how an accent was typed.
+const name_groups = [
+  ["North", "north", " NORTH "],
+  ["Field 1", "field 1", "FIELD 1"],
+  ["Field 2", "field 2", "FIELD 2"],
+  ["Peña", "PEÑA", "Pen\u{303}a"],
+]
+
+type SomeGroup = Int where 0 <= it < 4
+type SomeName = (SomeGroup, SomeIndex)
+
+fn is_in_group(name: Str, group: SomeGroup) -> Bool {
+  name_groups[group].any(other => other.trim() == name)
+}
+
+test "no steps give two fields one name, and a name is refused only if another has it" (
+  steps: Namings,
+) {
+  var season = Season(two_fields(), july_at(5, 8))
+
+  // It begins with a name that `add` might choose too.
+  for step in [Naming.rename(1, (1, each(0..3)))] + steps {
+    fields = copy season.farm.fields
+    match step {
+      :add => season.add_field()
+      :rename(index, (group, spelling)) => if index < fields.size {
+        name = name_groups[group][spelling]
+        holder = fields.find_where(field => is_in_group(field.name, group))
+        season.enter(:setting(index, :label), name) catch _ {}
+        expect season.farm.fields[index].name
+          == if holder is none or holder == index { name.trim() } else { fields[index].name }
+      }
+      :remove(index) => if index < fields.size { season.remove_field(index) }
+      :undo => _ = season.undo()
+    }
+
+    for group in 0..4 {
+      expect season.farm.fields.count(field => is_in_group(field.name, group)) <= 1
+    }
+  }
+}

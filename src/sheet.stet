@@ -17,6 +17,9 @@ data Job { hour: Int, action: Action, index: Size, speed: farm.Speed }
 // Another week's shifts may change between its sheet and this one, so each sheet starts and stops
 // its own pivots.
 pub fn for_week(plan: Farm, date: Date) -> Sheet {
+  // No sheet gives two fields the same name, and nothing else stops one from being made.
+  claim succeeds == farm.names_differ(plan)
+
   monday = date.monday()
   first = plan.day_of(monday)
   outlook = Forecast(plan, first + 8)
