@@ -56,6 +56,8 @@
   the next.
 - Rain and shifts before the table's first day are kept, but don't count. A crop use from before it
   holds until the next one.
+- A name that another field has is refused, ignoring case and how an accent was typed. A saved farm
+  with such names opens and can be edited, but gets no sheet until they differ.
 - Numbers have wide ranges, to catch slips, and the line under the table gives each cell's.
 - Undo reaches back to when the program was opened.
 - Only one copy of the program can have a farm open. A damaged farm.json is refused and left alone.

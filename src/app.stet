@@ -2,7 +2,7 @@
 import time { Date }
 import zone { LocalTime }
 import ./arm { WedgeIndex, wedge_count }
-import ./cell { Cell, Setting }
+import ./cell { Cell, NameTaken, Setting, Unsuitable }
 import ./farm { Farm }
 import ./season { Season }
 import ./sheet { Sheet }
@@ -110,8 +110,12 @@ pub fn App.go_to_today(edit self) {
 // Returns false if the text doesn't suit the selected cell.
 pub fn App.enter(edit self, text: Str) -> Bool {
   (cell, first_day) = (@cell(), @season.farm.first_day)
-  @season.enter(cell, text) catch _ {
-    @notice = :problem(cell.hint())
+  @season.enter(cell, text) catch e {
+    @notice = :problem(match e {
+      Unsuitable(_) => cell.hint()
+      NameTaken(_) => "Another field has that name."
+    })
+
     return false
   }
 
@@ -188,7 +192,12 @@ pub fn App.accept_proposal(edit self) {
 pub fn App.make_sheet(edit self) {
   if @season.proposal is not none {
     @notice = :problem("Accept or drop the proposed starts before you make the sheet.")
-  } else {
-    @sheet_to_save = sheet.for_week(@season.farm.value, @date)
+    return
+  }
+
+  @sheet_to_save = sheet.for_week(@season.farm.value, @date) catch clash {
+    @notice =
+      :problem("More than one field is named \"{clash.name}\". Rename one to make the sheet.")
+    return
   }
 }

@@ -31,6 +31,9 @@ pub type Cell =
 // What was typed doesn't suit the cell. Its hint says what would.
 pub data Unsuitable {}
 
+// The name that was typed is another field's.
+pub data NameTaken {}
+
 pub fn Cell.hint(self) -> Str {
   match self {
     :rain(_) => "Inches of rain, from 0 to 99.99, such as 0.5"
@@ -86,6 +89,7 @@ pub fn Cell.enter(self, edit farm: Farm, typed: Str) {
     :shift(index, date) => put(edit farm.fields[index].shifts, date, read_shift(text))
     :first_day => farm.first_day = suitable(FirstDay.of(suitable(Date.parse(text))))
     :well => farm.well = suitable(Flow.of(read_whole(text)))
+    :setting(index, :label) if farm.is_name_taken(text, index) => fail NameTaken {}
     :setting(index, setting) => setting.enter(edit farm.fields[index], text)
     :capacity(index, wedge) => farm.fields[index].capacities[wedge] = read_capacity(text)
   }

@@ -82,6 +82,20 @@ pub spec fn names_differ(farm: Farm) -> Bool {
   }
 }
 
+// Whether a field at any other position has this name, ignoring case.
+pub fn Farm.is_name_taken(self, name: Str, own_index: Size) -> Bool {
+  claim result == any i, field in @fields {
+    i != own_index and unicode.name_key(field.name) == unicode.name_key(name)
+  }
+
+  key = unicode.name_key(name)
+  for i, field in @fields {
+    if i != own_index and unicode.name_key(field.name) == key { return true }
+  }
+
+  false
+}
+
 // Days are numbered from 0, which is the first day.
 pub fn Farm.date_of(self, day: Int) -> Date {
   claim result == calendar_date(self, day)

@@ -122,6 +122,17 @@ test "parked days are saved, and stay off the sheet" {
     .all(line => not line.contains("Quail Run") or line.contains("is thirsty"))
 }
 
+test "a saved farm whose fields share a name opens, but has no sheet until one is renamed" {
+  run_as_written()
+  Env.arguments = ["home", "--today", "2027-07-07"]
+  Fs.files["home/farm.json"] = copy folder.file_text(two_fields()).replace("South", "NORTH").bytes
+  Stdin.after(1s, "cq")
+  expect main() == 0 and not Fs.files.has("home/crew-2027-07-05.txt")
+
+  Stdin.after(1s, "s\x1b[B\x1b[B1\rscq")
+  expect main() == 0 and Fs.files.has("home/crew-2027-07-05.txt")
+}
+
 test "it says so if the sheet can't be saved" {
   run_as_written()
   Fs.free_bytes = 0

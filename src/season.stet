@@ -172,7 +172,7 @@ pub fn Season.enter(edit self, cell: Cell, text: Str) {
 
 pub fn Season.add_field(edit self) {
   var farm = copy @farm.value, number = 1
-  while farm.fields.any(field => field.name == "Field {number}") { number += 1 }
+  while farm.is_name_taken("Field {number}", farm.fields.size) { number += 1 }
   farm.fields.push(Field { name: "Field {number}" })
   @replace_farm(farm)
 }

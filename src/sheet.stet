@@ -7,6 +7,9 @@ import ./wording
 
 pub data Sheet { monday: Date, text: Text }
 
+// More than one field has this name, so the crew couldn't tell which a job is for.
+pub data SharedName { name: Text }
+
 // Within an hour, jobs are listed in this order, so that the well is freed before it's needed.
 type Action = stop | keep_running | change_speed | start
 
@@ -19,6 +22,10 @@ data Job { hour: Int, action: Action, index: Size, speed: farm.Speed }
 pub fn for_week(plan: Farm, date: Date) -> Sheet {
   // No sheet gives two fields the same name, and nothing else stops one from being made.
   claim succeeds == farm.names_differ(plan)
+
+  for index, field in plan.fields {
+    if plan.is_name_taken(field.name, index) { fail SharedName { name: field.name } }
+  }
 
   monday = date.monday()
   first = plan.day_of(monday)

@@ -239,6 +239,12 @@ test "a name that another field has is refused, whatever its case" {
   expect app.season.farm.value == samples.example()
 }
 
+test "a field's own name can change its case" {
+  var app = example_app()
+  _ = frame_after(edit app, "s{down}{down}\r{backspace.repeat(10)}HOME PLACE\r")
+  expect app.season.farm.fields[0].name == "HOME PLACE"
+}
+
 test "a saved farm's fields with one name get no sheet until one is renamed" {
   var saved = samples.example()
   saved.fields[1].name = "Home Place"
