@@ -257,6 +257,18 @@ test "a saved farm's fields with one name get no sheet until one is renamed" {
   expect app.sheet_to_save is some(week) and week.text.contains("Home Place 2")
 }
 
+test "long names keep their ends on the screen, and are whole on the sheet" {
+  var app = example_app()
+  for i in 0..3 {
+    app.season.enter(:setting(i, :label), "Johnson Farm Pivot {i + 1}")
+  }
+
+  screen = frame_after(edit app, each("c", "cs")).text()
+  expect screen.contains("Johnson Fa…vot 1 Johnson Fa…vot 2 Johnson Fa…vot 3")
+  expect screen.contains("First to dry: Johnso…vot 2 190-200°")
+  expect app.sheet_to_save is some(week) and week.text.contains("Johnson Farm Pivot 1  STOP")
+}
+
 test "a removed field comes back with its shifts" {
   var app = sample_app()
   expect not frame_after(edit app, "{right}{right}72\rs{down}{down}xy{down}")
