@@ -269,6 +269,30 @@ test "long names keep their ends on the screen, and are whole on the sheet" {
   expect app.sheet_to_save is some(week) and week.text.contains("Johnson Farm Pivot 1  STOP")
 }
 
+type SomeLetter = Int where 0 <= it < 4
+type NameLength = Int where 0 <= it <= 100
+
+// Narrow, wide, accented and joined characters, none of which the screens use otherwise.
+const letters = ["ж", "田", "q\u{303}", "👨\u{200d}👩\u{200d}👧"]
+
+// Each line that has a name's first character must have its last five too.
+test "wherever a name is shown, its last five characters are" (
+  filler: SomeLetter,
+  length: NameLength,
+  ending: [SomeLetter; 4],
+) {
+  set_time_limit(120s)
+  tail = "{ending.map(i => letters[i]).join("")}ω"
+  name = "Ж{letters[filler].repeat(length)}{tail}"
+  var saved = farm.Farm { ..two_fields(), well: 499 }
+  for edit field in saved.fields { field.name = name }
+  var app = App(saved, july_at(5, 8))
+  keys = each("", "p", "c", "s", "{right}{right}w", "s{down}{down}x", "s{down}{down}xy")
+  for text in frame_after(edit app, keys).text().lines() {
+    expect text.count("Ж") == text.count(tail)
+  }
+}
+
 test "a removed field comes back with its shifts" {
   var app = sample_app()
   expect not frame_after(edit app, "{right}{right}72\rs{down}{down}xy{down}")
