@@ -58,6 +58,8 @@
   holds until the next one.
 - A name that another field has is refused, ignoring case and how an accent was typed. A saved farm
   with such names opens and can be edited, but gets no sheet until they differ.
+- A name that's too wide loses its middle, and keeps its last five characters. It has 12 columns on
+  the top line, 16 in the table and the setup, and 36 elsewhere. The sheet has it whole.
 - Numbers have wide ranges, to catch slips, and the line under the table gives each cell's.
 - Undo reaches back to when the program was opened.
 - Only one copy of the program can have a farm open. A damaged farm.json is refused and left alone.

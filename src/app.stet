@@ -6,6 +6,7 @@ import ./cell { Cell, NameTaken, Setting, Unsuitable }
 import ./farm { Farm }
 import ./season { Season }
 import ./sheet { Sheet }
+import ./wording
 
 // The table's columns are rain, crop use, and then one for each field.
 const weather_columns = 2
@@ -174,7 +175,8 @@ pub fn App.ask_to_remove_field(edit self) {
 
 pub fn App.remove_field(edit self) {
   index = @removing.take() else return
-  @notice = :done("Removed {@season.farm.fields[index].name}. Press u to bring it back.")
+  name = wording.name(@season.farm.fields[index].name)
+  @notice = :done("Removed {name}. Press u to bring it back.")
   @season.remove_field(index)
   @keep_cursor_in_table()
 }
@@ -196,8 +198,8 @@ pub fn App.make_sheet(edit self) {
   }
 
   @sheet_to_save = sheet.for_week(@season.farm.value, @date) catch clash {
-    @notice =
-      :problem("More than one field is named \"{clash.name}\". Rename one to make the sheet.")
+    name = wording.name(clash.name)
+    @notice = :problem("More than one field is named \"{name}\". Rename one to make the sheet.")
     return
   }
 }

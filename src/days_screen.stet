@@ -50,7 +50,7 @@ fn draw_outlook(edit frame: Frame, app: App, shown: [Column], top: Int) {
   frame.put(1, top + 1, "Wedge that dries out first", muted)
   frame.put(1, top + 2, "It's thirsty from", muted)
   for column in shown {
-    name = tui.truncate(farm.fields[column.index].name, columns.width)
+    name = wording.shorten(farm.fields[column.index].name, columns.width)
     frame.put(column.at, top, name, heading)
     spot = app.season.dry_spots[column.index] else {
       frame.put(column.at, top + 1, "none in {season.outlook_days} days", muted)

@@ -3,6 +3,7 @@ import extra/tui { Frame, Style }
 import ./app { App }
 import ./cell { Cell, Setting }
 import ./columns
+import ./wording
 
 const values_at = 30
 const fields_top = 4
@@ -27,7 +28,7 @@ pub fn draw(edit frame: Frame, app: App) {
 }
 
 fn draw_cell(edit frame: Frame, app: App, shown: Cell, at: Int, row: Int) {
-  text = tui.truncate(shown.text(app.season.farm.value), columns.width)
+  text = wording.shorten(shown.text(app.season.farm.value), columns.width)
   padding = " ".repeat(columns.width - tui.display_width(text))
   frame.put(at, row, "{text}{padding}", Style { reverse: app.cell() == shown })
 }

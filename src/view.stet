@@ -9,6 +9,7 @@ import ./proposal { Proposal }
 import ./season { Season }
 import ./setup_screen
 import ./wedges_screen
+import ./wording
 import ./arm
 
 // This runs again after every key or timer, so the state changes only inside handlers.
@@ -46,7 +47,7 @@ fn title_line(app: App) {
     ui.label("Water for the Pivots", style: palette.heading)
     ui.spacer()
     if app.season.first_to_dry() is some((index, spot)) {
-      name = tui.truncate(app.season.farm.fields[index].name, 12)
+      name = wording.shorten(app.season.farm.fields[index].name, 12)
       when = days_screen.dry_time(app, spot.hour)
       ui.label("First to dry: {name} {arm.wedge_name(spot.wedge)}, {when}", style: palette.heading)
     } else if app.season.farm.crop_use.is_empty() {
@@ -61,7 +62,7 @@ fn proposal_summary(season: Season, open: Proposal) -> Text {
     "{if thirsty == 0 { "none" } else { "{thirsty}" }} of the next {planner.start_days} days"
   verb = if thirsty == 1 { "is" } else { "are" }
   if open.typed.fields.first_where(field => field.flow > open.typed.well) is some(field) {
-    return "{field.name} draws more than the well supplies, so it gets no proposed starts."
+    return "{wording.name(field.name)} draws more than the well supplies, so it gets no proposed starts."
   }
 
   if open.is_empty() {
@@ -93,7 +94,8 @@ fn draft_line(edit app: App) {
 }
 
 fn removal_dialog(edit app: App, index: Size) {
-  ui.dialog("remove", "Remove {app.season.farm.fields[index].name} and all its shifts?", () => {
+  name = wording.name(app.season.farm.fields[index].name)
+  ui.dialog("remove", "Remove {name} and all its shifts?", () => {
     if ui.is_pressed(:char('y')) { app.remove_field() }
     if ui.is_pressed(:escape) or ui.is_pressed(:char('n')) { app.removing = none }
     help_line([("y", "remove it"), ("Esc", "keep it")])

@@ -3,7 +3,6 @@ import ./cell { Cell }
 import ./plain
 import ./samples { SomeFarm, july, july_at, two_fields }
 import ./farm
-import ./wording
 
 const up = "\x1b[A"
 const down = "\x1b[B"

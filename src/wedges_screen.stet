@@ -13,7 +13,7 @@ const list_width = 42
 pub fn draw(edit frame: Frame, app: App) {
   index = app.field() else panic("this screen opens only on a field")
   circle = app.season.forecast.tracks[index].days[app.day()].end
-  name = app.season.farm.fields[index].name
+  name = wording.name(app.season.farm.fields[index].name)
   title = "{name} at the end of {wording.day(app.date)}, arm at {arm.degrees(circle.arm)}°"
   frame.put(1, 1, title, palette.heading)
 

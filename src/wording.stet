@@ -1,6 +1,8 @@
-// How dates and hours are written, on the screen and on paper.
+// How dates, hours and names are written, on the screen and on paper.
 import time { Date }
+import unicode
 import zone
+import extra/tui
 import ./farm { Farm }
 
 pub fn day(date: Date) -> Text { zone.format("%a %-d %b", date.start_of_day()) }
@@ -14,3 +16,21 @@ pub fn clock(hour: Int) -> Text { "{hour.zero_pad(2)}:00" }
 pub fn day_and_hour(farm: Farm, hour: Int) -> Text {
   "{day(farm.date_of(hour / 24))} {clock(hour % 24)}"
 }
+
+// Names often differ only in a number at the end, so a shortened one keeps this many characters.
+const kept_at_end = 5
+
+// Cuts the middle out of a text that's wider than this many columns.
+pub fn shorten(text: Str, width: Size) -> Text {
+  if tui.display_width(text) <= width { return text }
+  var end = unicode.graphemes(text).list().last_items(kept_at_end).map(letter => Text(letter))
+
+  // In some scripts a character takes several columns, so even those may not fit beside the "…".
+  while not end.is_empty() and tui.display_width(end.join("")) >= width { _ = end.remove(0) }
+  tail = end.join("")
+  tui.truncate(text[..text.size - tail.size], width - tui.display_width(tail)) + tail
+}
+
+// A field's name for a title or a message, short enough that no edge of the screen or of a dialog
+// cuts off its end.
+pub fn name(whole: Str) -> Text { shorten(whole, 36) }
