@@ -3,6 +3,9 @@
 ## Open questions
 - **Which 14 days count if the table's first day is still to come?** Here they're the table's first
   14, as in the line that sums up a proposal, and not the 14 from today.
+- **Should fewer thirsty days in those 14 win over thirst after them?** They do here, since taking
+  turns has to be matched. Rarely, a proposal moves an arm so that a later typed shift misses a sandy
+  wedge, and that field is thirstier in total than with no proposal.
 
 ## Rules that must always hold
 1. A wedge gets irrigation only while the arm passes over it.
@@ -38,9 +41,9 @@
   earliest. It pauses while the well is taken and on days that have a typed shift for that field. It
   ends early after a day of rain, if it lessens thirst without the rest. It also ends 21 days after
   the day that planning starts.
-- A turn is proposed only if it lessens thirst in that time, counted as how far below their level
-  the wedges are, hour by hour. Its start is the one with the least thirst until the turn is done,
-  then the least lost water, and then the earliest.
+- A whole turn is proposed only if it lessens thirst in that time, counted as how far below their
+  level the wedges are, hour by hour. Its start is the one with the least thirst until the turn is
+  done, then the least lost water, and then the earliest.
 - If those turns leave a thirsty day in the 14 that begin today, taking turns is tried too. At each
   midnight from the next whole hour on, the fields pick driest first, to a millionth, and in a tie
   in table order. Each runs all day at its usual speed if its cell is empty and the well has room

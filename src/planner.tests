@@ -200,17 +200,54 @@ test "where the pivots and the well can keep up, nothing goes thirsty" (
   expect thirsty_days(planned(typed)) == 0
 }
 
-// Any field that's given a shift has to be less thirsty for it.
+fn thirsty_days_of(plan: Farm, index: Size) -> Int {
+  plain.thirsty_days(Farm { ..plan, fields: [plan.fields[index]] }, 0)
+}
+
+// Any field that's given a shift has to be less thirsty for it. In a plan that's made from taking
+// turns, it may have fewer thirsty days instead.
 fn expect_starts_to_help(typed: Farm) {
-  plan = planned(typed)
+  (plan, booked) = (planned(typed), book_turns(Proposal(typed), 0).planned)
   for i, field in typed.fields {
-    if plan.fields[i] != field { expect thirst(plan, i) < thirst(typed, i) }
+    if booked.fields[i] != field { expect thirst(booked, i) < thirst(typed, i) }
+    if plan != booked and plan.fields[i] != field {
+      expect thirst(plan, i) < thirst(typed, i)
+        or thirsty_days_of(plan, i) < thirsty_days_of(typed, i)
+    }
   }
 }
 
-test "proposed shifts always lessen their field's thirst" (drawn: SomeFarm) {
+test "proposed shifts always lessen their field's thirst, or its thirsty days" (drawn: SomeFarm) {
   set_time_limit(120s)
   expect_starts_to_help(drawn.farm())
+}
+
+// South's typed shift on the 20th no longer passes over its sandy wedge, once its arm has moved.
+test "matching taking turns comes before a field's total thirst" {
+  var typed = Farm {
+    first_day: july(5),
+    well: 1077,
+    fields: [
+      Field { name: "North", flow: 596, usual_speed: 93, first_bearing: 67, first_percent: 73 },
+      Field { name: "South", flow: 621, usual_speed: 46, first_bearing: 330, first_percent: 95 },
+      Field { name: "East", flow: 694, usual_speed: 71, first_bearing: 213, first_percent: 99 },
+    ],
+  }
+
+  typed.crop_use[july(5)] = 0.11
+  typed.fields[0].capacities = [4.67; 36]
+  typed.fields[1].capacities = [5.58; 36]
+  typed.fields[2].capacities = [4.13; 36]
+  typed.fields[0].capacities[1] = 1.01
+  typed.fields[1].capacities[34] = 1.59
+  typed.fields[0].shifts[july(13)] = Shift { speed: 60, from: 6, to: 18 }
+  typed.fields[1].shifts[july(20)] = Shift { speed: 39 }
+  typed.fields[2].shifts[july(12)] = Shift { speed: 72 }
+
+  plan = planned(typed)
+  expect thirsty_days(plan) == thirsty_days(plain.taking_turns(typed, 0, 14))
+  expect thirst(plan, 1) > thirst(typed, 1)
+  expect_starts_to_help(typed)
 }
 
 type GentleUse = farm.Inches where 0.05 <= it <= 0.12
