@@ -79,7 +79,6 @@ proof fn hour_balances(plan: Farm, field: Field, day: Size, hour: Int) {
 
   now = 24 * day + hour
   travel = travel_in(plan, field, now)
-  prove now / 24 == day and now % 24 == hour
   prove steps_over_first(wedge_count, arm_at(plan, field, now), travel) == travel by {
     every_step_waters_one_wedge(arm_at(plan, field, now), travel, wedge_count)
   }
