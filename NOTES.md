@@ -1,15 +1,14 @@
 # Notes
 
 ## Open questions
-- **Which 14 days count if the table's first day is still to come?** Here they're the table's first
-  14, as in the line that sums up a proposal, and not the 14 from today.
-- **Should fewer thirsty days in those 14 win over thirst after them?** They do here, since taking
-  turns has to be matched. Rarely, a proposal moves an arm so that a later typed shift misses a sandy
-  wedge, and that field is thirstier in total than with no proposal.
+- **What should be proposed before a saved breakdown whose time is still to come?** That takes a
+  clock that was set back, or an earlier `--today`. A shift before the fix can move the moment when
+  the arm stopped, so here that field's whole turns wait for the fix. It still takes turns as usual.
 
 ## Rules that must always hold
 1. A wedge gets irrigation only while the arm passes over it.
-2. No wedge holds more than its soil can. The rest counts as lost, and no water goes uncounted.
+2. No wedge holds more than its soil can, and the rest counts as lost. No water goes uncounted: it's
+   in the soil, used by the crop, lost, or corrected by a probe.
 3. Proposed starts never run more pivots than the well can supply.
 4. Each arm resumes exactly where it stopped.
 5. A day on which any wedge goes thirsty is never shown as fine.
@@ -18,6 +17,8 @@
 8. A day that I parked stays parked.
 9. A proposal never leaves more thirsty days than taking turns would.
 10. No sheet gives two fields the same name.
+11. At the hour of each reading and breakdown that counts, the wedge or the arm is exactly as I saw it.
+12. A broken-down arm waters nothing.
 
 ## Other rules
 - A day has 24 hours by the wall clock, even when the clocks change. Its rain and crop use are spread
@@ -37,6 +38,21 @@
 - The wedge that dries out first is the driest one in the first thirsty hour of the next 21 days.
   Wedges that are as full to a millionth tie, and then it's the one that the arm reaches last.
 - Water lost is shown as inches over the whole field, from the first day through the selected one.
+- A wedge has at most one probe reading a day. It sets the wedge as the hour before it ends, after
+  the water is balanced and before thirst is judged.
+- Every other wedge follows the nearest one that has a reading that day, or in a tie the one
+  counterclockwise of it. At that reading's hour it gains or loses the same inches, stopping at empty
+  and at full. That's neither irrigation nor lost water.
+- What the probes corrected is totaled like water lost, and is shown for a field that has a reading.
+- A field has at most one breakdown a day. Its arm stopped when it last reached that bearing, looking
+  back to the first day or to the end of the last breakdown that counts. If it stood there as that
+  time began and never came round again, it stopped then. The time is told rounded down to the minute.
+- A breakdown at a bearing where the arm never was in that time is refused. If a later edit makes
+  that so, it's kept but doesn't count.
+- A breakdown leaves the shifts, the Well column and the sheet's starts and stops as typed. The sheet
+  has the true bearings, and a line on the day of the fix.
+- A reading or a breakdown whose time is still to come is refused, but one that's saved counts.
+- Enter on a reading or a breakdown leaves the cursor where it is.
 - A proposed turn is a whole circle at the field's usual speed, from the next whole hour at the
   earliest. It pauses while the well is taken and on days that have a typed shift for that field. It
   ends early after a day of rain, if it lessens thirst without the rest. It also ends 21 days after
@@ -49,7 +65,8 @@
   in table order. Each runs all day at its usual speed if its cell is empty and the well has room
   all day. Shifts are then dropped, earliest first, where that adds no thirst and no thirsty day,
   and whole turns fill the time that's left, unless they add a thirsty day. That plan is proposed
-  if it has fewer thirsty days, added up over the fields.
+  if it has fewer thirsty days, added up over the fields, even if it leaves more thirst after them.
+- If the first day is still to come, the 14 days are the table's first.
 - A field that wouldn't go thirsty in the 22 days that planning looks at gets no shifts.
 - While proposals are shown, the colors include them, and they're worked out again at each change
   and each hour. They aren't saved, and no sheet is made, until they're accepted or dropped.
@@ -57,8 +74,8 @@
 - A sheet runs from Monday to Sunday, and replaces any earlier one for that week. It starts and stops
   its own pivots, so one that runs through Sunday midnight has a stop on one sheet and a start on
   the next.
-- Rain and shifts before the table's first day are kept, but don't count. A crop use from before it
-  holds until the next one.
+- Rain, shifts, readings and breakdowns before the table's first day are kept, but don't count. A
+  crop use from before it holds until the next one.
 - A name that another field has is refused, ignoring case and how an accent was typed. A saved farm
   with such names opens and can be edited, but gets no sheet until they differ.
 - A name that's too wide loses its middle, and keeps its last five characters. It has 12 columns on
