@@ -2,7 +2,7 @@
 import json { Json }
 import time { Date }
 import unicode
-import ./arm { Travel, wedge_count }
+import ./arm { Travel, WedgeIndex, wedge_count }
 import ./soil { Percent }
 
 pub type Hundredths = Decimal(2)
@@ -26,6 +26,12 @@ pub type SpeedOrZero = Int where 0 <= it <= 999
 pub data Shift { speed: SpeedOrZero, from: HourOfDay = 0, to: HourOfDay = 24 }
   where from < to and (speed > 0 or to - from == 24)
 
+// A time of day, from 01:00 to the midnight that ends the day.
+pub type EndOfHour = Int where 1 <= it <= 24
+
+// How full a probe found a wedge, and when.
+pub data Reading { percent: Percent, hour: EndOfHour }
+
 // The defaults are those of a quarter-section pivot on loam.
 pub data Field {
   name: Name,
@@ -37,6 +43,7 @@ pub data Field {
   thirsty_below: Percent = 50,
   capacities: [Capacity; wedge_count] = [5.00; wedge_count],
   shifts: Map<Date, Shift> = Map(),
+  readings: Map<Date, Map<WedgeIndex, Reading>> = Map(),
 }
 
 pub data Farm {

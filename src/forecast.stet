@@ -2,13 +2,15 @@
 import ./arm { Travel, WedgeIndex, wedge_count }
 import ./farm { Farm, Field, Hundredths, Inches, Shift, Weather }
 import ./ledger
-import ./soil { Circle, Depth, Hour, Percent, Wedge }
+import ./probes
+import ./soil { Circle, Depth, Hour, Percent, Tally, Wedge }
 
 const gallons_per_acre_inch = 27_154
 
 // A field on one day. `end` is the field at midnight, `lowest` is how full its driest wedge got
-// after any hour, and `lost` is the depth that was lost, added up over the wedges.
-pub data FieldDay { end: Circle, lowest: Percent, lost: Int }
+// after any hour. `lost` is the depth that was lost and `corrected` is the depth that probes added,
+// each added up over the wedges.
+pub data FieldDay { end: Circle, lowest: Percent, lost: Int, corrected: Int }
 
 // `days` has an item for each day, from the first.
 pub data Track { days: List<FieldDay> }
@@ -33,7 +35,7 @@ fn depth(inches: Inches) -> Depth { inches.units * soil.units_per_hundredth }
 
 // Rounds a depth to the nearest hundredth of an inch.
 pub fn inches_of(units: Int) -> Hundredths {
-  Hundredths.units((units + soil.units_per_hundredth / 2) / soil.units_per_hundredth)
+  Hundredths.units((units + units.sign() * soil.units_per_hundredth / 2) / soil.units_per_hundredth)
 }
 
 // A pivot pumps the same gallons at any speed, so a slower arm puts on more.
@@ -46,12 +48,13 @@ pub fn depth_per_step(field: Field, travel: Travel) -> Int {
 }
 
 // A day's rain and crop use are spread evenly over its hours.
-pub fn hour_of(field: Field, weather: Weather, travel: Travel) -> Hour {
+pub fn hour_of(field: Field, weather: Weather, hour: Int, travel: Travel) -> Hour {
   Hour {
     rain: depth(weather.rain) / 24,
     crop_use: depth(weather.crop_use) / 24,
     travel,
     per_step: depth_per_step(field, travel),
+    probes: probes.at(field, weather.date, hour % 24 + 1),
   }
 }
 
@@ -61,22 +64,24 @@ pub spec fn is_hour(typed: Hour, plan: Farm, field: Field, hour: Int) -> Bool {
     and typed.crop_use == ledger.hourly(farm.crop_use_on(plan, hour / 24))
     and typed.travel == ledger.travel_in(plan, field, hour)
     and typed.per_step == ledger.step_depth(field, typed.travel)
+    and every i: WedgeIndex { typed.probes.get(i) == ledger.probe_in(plan, field, i, hour) }
 }
 
-// Takes the field through an hour of the season, and returns the depth that's lost. The last three
-// arguments say which hour of the ledger it is, and cost nothing when the program runs.
+// Takes the field through an hour of the season. The last three arguments say which hour of the
+// ledger it is, and cost nothing when the program runs.
 fn advance(
   edit circle: Circle,
   typed: Hour,
   plan: ProofOnly<Farm>,
   field: ProofOnly<Field>,
   hour: ProofOnly<Int>,
-) -> Int {
+) -> Tally {
   proved require hour >= 0
     and is_hour(typed, plan, field, hour)
     and ledger.is_at(circle, plan, field, hour)
   claim ledger.is_at(circle, plan, field, hour + 1)
-  claim result == ledger.lost_in_hour(plan, field, hour)
+  claim result.lost == ledger.lost_in_hour(plan, field, hour)
+  claim result.corrected == ledger.corrected_in_hour(plan, field, hour)
 
   circle.pass_hour(typed)
 }
@@ -107,6 +112,7 @@ spec fn steps_by(shift: Shift?, hour: Int) -> Int {
 pub spec fn is_day(found: FieldDay, plan: Farm, field: Field, day: Int) -> Bool {
   ledger.is_at(found.end, plan, field, 24 * day + 24)
     and found.lost == ledger.lost_in(plan, field, 24 * day, 24 * day + 24)
+    and found.corrected == ledger.corrected_in(plan, field, 24 * day, 24 * day + 24)
     and every level: Percent {
       (found.lowest < level)
         == any hour in 24 * day..24 * day + 24 { ledger.ends_below(plan, field, hour, level) }
@@ -121,28 +127,26 @@ fn follow_day(plan: Farm, field: Field, day: Size, weather: Weather, start: Circ
     == (start.arm + steps_by(field.shifts.get(weather.date), 24)) % arm.steps_per_turn
 
   shift = field.shifts.get(weather.date)
-  var circle = start, lowest: Percent = 100, lost = 0
+  var circle = start, lowest: Percent = 100, lost = 0, corrected = 0
   for hour in 0..24 {
     invariant circle.arm == (start.arm + steps_by(shift, hour)) % arm.steps_per_turn
     invariant ledger.is_at(circle, plan, field, 24 * day + hour)
     invariant lost == ledger.lost_in(plan, field, 24 * day, 24 * day + hour)
+    invariant corrected == ledger.corrected_in(plan, field, 24 * day, 24 * day + hour)
     invariant every level: Percent {
       (lowest < level)
         == any done in 24 * day..24 * day + hour { ledger.ends_below(plan, field, done, level) }
     }
 
-    typed = hour_of(field, weather, farm.travel(shift, hour))
-    lost += advance(
-      edit circle,
-      typed,
-      proof_only(plan),
-      proof_only(field),
-      proof_only(24 * day + hour),
-    )
+    typed = hour_of(field, weather, hour, farm.travel(shift, hour))
+    tally =
+      advance(edit circle, typed, proof_only(plan), proof_only(field), proof_only(24 * day + hour))
+    lost += tally.lost
+    corrected += tally.corrected
     lowest = min(lowest, circle.lowest_percent())
   }
 
-  FieldDay { end: circle, lowest, lost }
+  FieldDay { end: circle, lowest, lost, corrected }
 }
 
 // Where the arm was left before this day.
@@ -187,6 +191,11 @@ pub fn Track.inches_lost(self, day_count: Int) -> Hundredths {
   inches_of(@days[..day_count].sum(day => day.lost / wedge_count))
 }
 
+// What probes added in the first `day_count` days, as a depth over the whole field.
+pub fn Track.inches_corrected(self, day_count: Int) -> Hundredths {
+  inches_of(@days[..day_count].sum(day => day.corrected) / wedge_count)
+}
+
 // Whether this is the ledger's account of every field of this farm, for as many days as it has.
 pub spec fn Forecast.follows(self, plan: Farm) -> Bool {
   @tracks.size == plan.fields.size
@@ -222,7 +231,7 @@ pub fn Forecast.typed_hour(self, field: Field, hour: Int) -> Hour {
   }
 
   weather = @weather[hour / 24]
-  hour_of(field, weather, farm.travel(field.shifts.get(weather.date), hour % 24))
+  hour_of(field, weather, hour, farm.travel(field.shifts.get(weather.date), hour % 24))
 }
 
 fn Forecast.pass_typed_hour(self, edit circle: Circle, plan: Farm, index: Size, hour: Int) {

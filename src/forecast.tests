@@ -1,5 +1,5 @@
 import ./plain
-import ./samples { SomeFarm, july, two_fields }
+import ./samples { SomeCorrections, SomeFarm, july, two_fields }
 
 fn inches(depth: Int) -> F64 { F64(depth) / F64(soil.units_per_inch) }
 
@@ -46,6 +46,22 @@ test "the largest numbers that can be typed don't overflow" {
   expect Forecast(plan, 1).tracks[0].days[0].lost > 0
 }
 
+test "a reading comes after its hour's water is balanced, and before its thirst is judged" {
+  var plan = two_fields()
+  plan.fields[0].first_percent = 50
+  hour = each(1, 2)
+  plan.fields[0].readings[july(5)] = Map.of_pairs([(7, farm.Reading { percent: 90, hour })])
+  forecast = Forecast(plan, 1)
+  expect inches(forecast.circle_at(plan, 0, hour).wedges[7].held) == 4.5
+  expect forecast.is_thirsty(0) == (hour == 2)
+}
+
+test "a loss is rounded like a gain" {
+  half = soil.units_per_hundredth / 2
+  expect [half - 1, half, 0, 1 - half, -half].map(units => inches_of(units).units)
+    == [0, 1, 0, 0, -1]
+}
+
 // This model works in inches and never rounds, so it shows that the program's rounding is small.
 fn expect_close_to_inches(plan: Farm, field: Field, track: Track) {
   capacities = field.capacities.map(capacity => F64(capacity.units) / 100.0)
@@ -88,8 +104,8 @@ test "matches a plain model in inches" (drawn: SomeFarm) {
   }
 }
 
-test "every field's days are exactly the plain model's" (drawn: SomeFarm) {
-  plan = drawn.farm()
+test "every field's days are exactly the plain model's" (drawn: SomeFarm, seen: SomeCorrections) {
+  plan = seen.of(drawn.farm())
   forecast = Forecast(plan, 11)
   models = plan.fields.map(field => plain.follow(plan, field, 11))
   for day in 0..11 {
@@ -99,6 +115,7 @@ test "every field's days are exactly the plain model's" (drawn: SomeFarm) {
       expect found.end.arm == model.moments[24 * day + 24].arm
       expect found.end.wedges.map(wedge => Int(wedge.held)) == model.moments[24 * day + 24].held
       expect found.lost == model.lost_on(day) and found.lowest == model.lowest_on(day)
+      expect found.corrected == model.corrected_on(day)
       expect found.is_thirsty() == (model.dry_spot_on(day) is not none)
     }
   }
@@ -108,10 +125,11 @@ type SomeHour = Int where 0 <= it <= 11 * 24
 
 test "the field at any hour, and the next dry spot's hour and wedge, are the plain model's" (
   drawn: SomeFarm,
+  seen: SomeCorrections,
   from: SomeHour,
   to: SomeHour,
 ) {
-  plan = drawn.farm()
+  plan = seen.of(drawn.farm())
   forecast = Forecast(plan, 11)
   for index, field in plan.fields {
     model = plain.follow(plan, field, 11)
@@ -125,8 +143,8 @@ test "the field at any hour, and the next dry spot's hour and wedge, are the pla
   }
 }
 
-test "the first dry hour is on the first thirsty day" (drawn: SomeFarm) {
-  plan = drawn.farm()
+test "the first dry hour is on the first thirsty day" (drawn: SomeFarm, seen: SomeCorrections) {
+  plan = seen.of(drawn.farm())
   forecast = Forecast(plan, 11)
   for index, track in forecast.tracks {
     expect forecast.first_dry(plan, index, 0, 11 * 24).map(spot => spot.hour / 24)

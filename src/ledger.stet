@@ -2,9 +2,10 @@
 //
 // None of this runs. The forecast is proved to agree with it. Hours are numbered from the start of
 // the first day, and depths are in soil's units.
+import time { Date }
 import ./arm { Position, Travel, WedgeIndex, steps_per_turn, wedge_count }
-import ./farm { Farm, Field, Inches, calendar_date, crop_use_on, rain_on }
-import ./soil { Circle, units_per_hundredth, units_per_inch }
+import ./farm { Farm, Field, Inches, Reading, calendar_date, crop_use_on, rain_on }
+import ./soil { Circle, Probe, units_per_hundredth, units_per_inch }
 
 // The steps that the arm turns in this hour.
 pub spec fn travel_in(plan: Farm, field: Field, hour: Int) -> Travel {
@@ -45,13 +46,71 @@ pub spec fn capacity(field: Field, wedge: WedgeIndex) -> Int {
   field.capacities[wedge].units * units_per_hundredth
 }
 
+// The first wedge with a reading that's met going outward from this one, beginning `distance`
+// wedges away and looking counterclockwise first.
+pub spec fn nearest_read(
+  readings: Map<WedgeIndex, Reading>,
+  wedge: WedgeIndex,
+  distance: Size,
+) -> WedgeIndex? {
+  claim if result is some(found) { readings.has(found) }
+  decreases wedge_count - distance
+
+  if distance > wedge_count / 2 { return none }
+  behind = (wedge + wedge_count - distance) % wedge_count
+  ahead = (wedge + distance) % wedge_count
+  if readings.has(behind) { return behind }
+  if readings.has(ahead) { return ahead }
+  nearest_read(readings, wedge, distance + 1)
+}
+
+// The reading that the wedge follows when the clock strikes `hour` on this date.
+pub spec fn probe_at(field: Field, wedge: WedgeIndex, date: Date, hour: Int) -> Probe? {
+  readings = field.readings.get(date) else return none
+  probed = nearest_read(readings, wedge, 0) else return none
+  if readings[probed].hour != hour { return none }
+  Probe { wedge: probed, percent: readings[probed].percent }
+}
+
+// The reading that the wedge follows as this hour ends.
+pub spec fn probe_in(plan: Farm, field: Field, wedge: WedgeIndex, hour: Int) -> Probe? {
+  probe_at(field, wedge, calendar_date(plan, hour / 24), hour % 24 + 1)
+}
+
+// What the wedge holds once this hour's water is balanced, before any reading.
+pub spec fn balanced_in(plan: Farm, field: Field, wedge: WedgeIndex, hour: Int) -> Int {
+  claim 0 <= result <= capacity(field, wedge)
+  decreases (hour, 1)
+
+  water = held_at(plan, field, wedge, hour) + change_in(plan, field, wedge, hour)
+  min(max(water, 0), capacity(field, wedge))
+}
+
 // What the wedge holds as this hour begins.
 pub spec fn held_at(plan: Farm, field: Field, wedge: WedgeIndex, hour: Int) -> Int {
   claim 0 <= result <= capacity(field, wedge)
+  decreases (hour, 0)
 
   if hour <= 0 { return capacity(field, wedge) * field.first_percent / 100 }
-  water = held_at(plan, field, wedge, hour - 1) + change_in(plan, field, wedge, hour - 1)
-  min(max(water, 0), capacity(field, wedge))
+  water = balanced_in(plan, field, wedge, hour - 1)
+  probe = probe_in(plan, field, wedge, hour - 1) else return water
+  found = capacity(field, probe.wedge) * probe.percent / 100
+  expected = balanced_in(plan, field, probe.wedge, hour - 1)
+  min(max(water + found - expected, 0), capacity(field, wedge))
+}
+
+// What a reading adds to the wedge as this hour ends.
+pub spec fn correction_in(plan: Farm, field: Field, wedge: WedgeIndex, hour: Int) -> Int {
+  held_at(plan, field, wedge, hour + 1) - balanced_in(plan, field, wedge, hour)
+}
+
+// The depth that readings add in the hours `from..to`, added up over the wedges.
+pub spec fn corrected_in(plan: Farm, field: Field, from: Int, to: Int) -> Int {
+  range_list(from, to).sum(hour => corrected_in_hour(plan, field, hour))
+}
+
+pub spec fn corrected_in_hour(plan: Farm, field: Field, hour: Int) -> Int {
+  range_list(0, wedge_count).sum(wedge => correction_in(plan, field, wedge, hour))
 }
 
 // What the wedge can't hold in this hour.

@@ -49,8 +49,12 @@ test "the farm is saved, and is there the next time" {
   expect main() == 0 and Stdout.out.contains("Quail Run")
 }
 
-test "any farm reads back as it was saved" (drawn: samples.SomeFarm) {
-  expect json.decode_saved<Farm>(folder.file_text(drawn.farm())) == drawn.farm()
+test "any farm reads back as it was saved" (
+  drawn: samples.SomeFarm,
+  seen: samples.SomeCorrections,
+) {
+  saved = seen.of(drawn.farm())
+  expect json.decode_saved<Farm>(folder.file_text(saved)) == saved
 }
 
 test "a file that isn't a farm is left alone" {

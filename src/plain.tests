@@ -4,12 +4,13 @@
 //
 // It counts in the program's units, so its answers are exact even at a tie or at the thirsty level.
 import time { Date }
-import ./farm { Farm, Field, Shift }
+import ./farm { Farm, Field, Reading, Shift }
 
 const hundredth = 24_000_000
 
-// A field as an hour begins. `lost` is what it has lost since the first day began.
-pub data Snapshot { arm: Int, held: List<Int>, lost: Int }
+// A field as an hour begins. `lost` is what it has lost since the first day began, and `corrected`
+// is what probes have added.
+pub data Snapshot { arm: Int, held: List<Int>, lost: Int, corrected: Int }
 
 // `moments` has an item for the start of each hour, and one for the end of the last.
 pub data Model { capacities: List<Int>, thirsty_below: Int, moments: List<Snapshot> }
@@ -26,15 +27,27 @@ pub fn work_on(field: Field, date: Date) -> Shift? {
   if shift.speed == 0 { none } else { shift }
 }
 
+// The wedge whose reading this one follows on this date, and that reading.
+pub fn reading_for(field: Field, date: Date, wedge: Int) -> (Int, Reading)? {
+  readings = try field.readings.get(date)
+  nearest = try readings.keys().min_by(probed => {
+    (counterclockwise, clockwise) = ((wedge - probed + 36) % 36, (probed - wedge + 36) % 36)
+    (min(counterclockwise, clockwise), counterclockwise)
+  })
+
+  (nearest, readings[nearest])
+}
+
 pub fn follow(plan: Farm, field: Field, day_count: Int) -> Model {
   capacities = field.capacities.map(inches => inches.units * hundredth)
   held = capacities.map(capacity => capacity * field.first_percent / 100)
-  var now = Snapshot { arm: field.first_bearing * 24, held, lost: 0 }
+  var now = Snapshot { arm: field.first_bearing * 24, held, lost: 0, corrected: 0 }
   var moments: List<Snapshot> = [now]
   for day in 0..day_count {
     date = plan.first_day.plus_days(day) else panic("the tests' farms are in this century")
     rain = (plan.rain.get(date)?.units else 0) * hundredth
     crop_use = crop_use_on(plan, date) * hundredth
+    followed = List.filled_by(36, i => reading_for(field, date, i))
     for hour in 0..24 {
       if work_on(field, date) is some(shift) and shift.from <= hour < shift.to {
         // An hour's gallons on one wedge, shared among the hour's steps.
@@ -49,6 +62,15 @@ pub fn follow(plan: Farm, field: Field, day_count: Int) -> Model {
         water = now.held[i] + (rain - crop_use) / 24
         if water > capacity { now.lost += water - capacity }
         now.held[i] = water.clamp(0, capacity)
+      }
+
+      balanced = copy now.held
+      for i, capacity in capacities {
+        if followed[i] is some((probed, reading)) and reading.hour == hour + 1 {
+          inches = capacities[probed] / 100 * reading.percent - balanced[probed]
+          now.held[i] = (balanced[i] + inches).clamp(0, capacity)
+          now.corrected += now.held[i] - balanced[i]
+        }
       }
 
       moments.push(now)
@@ -78,6 +100,10 @@ pub fn Model.dry_spot_on(self, day: Int) -> (Int, Int)? { @dry_spot(24 * day, 24
 
 pub fn Model.lost_on(self, day: Int) -> Int {
   @moments[24 * day + 24].lost - @moments[24 * day].lost
+}
+
+pub fn Model.corrected_on(self, day: Int) -> Int {
+  @moments[24 * day + 24].corrected - @moments[24 * day].corrected
 }
 
 // How far below the thirsty level the wedges are as each hour ends, all added up.

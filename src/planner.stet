@@ -244,7 +244,7 @@ fn Plot.play(self, edit circle: Circle, from: Int, to: Int, turn: [Int]) -> Harm
       done += 1
     }
 
-    harm.lost += circle.pass_hour(happening)
+    harm.lost += circle.pass_hour(happening).lost
     harm.thirst += circle.thirst()
   }
 

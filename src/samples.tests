@@ -86,6 +86,23 @@ pub fn SomeFarm.farm(self) -> Farm {
   made
 }
 
+pub type SomeIndex = Int where 0 <= it <= 2
+
+// It begins the day before the table does, and has few days so that readings share them.
+pub type ProbedDay = Int where 4 <= it <= 8
+
+// What she saw in the fields, for a farm that has at least three.
+pub data SomeCorrections { readings: List<(SomeIndex, ProbedDay, arm.WedgeIndex, farm.Reading)> }
+
+pub fn SomeCorrections.of(self, take plan: Farm) -> Farm {
+  var made = plan
+  for (index, day, wedge, reading) in @readings {
+    made.fields[index].readings.get_or_insert(july(day), Map())[wedge] = reading
+  }
+
+  made
+}
+
 // A likely farm whose well barely keeps up, so that it matters how the well is shared. It's made
 // from a seed because generated numbers lean to the ends of their ranges, where that seldom does.
 pub fn tight_farm(seed: u32) -> Farm {

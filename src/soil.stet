@@ -12,9 +12,22 @@ pub type Percent = Int where 0 <= it <= 100
 // `held` and `capacity` count only the water that roots can reach.
 pub data Wedge { held: Depth, capacity: Depth } where held <= capacity and capacity > 0
 
+// A probe found this wedge to be this full.
+pub data Probe { wedge: WedgeIndex, percent: Percent }
+
 // What happens to a field in one hour. `per_step` is the depth that a wedge gains for each step
-// that the arm takes over it.
-pub data Hour { rain: Depth, crop_use: Depth, travel: Travel, per_step: Depth }
+// that the arm takes over it. `probes` has the wedges that are corrected as the hour ends, each
+// with the reading that it follows.
+pub data Hour {
+  rain: Depth,
+  crop_use: Depth,
+  travel: Travel,
+  per_step: Depth,
+  probes: Map<WedgeIndex, Probe> = Map(),
+}
+
+// The depth that was lost and the depth that probes added, each added up over the wedges.
+pub data Tally { lost: Int, corrected: Int }
 
 pub data Circle { arm: Position, wedges: [Wedge; wedge_count], thirsty_below: Percent }
 
@@ -36,8 +49,13 @@ spec fn water_left(before: Circle, wedge: WedgeIndex, hour: Hour) -> Int {
   max(before.wedges[wedge].held + hour.rain + irrigation - hour.crop_use, 0)
 }
 
+pub fn Circle.pass_hour(edit self, hour: Hour) -> Tally {
+  lost = @balance(hour)
+  Tally { lost, corrected: @correct(hour.probes) }
+}
+
 // Returns the depth that was lost, added up over the wedges.
-pub fn Circle.pass_hour(edit self, hour: Hour) -> Int {
+fn Circle.balance(edit self, hour: Hour) -> Int {
   // The arm goes on from exactly where it was, and a parked arm stays put.
   claim @arm == (old @arm + hour.travel) % arm.steps_per_turn
 
@@ -67,6 +85,23 @@ pub fn Circle.pass_hour(edit self, hour: Hour) -> Int {
 
   @arm = arm.after_hour(@arm, hour.travel)
   lost
+}
+
+// Each wedge gains or loses what its probed wedge has to, in order to be as full as was read.
+// Returns the depth that was added, over all the wedges.
+fn Circle.correct(edit self, probes: Map<WedgeIndex, Probe>) -> Int {
+  if probes.is_empty() { return 0 }
+  before = @wedges
+  var added = 0
+  for i in 0..wedge_count {
+    probe = probes.get(i) else continue
+    probed = before[probe.wedge]
+    change = probed.capacity * probe.percent / 100 - probed.held
+    @wedges[i].held = (before[i].held + change).clamp(0, before[i].capacity)
+    added += @wedges[i].held - before[i].held
+  }
+
+  added
 }
 
 // How full the wedge is. It's rounded down, so a thirsty wedge never shows a share that isn't.
