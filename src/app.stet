@@ -2,7 +2,7 @@
 import time { Date }
 import zone { LocalTime }
 import ./arm { WedgeIndex, wedge_count }
-import ./cell { Cell, NameTaken, Setting, Unsuitable }
+import ./cell { Cell, NameTaken, Setting, StillToCome, Unsuitable }
 import ./farm { Farm }
 import ./season { Season }
 import ./sheet { Sheet }
@@ -26,8 +26,9 @@ pub data App {
   column: Int = 0,
   setup_row: Int = 0,
   wedge: WedgeIndex = 0,
-  // What's being typed into the selected cell.
+  // What's being typed, into the cell that she's being asked about or else the selected one.
   draft: Text? = none,
+  asking: Cell? = none,
   notice: Notice? = none,
   // The position of the field that she's being asked about removing.
   removing: Size? = none,
@@ -60,8 +61,11 @@ pub fn App.cell(self) -> Cell {
   }
 }
 
-// What the selected cell shows, which may be a proposed shift, as it would be typed.
-pub fn App.cell_text(self) -> Text { @cell().text(@season.shown()) }
+// Where what she types goes.
+pub fn App.target(self) -> Cell { @asking else @cell() }
+
+// What that cell shows, which may be a proposed shift, as it would be typed.
+pub fn App.cell_text(self) -> Text { @target().text(@season.shown()) }
 
 fn App.keep_cursor_in_table(edit self) {
   field_count = @season.farm.fields.size
@@ -108,13 +112,24 @@ pub fn App.go_to_today(edit self) {
   @keep_cursor_in_table()
 }
 
-// Returns false if the text doesn't suit the selected cell.
+pub fn App.ask_for_reading(edit self) {
+  index = @field() else panic("that's asked only on a field's wedges")
+  @ask(:reading(index, @date, @wedge))
+}
+
+fn App.ask(edit self, cell: Cell) {
+  @asking = cell
+  @draft = @cell_text()
+}
+
+// Returns false if the text is refused.
 pub fn App.enter(edit self, text: Str) -> Bool {
-  (cell, first_day) = (@cell(), @season.farm.first_day)
+  (cell, first_day) = (@target(), @season.farm.first_day)
   @season.enter(cell, text) catch e {
     @notice = :problem(match e {
       Unsuitable(_) => cell.hint()
       NameTaken(_) => "Another field has that name."
+      StillToCome(_) => "That time is still to come."
     })
 
     return false
@@ -133,9 +148,11 @@ pub fn App.enter(edit self, text: Str) -> Bool {
 pub fn App.finish_draft(edit self, then_down: Int) {
   text = @draft else return
   if not @enter(text) { return }
-  @draft = none
+  @drop_draft()
   @move(down: then_down)
 }
+
+pub fn App.drop_draft(edit self) { (@draft, @asking) = (none, none) }
 
 // Copies the cell above into this one and moves down, so that holding the key fills a column.
 pub fn App.repeat_above(edit self) {

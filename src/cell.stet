@@ -1,9 +1,10 @@
 // Every place where the grower can type: what it shows, and what typing there does to the farm.
 import time { Date }
+import zone { LocalTime }
 import ./arm { WedgeIndex, wedge_count }
 import ./farm {
-  Acres, Bearing, Capacity, Farm, Field, FirstDay, Flow, HourOfDay, Hundredths, Inches, Name, Shift,
-  Speed,
+  Acres, Bearing, Capacity, EndOfHour, Farm, Field, FirstDay, Flow, HourOfDay, Hundredths, Inches,
+  Name, Reading, Shift, Speed,
 }
 import ./soil { Percent }
 
@@ -27,12 +28,16 @@ pub type Cell =
   | well
   | setting(Size, Setting)
   | capacity(Size, WedgeIndex)
+  | reading(Size, Date, WedgeIndex)
 
 // What was typed doesn't suit the cell. Its hint says what would.
 pub data Unsuitable {}
 
 // The name that was typed is another field's.
 pub data NameTaken {}
+
+// She can't have seen anything at the time that was typed.
+pub data StillToCome {}
 
 pub fn Cell.hint(self) -> Str {
   match self {
@@ -43,6 +48,8 @@ pub fn Cell.hint(self) -> Str {
     :well => "Gallons a minute that the well supplies, from 1 to 99999"
     :setting(_, setting) => setting.hint
     :capacity(_, _) => "Inches that this wedge's soil holds for roots, from 0.01 to 99.99"
+    :reading(_, _, _) =>
+      "What the probe measured: 60 at 6 is 60% full (0 to 100) at 06:00 (1 to 24)"
   }
 }
 
@@ -57,6 +64,8 @@ pub fn Cell.text(self, farm: Farm) -> Text {
     :well => "{farm.well}"
     :setting(index, setting) => setting.text(farm.fields[index])
     :capacity(index, wedge) => "{farm.fields[index].capacities[wedge]}"
+    :reading(index, date, wedge) =>
+      farm.fields[index].reading(date, wedge).map(seen => "{seen.percent} at {seen.hour}") else ""
   }
 }
 
@@ -80,7 +89,8 @@ fn Setting.text(self, field: Field) -> Text {
   }
 }
 
-// Typing nothing empties a cell of the table of days. The other cells can't be empty.
+// Typing nothing empties a cell of the table of days, or removes a reading. The other cells can't
+// be empty.
 pub fn Cell.enter(self, edit farm: Farm, typed: Str) {
   text = typed.trim()
   match self {
@@ -92,7 +102,22 @@ pub fn Cell.enter(self, edit farm: Farm, typed: Str) {
     :setting(index, :label) if farm.is_name_taken(text, index) => fail NameTaken {}
     :setting(index, setting) => setting.enter(edit farm.fields[index], text)
     :capacity(index, wedge) => farm.fields[index].capacities[wedge] = read_capacity(text)
+    :reading(index, date, wedge) =>
+      put_reading(edit farm.fields[index], date, wedge, read_reading(text))
   }
+}
+
+// Fails if the cell holds something that she can't have seen. That's asked only as it's typed, so
+// it doesn't hold of everything that's saved.
+pub fn Cell.check_seen(self, farm: Farm, now: LocalTime) {
+  if self is :reading(index, date, wedge)
+      and farm.fields[index].reading(date, wedge) is some(seen) {
+    check_past(date, seen.hour, now)
+  }
+}
+
+fn check_past(date: Date, hour: EndOfHour, now: LocalTime) {
+  if time.days_between(now.date, date) * 24 + hour > now.time.hour { fail StillToCome {} }
 }
 
 fn Setting.enter(self, edit field: Field, text: Str) {
@@ -108,11 +133,17 @@ fn Setting.enter(self, edit field: Field, text: Str) {
   }
 }
 
-fn put<T: Owned>(edit column: Map<Date, T>, date: Date, take entry: T?) {
+fn put<K: Key + Plain, T: Owned>(edit column: Map<K, T>, key: K, take entry: T?) {
   match take entry {
-    some(value) => column[date] = value
-    none => column.retain((other, _) => other != date)
+    some(value) => column[key] = value
+    none => column.retain((other, _) => other != key)
   }
+}
+
+fn put_reading(edit field: Field, date: Date, wedge: WedgeIndex, reading: Reading?) {
+  edit of_day = field.readings.get_or_insert(date, Map())
+  put(edit of_day, wedge, reading)
+  if of_day.is_empty() { put(edit field.readings, date, none) }
 }
 
 fn suitable<T: Owned>(take value: T?) -> T { value else fail Unsuitable {} }
@@ -141,4 +172,16 @@ fn read_shift(text: Str) -> Shift? {
   (from, to) = (read_hour(start, 0), read_hour(stop, 24))
   if from >= to { fail Unsuitable {} }
   Shift { speed, from, to }
+}
+
+// Reads a number and an hour, as in "60 at 6".
+fn read_seen(text: Str) -> (Int, EndOfHour)? {
+  if text.is_empty() { return none }
+  [number, "at", hour] = text.words().list() else fail Unsuitable {}
+  (read_whole(number), suitable(EndOfHour.of(read_whole(hour))))
+}
+
+fn read_reading(text: Str) -> Reading? {
+  (number, hour) = try read_seen(text)
+  Reading { percent: suitable(Percent.of(number)), hour }
 }

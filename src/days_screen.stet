@@ -117,7 +117,8 @@ fn draw_weather(edit frame: Frame, app: App, day: Int, row: Int) {
 
 fn draw_field(edit frame: Frame, app: App, column: Column, day: Int, row: Int) {
   date = app.season.forecast.weather[day].date
-  shift = app.season.shown().fields[column.index].shifts.get(date)
+  field = app.season.shown().fields[column.index]
+  shift = field.shifts.get(date)
   var text = if shift is some(work) { shift_label(work) } else { "·" }
   var style = Style { dim: shift is none }
   if app.season.proposal is some(open) and open.adds(column.index, date) {
@@ -134,6 +135,7 @@ fn draw_field(edit frame: Frame, app: App, column: Column, day: Int, row: Int) {
     row,
     found.lowest,
     found.end.thirsty_below,
+    is_probed: field.readings.get(date) is some(of_day) and not of_day.is_empty(),
   )
 }
 

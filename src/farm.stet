@@ -73,6 +73,11 @@ pub fn Field.is_running(self, date: Date, hour: Int) -> Bool {
   @shifts.get(date) is some(shift) and shift.covers(hour)
 }
 
+pub fn Field.reading(self, date: Date, wedge: WedgeIndex) -> Reading? {
+  of_day = try @readings.get(date)
+  of_day.get(wedge)
+}
+
 // What the wedges with the poorest and the best soil can hold.
 pub fn Field.capacity_range(self) -> (Capacity, Capacity) {
   sorted = @capacities.sorted()

@@ -126,6 +126,21 @@ test "parked days are saved, and stay off the sheet" {
     .all(line => not line.contains("Quail Run") or line.contains("is thirsty"))
 }
 
+test "a reading is there when the farm is opened again, even on an earlier day" {
+  run_as_written()
+  Env.arguments = ["home", "--today", "2027-07-10"]
+  Fs.files["home/farm.json"] = copy folder.file_text(samples.example()).bytes
+  Stdin.after(1s, "{"\x1b[C".repeat(4)}\x1b[Aw{"\x1b[A".repeat(8)}m60 at 6\rq")
+  expect main() == 0
+  saved = folder.load("home") else panic("the farm was saved")
+  expect saved.fields[2].reading(july(9), 0) == farm.Reading { percent: 60, hour: 6 }
+
+  Env.arguments = ["home", "--today", each("2027-07-10", "2027-07-08")]
+  Stdout.out.clear()
+  Stdin.after(1s, "q")
+  expect main() == 0 and Stdout.out.contains("*57%")
+}
+
 test "a saved farm whose fields share a name opens, but has no sheet until one is renamed" {
   run_as_written()
   Env.arguments = ["home", "--today", "2027-07-07"]

@@ -47,9 +47,18 @@ fn style(moisture: Moisture) -> Style {
   }
 }
 
-// Takes five columns. The ! marks thirst on a terminal that has no colors.
-pub fn put_percent(edit frame: Frame, column: Int, row: Int, percent: Int, thirsty_below: Int) {
+// Takes five columns. The ! marks thirst on a terminal that has no colors, and the * marks a
+// day that has a probe reading.
+pub fn put_percent(
+  edit frame: Frame,
+  column: Int,
+  row: Int,
+  percent: Int,
+  thirsty_below: Int,
+  is_probed: Bool = false,
+) {
   kind = moisture(percent, thirsty_below)
-  mark = if kind is :thirsty { "!" } else { "" }
-  frame.put(column, row, "{mark}{percent}%".pad_start(5), style(kind))
+  probed = if is_probed { "*" } else { "" }
+  thirsty = if kind is :thirsty { "!" } else { "" }
+  frame.put(column, row, "{probed}{thirsty}{percent}%".pad_start(5), style(kind))
 }

@@ -167,6 +167,7 @@ fn Season.replace_farm(edit self, take farm: Farm) {
 pub fn Season.enter(edit self, cell: Cell, text: Str) {
   var farm = copy @farm.value
   cell.enter(edit farm, text)
+  cell.check_seen(farm, @now)
   @replace_farm(farm)
 }
 

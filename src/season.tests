@@ -45,6 +45,13 @@ test "the forecast grows as later days are looked at" {
   expect season.forecast.weather.size > 500
 }
 
+test "a reading is refused until its time has come" {
+  (now, is_past) = each((july_at(6, 5, 59), false), (july_at(6, 6), true), (july_at(1, 9), false))
+  var season = Season(two_fields(), now)
+  season.enter(:reading(0, july(6), 0), "60 at 6") catch e { expect e is cell.StillToCome(_) }
+  expect (season.farm.value != two_fields()) == is_past
+}
+
 type SomeIndex = Int where 0 <= it <= 2
 type SomeHour = Int where 0 <= it < 24
 

@@ -76,7 +76,7 @@ fn status_line(app: App) {
   match app.notice {
     some(:done(text)) => ui.label(" {text}", style: Style { color: :green })
     some(:problem(text)) => ui.label(" ! {text}", style: Style { color: :red, bold: true })
-    none => ui.label(" {app.cell().hint()}", style: palette.muted)
+    none => ui.label(" {app.target().hint()}", style: palette.muted)
   }
 }
 
@@ -88,9 +88,14 @@ fn draft_line(edit app: App) {
     help_line([("Enter", "keep"), ("Esc", "cancel")])
   })
 
-  if is_entered or ui.is_pressed(:down) { app.finish_draft(1) }
+  // Enter goes on down a column, but an answer leaves the cursor on what she was asked about.
+  if is_entered {
+    app.finish_draft(if app.asking is none { 1 } else { 0 })
+  }
+
+  if ui.is_pressed(:down) { app.finish_draft(1) }
   if ui.is_pressed(:up) { app.finish_draft(-1) }
-  if ui.is_pressed(:escape) { app.draft = none }
+  if ui.is_pressed(:escape) { app.drop_draft() }
 }
 
 fn removal_dialog(edit app: App, index: Size) {
@@ -181,10 +186,12 @@ fn setup_keys(edit app: App) {
 fn wedges_keys(edit app: App) {
   editing_keys(edit app)
   if ui.is_pressed(:char('r')) { app.repeat_above() }
+  if ui.is_pressed(:char('m')) { app.ask_for_reading() }
   if ui.is_pressed(:escape) or ui.is_pressed(:char('w')) { app.open(:days) }
   help_line([
     ("↑↓", "wedge"),
     ("←→", "day"),
+    ("m", "reading"),
     ("r", "repeat"),
     ("u", "undo"),
     ("Esc", "table"),
