@@ -32,6 +32,9 @@ pub type EndOfHour = Int where 1 <= it <= 24
 // How full a probe found a wedge, and when.
 pub data Reading { percent: Percent, hour: EndOfHour }
 
+// Where an arm stood, and when it was fixed.
+pub data Breakdown { bearing: Bearing, hour: EndOfHour }
+
 // The defaults are those of a quarter-section pivot on loam.
 pub data Field {
   name: Name,
@@ -44,6 +47,7 @@ pub data Field {
   capacities: [Capacity; wedge_count] = [5.00; wedge_count],
   shifts: Map<Date, Shift> = Map(),
   readings: Map<Date, Map<WedgeIndex, Reading>> = Map(),
+  breakdowns: Map<Date, Breakdown> = Map(),
 }
 
 pub data Farm {
@@ -64,7 +68,7 @@ pub fn Shift.covers(self, hour: Int) -> Bool { not @is_parked() and @from <= hou
 
 pub fn Shift.is_all_day(self) -> Bool { @from == 0 and @to == 24 }
 
-// The steps that the arm turns in this hour.
+// The steps that the arm turns in this hour, unless it's broken down.
 pub fn travel(shift: Shift?, hour: Int) -> Travel {
   if shift is some(work) and work.covers(hour) { work.speed } else { 0 }
 }
@@ -129,6 +133,11 @@ pub spec fn rain_on(farm: Farm, day: Int) -> Inches {
 // The number of the earliest day that has a date, which is in the year 0.
 spec fn earliest_day(farm: Farm) -> Int {
   time.epoch_day(Date { year: 0, month: 1, day: 1 }) - time.epoch_day(farm.first_day)
+}
+
+// The number of the latest one, which is in the year 9999.
+pub spec fn latest_day(farm: Farm) -> Int {
+  time.epoch_day(Date { year: 9999, month: 12, day: 31 }) - time.epoch_day(farm.first_day)
 }
 
 // A day with no crop use typed is like the day before, even if that's not in the table.

@@ -3,6 +3,7 @@ import ./arm { Travel, WedgeIndex, wedge_count }
 import ./farm { Farm, Field, Hundredths, Inches, Shift, Weather }
 import ./ledger
 import ./probes
+import ./route { Route }
 import ./soil { Circle, Depth, Hour, Percent, Tally, Wedge }
 
 const gallons_per_acre_inch = 27_154
@@ -13,7 +14,7 @@ const gallons_per_acre_inch = 27_154
 pub data FieldDay { end: Circle, lowest: Percent, lost: Int, corrected: Int }
 
 // `days` has an item for each day, from the first.
-pub data Track { days: List<FieldDay> }
+pub data Track { route: Route, days: List<FieldDay> }
 
 // `tracks` has an item for each field.
 pub data Forecast { weather: List<Weather>, tracks: List<Track> }
@@ -47,13 +48,14 @@ pub fn depth_per_step(field: Field, travel: Travel) -> Int {
     / (gallons_per_acre_inch * field.acres * travel)
 }
 
-// A day's rain and crop use are spread evenly over its hours.
-pub fn hour_of(field: Field, weather: Weather, hour: Int, travel: Travel) -> Hour {
+// A day's rain and crop use are spread evenly over its hours. An arm that breaks down partway
+// through one has pumped only for the steps that it took.
+fn hour_of(field: Field, route: Route, weather: Weather, shift: Shift?, hour: Size) -> Hour {
   Hour {
     rain: depth(weather.rain) / 24,
     crop_use: depth(weather.crop_use) / 24,
-    travel,
-    per_step: depth_per_step(field, travel),
+    travel: route.travel(shift, hour),
+    per_step: depth_per_step(field, farm.travel(shift, hour % 24)),
     probes: probes.at(field, weather.date, hour % 24 + 1),
   }
 }
@@ -63,7 +65,7 @@ pub spec fn is_hour(typed: Hour, plan: Farm, field: Field, hour: Int) -> Bool {
   typed.rain == ledger.hourly(farm.rain_on(plan, hour / 24))
     and typed.crop_use == ledger.hourly(farm.crop_use_on(plan, hour / 24))
     and typed.travel == ledger.travel_in(plan, field, hour)
-    and typed.per_step == ledger.step_depth(field, typed.travel)
+    and typed.per_step == ledger.step_depth(field, ledger.speed_in(plan, field, hour))
     and every i: WedgeIndex { typed.probes.get(i) == ledger.probe_in(plan, field, i, hour) }
 }
 
@@ -103,9 +105,11 @@ fn first_circle(field: Field) -> Circle {
   }
 }
 
-// The steps that a shift has turned the arm by this hour.
-spec fn steps_by(shift: Shift?, hour: Int) -> Int {
-  if shift is some(work) { work.speed * max(min(hour, work.to) - work.from, 0) } else { 0 }
+// The steps that a day's shift has turned the arm by this hour, but for those lost to a breakdown.
+spec fn steps_by(plan: Farm, field: Field, day: Int, hour: Int) -> Int {
+  shift = field.shifts.get(farm.calendar_date(plan, day))
+  typed = if shift is some(work) { work.speed * max(min(hour, work.to) - work.from, 0) } else { 0 }
+  typed - ledger.steps_missed(plan, field, 24 * day, 24 * day + hour)
 }
 
 // Whether `found` is the ledger's account of this day.
@@ -119,17 +123,24 @@ pub spec fn is_day(found: FieldDay, plan: Farm, field: Field, day: Int) -> Bool 
     }
 }
 
-fn follow_day(plan: Farm, field: Field, day: Size, weather: Weather, start: Circle) -> FieldDay {
+fn follow_day(
+  plan: Farm,
+  field: Field,
+  route: Route,
+  day: Size,
+  weather: Weather,
+  start: Circle,
+) -> FieldDay {
   proved require weather == farm.weather_on(plan, day)
+    and route.follows(plan, field)
     and ledger.is_at(start, plan, field, 24 * day)
   claim is_day(result, plan, field, day)
-  claim result.end.arm
-    == (start.arm + steps_by(field.shifts.get(weather.date), 24)) % arm.steps_per_turn
+  claim result.end.arm == (start.arm + steps_by(plan, field, day, 24)) % arm.steps_per_turn
 
   shift = field.shifts.get(weather.date)
   var circle = start, lowest: Percent = 100, lost = 0, corrected = 0
   for hour in 0..24 {
-    invariant circle.arm == (start.arm + steps_by(shift, hour)) % arm.steps_per_turn
+    invariant circle.arm == (start.arm + steps_by(plan, field, day, hour)) % arm.steps_per_turn
     invariant ledger.is_at(circle, plan, field, 24 * day + hour)
     invariant lost == ledger.lost_in(plan, field, 24 * day, 24 * day + hour)
     invariant corrected == ledger.corrected_in(plan, field, 24 * day, 24 * day + hour)
@@ -138,7 +149,7 @@ fn follow_day(plan: Farm, field: Field, day: Size, weather: Weather, start: Circ
         == any done in 24 * day..24 * day + hour { ledger.ends_below(plan, field, done, level) }
     }
 
-    typed = hour_of(field, weather, hour, farm.travel(shift, hour))
+    typed = hour_of(field, route, weather, shift, 24 * day + hour)
     tally =
       advance(edit circle, typed, proof_only(plan), proof_only(field), proof_only(24 * day + hour))
     lost += tally.lost
@@ -160,19 +171,19 @@ spec fn last_stop(field: Field, days: [FieldDay], day: Int) -> Int {
 
 fn follow(plan: Farm, field: Field, weather: [Weather]) -> Track {
   proved require every day, today in weather { today == farm.weather_on(plan, day) }
+  claim result.route.follows(plan, field)
   claim every day, found in result.days { is_day(found, plan, field, day) }
 
   // Each day, the arm goes on from where it stopped, however long it has been parked.
   claim result.days.size == weather.size
   claim every day in 0..weather.size {
     result.days[day].end.arm
-      == (last_stop(field, result.days, day) + steps_by(field.shifts.get(weather[day].date), 24))
-        % arm.steps_per_turn
+      == (last_stop(field, result.days, day) + steps_by(plan, field, day, 24)) % arm.steps_per_turn
   }
 
-  var track = Track { days: [] }
+  var track = Track { route: Route(plan, field), days: [] }
   for day, today in weather {
-    track.days.push(follow_day(plan, field, day, today, track.start_of(field, day)))
+    track.days.push(follow_day(plan, field, track.route, day, today, track.start_of(field, day)))
   }
 
   track
@@ -202,6 +213,7 @@ pub spec fn Forecast.follows(self, plan: Farm) -> Bool {
     and every day, today in @weather { today == farm.weather_on(plan, day) }
     and every index, track in @tracks {
       track.days.size == @weather.size
+        and track.route.follows(plan, plan.fields[index])
         and every day, found in track.days { is_day(found, plan, plan.fields[index], day) }
     }
 }
@@ -223,15 +235,15 @@ pub fn Forecast.is_thirsty(self, day: Int) -> Bool {
   @tracks.any(track => track.days[day].is_thirsty())
 }
 
-// What's typed for a field in this hour.
-pub fn Forecast.typed_hour(self, field: Field, hour: Int) -> Hour {
+// What happens in this hour to a field whose arm takes this route.
+pub fn Forecast.typed_hour(self, field: Field, route: Route, hour: Int) -> Hour {
   require hour >= 0
   claim every plan: Farm {
-    if @follows(plan) { is_hour(result, plan, field, hour) }
+    if @follows(plan) and route.follows(plan, field) { is_hour(result, plan, field, hour) }
   }
 
   weather = @weather[hour / 24]
-  hour_of(field, weather, hour, farm.travel(field.shifts.get(weather.date), hour % 24))
+  hour_of(field, route, weather, field.shifts.get(weather.date), hour)
 }
 
 fn Forecast.pass_typed_hour(self, edit circle: Circle, plan: Farm, index: Size, hour: Int) {
@@ -244,7 +256,7 @@ fn Forecast.pass_typed_hour(self, edit circle: Circle, plan: Farm, index: Size, 
   field = plan.fields[index]
   _ = advance(
     edit circle,
-    @typed_hour(field, hour),
+    @typed_hour(field, @tracks[index].route, hour),
     proof_only(plan),
     proof_only(field),
     proof_only(hour),

@@ -56,6 +56,16 @@ test "a reading comes after its hour's water is balanced, and before its thirst 
   expect forecast.is_thirsty(0) == (hour == 2)
 }
 
+test "an arm that breaks down 20 minutes into an hour pumps for just those" {
+  var plan = two_fields()
+  plan.crop_use.clear()
+  plan.fields[1].shifts[july(5)] = Shift { speed: 72 }
+  plan.fields[1].breakdowns[july(6)] = farm.Breakdown { bearing: 1, hour: 6 }
+  end = Forecast(plan, 1).tracks[1].days[0].end
+  expect end.arm == 24 and end.wedges[1..].all(wedge => inches(wedge.held) == 3.5)
+  expect ((inches(end.wedges[0].held) - 3.5) * 120.0 / 36.0 * 27_154.0).round() == 20.0 * 500.0
+}
+
 test "a loss is rounded like a gain" {
   half = soil.units_per_hundredth / 2
   expect [half - 1, half, 0, 1 - half, -half].map(units => inches_of(units).units)

@@ -4,13 +4,86 @@
 // the first day, and depths are in soil's units.
 import time { Date }
 import ./arm { Position, Travel, WedgeIndex, steps_per_turn, wedge_count }
-import ./farm { Farm, Field, Inches, Reading, calendar_date, crop_use_on, rain_on }
+import ./farm { Bearing, Farm, Field, Inches, Reading, calendar_date, crop_use_on, rain_on }
 import ./soil { Circle, Probe, units_per_hundredth, units_per_inch }
+
+// The steps that are typed for this hour.
+pub spec fn speed_in(plan: Farm, field: Field, hour: Int) -> Travel {
+  shift = field.shifts.get(calendar_date(plan, hour / 24)) else return 0
+  if shift.from <= hour % 24 < shift.to { shift.speed } else { 0 }
+}
+
+pub spec fn steps_typed(plan: Farm, field: Field, from: Int, to: Int) -> Int {
+  range_list(from, to).sum(hour => speed_in(plan, field, hour))
+}
+
+// Where she says that the arm was as this hour began, if she does.
+pub spec fn seen_at(plan: Farm, field: Field, hour: Int) -> Bearing? {
+  if hour <= 0 { return field.first_bearing }
+  if (hour - 1) / 24 > farm.latest_day(plan) { return none }
+  breakdown = field.breakdowns.get(calendar_date(plan, (hour - 1) / 24)) else return none
+  if breakdown.hour == (hour - 1) % 24 + 1 { breakdown.bearing } else { none }
+}
+
+// Whether no breakdown is fixed after this hour begins.
+pub spec fn is_all_fixed(plan: Farm, field: Field, hour: Int) -> Bool {
+  every later: Int { later <= hour or seen_at(plan, field, later) is none }
+}
+
+// Where the arm is seen as this hour begins, in steps. It's asked only of hours when it is seen.
+pub spec fn position_seen(plan: Farm, field: Field, hour: Int) -> Int {
+  (seen_at(plan, field, hour) else 0) * arm.steps_per_degree
+}
+
+// How far the shifts between two such hours would take the arm past where it's seen at the second,
+// since it first got there. It's negative if they wouldn't get it there.
+pub spec fn steps_beyond(plan: Farm, field: Field, from: Int, to: Int) -> Int {
+  steps_typed(plan, field, from, to)
+    - (position_seen(plan, field, to) - position_seen(plan, field, from)).floor_mod(steps_per_turn)
+}
+
+// The latest hour up to this one that begins as a breakdown that counts is fixed, or else 0.
+pub spec fn last_fix(plan: Farm, field: Field, hour: Int) -> Int {
+  claim 0 <= result <= max(hour, 0) and seen_at(plan, field, result) is not none
+
+  if hour <= 0 { return 0 }
+  before = last_fix(plan, field, hour - 1)
+  counts = seen_at(plan, field, hour) is not none and steps_beyond(plan, field, before, hour) >= 0
+  if counts { hour } else { before }
+}
+
+pub spec fn is_fix(plan: Farm, field: Field, hour: Int) -> Bool {
+  hour > 0 and last_fix(plan, field, hour) == hour
+}
+
+// The steps that are typed from when the arm last reached a breakdown's bearing until its fix.
+pub spec fn overshoot(plan: Farm, field: Field, fixed: Int) -> Int {
+  steps_beyond(plan, field, last_fix(plan, field, fixed - 1), fixed) % steps_per_turn
+}
+
+// How many of the steps that are typed before this hour the arm hasn't taken, because of a
+// breakdown that's fixed then or later.
+pub spec fn steps_behind(plan: Farm, field: Field, hour: Int) -> Int {
+  claim result >= 0
+  decreases 24 * farm.latest_day(plan) + 25 - hour
+
+  if hour > 24 * farm.latest_day(plan) + 24 { return 0 }
+  if is_fix(plan, field, hour) { return overshoot(plan, field, hour) }
+  max(steps_behind(plan, field, hour + 1) - speed_in(plan, field, hour), 0)
+}
+
+// The steps that are typed for this hour, but that a breakdown keeps the arm from taking.
+pub spec fn missed_in(plan: Farm, field: Field, hour: Int) -> Travel {
+  min(steps_behind(plan, field, hour + 1), speed_in(plan, field, hour))
+}
+
+pub spec fn steps_missed(plan: Farm, field: Field, from: Int, to: Int) -> Int {
+  range_list(from, to).sum(hour => missed_in(plan, field, hour))
+}
 
 // The steps that the arm turns in this hour.
 pub spec fn travel_in(plan: Farm, field: Field, hour: Int) -> Travel {
-  shift = field.shifts.get(calendar_date(plan, hour / 24)) else return 0
-  if shift.from <= hour % 24 < shift.to { shift.speed } else { 0 }
+  speed_in(plan, field, hour) - missed_in(plan, field, hour)
 }
 
 // Where the arm is as this hour begins.
@@ -28,8 +101,8 @@ pub spec fn step_depth(field: Field, travel: Travel) -> Int {
 }
 
 pub spec fn irrigation_in(plan: Farm, field: Field, wedge: Int, hour: Int) -> Int {
-  travel = travel_in(plan, field, hour)
-  arm.steps_counted(wedge, arm_at(plan, field, hour), travel) * step_depth(field, travel)
+  arm.steps_counted(wedge, arm_at(plan, field, hour), travel_in(plan, field, hour))
+    * step_depth(field, speed_in(plan, field, hour))
 }
 
 // An hour's share of a day's rain or crop use.

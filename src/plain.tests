@@ -8,9 +8,9 @@ import ./farm { Farm, Field, Reading, Shift }
 
 const hundredth = 24_000_000
 
-// A field as an hour begins. `lost` is what it has lost since the first day began, and `corrected`
-// is what probes have added.
-pub data Snapshot { arm: Int, held: List<Int>, lost: Int, corrected: Int }
+// A field as an hour begins. `lost` is what it has lost since the first day began, `corrected`
+// is what probes have added, and `missed` is the steps that its arm was too broken to take.
+pub data Snapshot { arm: Int, held: List<Int>, lost: Int, corrected: Int, missed: Int }
 
 // `moments` has an item for the start of each hour, and one for the end of the last.
 pub data Model { capacities: List<Int>, thirsty_below: Int, moments: List<Snapshot> }
@@ -38,11 +38,47 @@ pub fn reading_for(field: Field, date: Date, wedge: Int) -> (Int, Reading)? {
   (nearest, readings[nearest])
 }
 
+// An arm stood from when it had taken `steps` in `hour`, which was in `minute`, until the hour
+// `fixed`.
+pub data Stoppage { hour: Int, steps: Int, minute: Int, fixed: Int }
+
+// The breakdowns that count, in order. For each, the arm is walked on from where it was last seen.
+pub fn stoppages(plan: Farm, field: Field) -> List<Stoppage> {
+  var found = List<Stoppage>(), since = 0, last_seen = field.first_bearing * 24
+  for date in field.breakdowns.keys().sorted() {
+    if date < plan.first_day { continue }
+    seen = field.breakdowns[date].bearing * 24
+    fixed = time.days_between(plan.first_day, date) * 24 + field.breakdowns[date].hour
+    var arm = last_seen, stop: Stoppage? = none
+    if arm == seen {
+      stop = Stoppage { hour: since, steps: 0, minute: since * 60, fixed }
+    }
+
+    for hour in since..fixed {
+      day = plan.first_day.plus_days(hour / 24) else panic("the tests' farms are in this century")
+      shift = work_on(field, day) else continue
+      if not (shift.from <= hour % 24 < shift.to) { continue }
+      for steps in 1..=shift.speed {
+        arm = (arm + 1) % 8640
+        if arm == seen {
+          stop = Stoppage { hour, steps, minute: hour * 60 + steps * 60 / shift.speed, fixed }
+        }
+      }
+    }
+
+    found.push(stop else continue)
+    (since, last_seen) = (fixed, seen)
+  }
+
+  found
+}
+
 pub fn follow(plan: Farm, field: Field, day_count: Int) -> Model {
   capacities = field.capacities.map(inches => inches.units * hundredth)
   held = capacities.map(capacity => capacity * field.first_percent / 100)
-  var now = Snapshot { arm: field.first_bearing * 24, held, lost: 0, corrected: 0 }
+  var now = Snapshot { arm: field.first_bearing * 24, held, lost: 0, corrected: 0, missed: 0 }
   var moments: List<Snapshot> = [now]
+  stops = stoppages(plan, field)
   for day in 0..day_count {
     date = plan.first_day.plus_days(day) else panic("the tests' farms are in this century")
     rain = (plan.rain.get(date)?.units else 0) * hundredth
@@ -52,7 +88,14 @@ pub fn follow(plan: Farm, field: Field, day_count: Int) -> Model {
       if work_on(field, date) is some(shift) and shift.from <= hour < shift.to {
         // An hour's gallons on one wedge, shared among the hour's steps.
         depth = field.flow * 60 * 100 * hundredth * 36 / 27_154 / field.acres / shift.speed
-        for _ in 0..shift.speed {
+        this_hour = 24 * day + hour
+        stop = stops.first_where(stop => stop.hour <= this_hour < stop.fixed)
+        for step in 0..shift.speed {
+          if stop is some(broken) and (broken.hour < this_hour or broken.steps <= step) {
+            now.missed += 1
+            continue
+          }
+
           now.held[now.arm / 240] += depth
           now.arm = (now.arm + 1) % 8640
         }
@@ -104,6 +147,10 @@ pub fn Model.lost_on(self, day: Int) -> Int {
 
 pub fn Model.corrected_on(self, day: Int) -> Int {
   @moments[24 * day + 24].corrected - @moments[24 * day].corrected
+}
+
+pub fn Model.lost_time_on(self, day: Int) -> Bool {
+  @moments[24 * day + 24].missed > @moments[24 * day].missed
 }
 
 // How far below the thirsty level the wedges are as each hour ends, all added up.

@@ -116,11 +116,12 @@ fn first_plot(farm: Farm, outlook: Forecast, index: Size, from: Int) -> Plot {
   }
 
   field = farm.fields[index]
+  route = outlook.tracks[index].route
   midnight = from / 24 * 24
   Plot {
     field,
     weather: outlook.weather[from / 24..],
-    typed: List.filled_by(window_hours, hour => outlook.typed_hour(field, midnight + hour)),
+    typed: List.filled_by(window_hours, hour => outlook.typed_hour(field, route, midnight + hour)),
     settled: from - midnight,
     circle: outlook.circle_at(farm, index, from),
   }

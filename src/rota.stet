@@ -3,6 +3,7 @@
 import ./farm { Farm, Field, Shift }
 import ./forecast { Forecast }
 import ./proposal { Proposal }
+import ./route { Route }
 import ./soil { Circle }
 
 // At each midnight from the hour `from` until the day `end`, the fields pick driest first, and in
@@ -21,7 +22,7 @@ pub fn take_turns(farm: Farm, from: Int, end: Size) -> Proposal {
     }
 
     for i, edit circle in circles {
-      _ = pass_day(edit circle, outlook, turns.planned.fields[i], day)
+      _ = pass_day(edit circle, outlook, turns.planned.fields[i], outlook.tracks[i].route, day)
     }
   }
 
@@ -29,10 +30,10 @@ pub fn take_turns(farm: Farm, from: Int, end: Size) -> Proposal {
 }
 
 // Returns the field's thirst, added up over the day's hours.
-fn pass_day(edit circle: Circle, outlook: Forecast, field: Field, day: Int) -> Int {
+fn pass_day(edit circle: Circle, outlook: Forecast, field: Field, route: Route, day: Int) -> Int {
   var thirst = 0
   for hour in 24 * day..24 * day + 24 {
-    _ = circle.pass_hour(outlook.typed_hour(field, hour))
+    _ = circle.pass_hour(outlook.typed_hour(field, route, hour))
     thirst += circle.thirst()
   }
 
@@ -47,7 +48,8 @@ pub fn without_waste(turns: Proposal, today: Size, end: Size, horizon: Size) -> 
   outlook = Forecast(turns.typed, horizon)
   var kept = Proposal(turns.typed)
   for i, typed in turns.typed.fields {
-    trial = Trial { outlook, start: outlook.tracks[i].start_of(typed, today), today, end }
+    track = outlook.tracks[i]
+    trial = Trial { outlook, route: track.route, start: track.start_of(typed, today), today, end }
     for date, shift in trial.needed(typed, turns.planned.fields[i]).shifts {
       if not typed.shifts.has(date) and not kept.add(i, date, shift) {
         panic("the well has room for some of the shifts, since it had for them all")
@@ -59,7 +61,7 @@ pub fn without_waste(turns: Proposal, today: Size, end: Size, horizon: Size) -> 
 }
 
 // A way to try shifts on one field, which is `start` as today begins.
-data Trial { outlook: read Forecast, start: Circle, today: Int, end: Int }
+data Trial { outlook: read Forecast, route: read Route, start: Circle, today: Int, end: Int }
 
 data Outcome { thirsty_days: Int = 0, thirst: Int = 0 }
 
@@ -70,7 +72,7 @@ fn Outcome.is_as_good_as(self, other: Outcome) -> Bool {
 fn Trial.outcome(self, field: Field) -> Outcome {
   var circle = @start, outcome = Outcome {}
   for day in @today..@outlook.weather.size {
-    thirst = pass_day(edit circle, @outlook, field, day)
+    thirst = pass_day(edit circle, @outlook, field, @route, day)
     outcome.thirst += thirst
     if thirst > 0 and day < @end { outcome.thirsty_days += 1 }
   }

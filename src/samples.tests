@@ -88,16 +88,24 @@ pub fn SomeFarm.farm(self) -> Farm {
 
 pub type SomeIndex = Int where 0 <= it <= 2
 
-// It begins the day before the table does, and has few days so that readings share them.
+// These begin the day before the table does. Readings have few days, so that they share them.
 pub type ProbedDay = Int where 4 <= it <= 8
+pub type BrokenDay = Int where 4 <= it <= 15
 
 // What she saw in the fields, for a farm that has at least three.
-pub data SomeCorrections { readings: List<(SomeIndex, ProbedDay, arm.WedgeIndex, farm.Reading)> }
+pub data SomeCorrections {
+  readings: List<(SomeIndex, ProbedDay, arm.WedgeIndex, farm.Reading)>,
+  breakdowns: List<(SomeIndex, BrokenDay, farm.Breakdown)>,
+}
 
 pub fn SomeCorrections.of(self, take plan: Farm) -> Farm {
   var made = plan
   for (index, day, wedge, reading) in @readings {
     made.fields[index].readings.get_or_insert(july(day), Map())[wedge] = reading
+  }
+
+  for (index, day, breakdown) in @breakdowns {
+    made.fields[index].breakdowns[july(day)] = breakdown
   }
 
   made
