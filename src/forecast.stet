@@ -189,6 +189,10 @@ fn follow(plan: Farm, field: Field, weather: [Weather]) -> Track {
   track
 }
 
+pub fn Track.new(plan: Farm, field: Field, day_count: Size) -> Track {
+  follow(plan, field, plan.weather(day_count))
+}
+
 // The field as the day begins.
 pub fn Track.start_of(self, field: Field, day: Int) -> Circle {
   require 0 <= day <= @days.size

@@ -154,9 +154,9 @@ pub fn Model.lost_time_on(self, day: Int) -> Bool {
 }
 
 // How far below the thirsty level the wedges are as each hour ends, all added up.
-pub fn Model.thirst(self) -> Int {
+pub fn Model.thirst(self, from_day: Int = 0) -> Int {
   var total = 0
-  for moment in @moments[1..] {
+  for moment in @moments[24 * from_day + 1..] {
     for i, held in moment.held {
       total += max(@capacities[i] * @thirsty_below - held * 100, 0)
     }

@@ -30,6 +30,8 @@ data Plot {
   weather: List<Weather>,
   // What happens in each hour, with only the typed shifts.
   typed: List<Hour>,
+  // No turn runs before the arm's last breakdown is fixed, since `typed` might then be wrong.
+  fixed: Int,
   booked: List<Int> = [],
   settled: Int,
   // The field as `settled` begins.
@@ -122,6 +124,7 @@ fn first_plot(farm: Farm, outlook: Forecast, index: Size, from: Int) -> Plot {
     field,
     weather: outlook.weather[from / 24..],
     typed: List.filled_by(window_hours, hour => outlook.typed_hour(field, route, midnight + hour)),
+    fixed: route.settled() - midnight,
     settled: from - midnight,
     circle: outlook.circle_at(farm, index, from),
   }
@@ -209,7 +212,10 @@ fn Plot.best_turn(self, spare: [Int]) -> List<Int>? {
 // A day has one shift, so an arm that has stopped doesn't start again until the next day.
 fn Plot.can_run(self, hour: Int, last_run: Int?, spare: [Int]) -> Bool {
   has_stopped = last_run is some(last) and last / 24 == hour / 24 and last + 1 < hour
-  not has_stopped and spare[hour] >= @field.flow and not @field.shifts.has(@weather[hour / 24].date)
+  hour >= @fixed
+    and not has_stopped
+    and spare[hour] >= @field.flow
+    and not @field.shifts.has(@weather[hour / 24].date)
 }
 
 // The hours of one whole turn, which pauses wherever it can't run.

@@ -154,6 +154,31 @@ test "a turn pauses while a typed shift has the well" {
   expect shifts.get(july(7)) == Shift { speed: 72 }
 }
 
+test "a turn is planned by a reading, even one that's still to come" {
+  var typed = one_field(60)
+  typed.crop_use[july(5)] = 0.10
+  expect planned(typed) != typed
+  typed.fields[0].readings[july(6)] = Map.of_pairs([(0, farm.Reading { percent: 100, hour: 6 })])
+  expect planned(typed, each(0, 48)) == typed
+}
+
+test "a turn waits for a broken-down arm to be fixed" {
+  var typed = one_field(50)
+  typed.fields[0].breakdowns[july(6)] = farm.Breakdown { bearing: 0, hour: 6 }
+  shifts = planned(typed).fields[0].shifts
+  expect not shifts.has(july(5)) and shifts.get(july(6)) == Shift { speed: 72, from: 6 }
+}
+
+test "whole turns lessen the corrected thirst" (seed: u32, seen: samples.SomeCorrections) {
+  set_time_limit(120s)
+  typed = seen.of(samples.tight_farm(seed))
+  booked = book_turns(Proposal(typed), 0).planned
+  for i, field in typed.fields {
+    expect plain.stoppages(booked, booked.fields[i]) == plain.stoppages(typed, field)
+    if booked.fields[i] != field { expect thirst(booked, i) < thirst(typed, i) }
+  }
+}
+
 type SomeHour = Int where 0 <= it < 72
 
 test "proposals fit the well, keep to the future and leave typed shifts alone" (

@@ -1,7 +1,7 @@
 // Taking turns, which is the plainest way to share the well, and the one that a proposal has to
 // match. Days and hours are counted from the start of the farm's first day.
 import ./farm { Farm, Field, Shift }
-import ./forecast { Forecast }
+import ./forecast { Forecast, Track }
 import ./proposal { Proposal }
 import ./route { Route }
 import ./soil { Circle }
@@ -22,7 +22,14 @@ pub fn take_turns(farm: Farm, from: Int, end: Size) -> Proposal {
     }
 
     for i, edit circle in circles {
-      _ = pass_day(edit circle, outlook, turns.planned.fields[i], outlook.tracks[i].route, day)
+      field = turns.planned.fields[i]
+      route = outlook.tracks[i].route
+      if route.settled() <= first * 24 {
+        _ = pass_day(edit circle, outlook, field, route, day)
+      } else {
+        // A turn before a breakdown's fix can change the days before it too.
+        circle = Track(farm, field, day + 1).days[day].end
+      }
     }
   }
 
@@ -48,8 +55,7 @@ pub fn without_waste(turns: Proposal, today: Size, end: Size, horizon: Size) -> 
   outlook = Forecast(turns.typed, horizon)
   var kept = Proposal(turns.typed)
   for i, typed in turns.typed.fields {
-    track = outlook.tracks[i]
-    trial = Trial { outlook, route: track.route, start: track.start_of(typed, today), today, end }
+    trial = Trial { farm: turns.typed, outlook, track: outlook.tracks[i], today, end }
     for date, shift in trial.needed(typed, turns.planned.fields[i]).shifts {
       if not typed.shifts.has(date) and not kept.add(i, date, shift) {
         panic("the well has room for some of the shifts, since it had for them all")
@@ -60,8 +66,8 @@ pub fn without_waste(turns: Proposal, today: Size, end: Size, horizon: Size) -> 
   kept
 }
 
-// A way to try shifts on one field, which is `start` as today begins.
-data Trial { outlook: read Forecast, route: read Route, start: Circle, today: Int, end: Int }
+// A way to try shifts on one field, which follows `track` without them.
+data Trial { farm: read Farm, outlook: read Forecast, track: read Track, today: Size, end: Int }
 
 data Outcome { thirsty_days: Int = 0, thirst: Int = 0 }
 
@@ -70,9 +76,15 @@ fn Outcome.is_as_good_as(self, other: Outcome) -> Bool {
 }
 
 fn Trial.outcome(self, field: Field) -> Outcome {
-  var circle = @start, outcome = Outcome {}
+  if @track.route.settled() <= @today * 24 { return @outcome_after(@track, field) }
+  @outcome_after(Track(@farm, field, @today), field)
+}
+
+// `past` has the field's route, and its days before today.
+fn Trial.outcome_after(self, past: Track, field: Field) -> Outcome {
+  var circle = past.start_of(field, @today), outcome = Outcome {}
   for day in @today..@outlook.weather.size {
-    thirst = pass_day(edit circle, @outlook, field, @route, day)
+    thirst = pass_day(edit circle, @outlook, field, past.route, day)
     outcome.thirst += thirst
     if thirst > 0 and day < @end { outcome.thirsty_days += 1 }
   }

@@ -1,5 +1,5 @@
 import ./plain
-import ./samples { SomeFarm, july, two_fields }
+import ./samples { SomeCorrections, SomeFarm, july, two_fields }
 
 type SomeHour = Int where 0 <= it < 72
 
@@ -14,6 +14,17 @@ test "fields take turns as they do in the plain model" (
 ) {
   set_time_limit(120s)
   typed = each(drawn.farm(), samples.tight_farm(seed))
+  expect take_turns(typed, from, 14).planned == plain.taking_turns(typed, from, 14)
+}
+
+// Most of what's drawn was seen after `from`, so the turns can move the moment when an arm stopped.
+test "they do so by the corrected soil and arms" (
+  seed: u32,
+  seen: SomeCorrections,
+  from: SomeHour,
+) {
+  set_time_limit(120s)
+  typed = seen.of(samples.tight_farm(seed))
   expect take_turns(typed, from, 14).planned == plain.taking_turns(typed, from, 14)
 }
 
@@ -45,5 +56,21 @@ test "leaving out waste makes no field thirstier" (drawn: SomeFarm, seed: u32, f
   for i, field in all.fields {
     expect plain.follow(fewer, fewer.fields[i], today + 22).thirst()
       <= plain.follow(all, field, today + 22).thirst()
+  }
+}
+
+test "nor does it on a corrected farm, from today on" (
+  seed: u32,
+  seen: SomeCorrections,
+  from: SomeHour,
+) {
+  set_time_limit(120s)
+  today = from / 24
+  turns = take_turns(seen.of(samples.tight_farm(seed)), from, today + 14)
+  (all, fewer) = (turns.planned, without_waste(turns, today, today + 14, today + 22).planned)
+  expect plain.thirsty_days(fewer, today) <= plain.thirsty_days(all, today)
+  for i, field in all.fields {
+    expect plain.follow(fewer, fewer.fields[i], today + 22).thirst(from_day: today)
+      <= plain.follow(all, field, today + 22).thirst(from_day: today)
   }
 }

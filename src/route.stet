@@ -82,6 +82,10 @@ pub fn Route.travel(self, shift: Shift?, hour: Size) -> Travel {
   @travels.get(hour) else farm.travel(shift, hour % 24)
 }
 
+// The hour that begins as the field's last breakdown is fixed. Only a shift before that can change
+// which breakdowns count, or when the arm stopped.
+pub fn Route.settled(self) -> Size { @travels.size }
+
 // Whether a breakdown took any running time from this day's shift.
 pub fn Route.cuts_short(self, shift: Shift?, day: Size) -> Bool {
   for hour in 0..24 {

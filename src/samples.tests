@@ -92,7 +92,7 @@ pub type SomeIndex = Int where 0 <= it <= 2
 pub type ProbedDay = Int where 4 <= it <= 8
 pub type BrokenDay = Int where 4 <= it <= 15
 
-// What she saw in the fields, for a farm that has at least three.
+// What she saw in the fields. Any that the farm lacks are left out.
 pub data SomeCorrections {
   readings: List<(SomeIndex, ProbedDay, arm.WedgeIndex, farm.Reading)>,
   breakdowns: List<(SomeIndex, BrokenDay, farm.Breakdown)>,
@@ -101,10 +101,12 @@ pub data SomeCorrections {
 pub fn SomeCorrections.of(self, take plan: Farm) -> Farm {
   var made = plan
   for (index, day, wedge, reading) in @readings {
+    if index >= made.fields.size { continue }
     made.fields[index].readings.get_or_insert(july(day), Map())[wedge] = reading
   }
 
   for (index, day, breakdown) in @breakdowns {
+    if index >= made.fields.size { continue }
     made.fields[index].breakdowns[july(day)] = breakdown
   }
 

@@ -204,6 +204,16 @@ test "nor has it on any other farm" (drawn: samples.SomeFarm, day: EarlyDay, hou
   expect_to_match_taking_turns(drawn.farm(), day, hour)
 }
 
+test "nor on a corrected farm, even if what she saw is still to come" (
+  seed: u32,
+  seen: samples.SomeCorrections,
+  day: EarlyDay,
+  hour: SomeHour,
+) {
+  set_time_limit(120s)
+  expect_to_match_taking_turns(seen.of(samples.tight_farm(seed)), day, hour)
+}
+
 type Naming = add | rename(SomeIndex, SomeName) | remove(SomeIndex) | undo
 type Namings = List<Naming> where it.size <= 12
 
