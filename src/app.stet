@@ -2,8 +2,9 @@
 import time { Date }
 import zone { LocalTime }
 import ./arm { WedgeIndex, wedge_count }
-import ./cell { Cell, NameTaken, Setting, StillToCome, Unsuitable }
+import ./cell { Cell, NameTaken, NotReached, Setting, StillToCome, Unsuitable }
 import ./farm { Farm }
+import ./route { Route }
 import ./season { Season }
 import ./sheet { Sheet }
 import ./wording
@@ -117,6 +118,15 @@ pub fn App.ask_for_reading(edit self) {
   @ask(:reading(index, @date, @wedge))
 }
 
+pub fn App.ask_for_breakdown(edit self) {
+  index = @field() else {
+    @notice = :problem("Move to a field's column to type its breakdown.")
+    return
+  }
+
+  @ask(:breakdown(index, @date))
+}
+
 fn App.ask(edit self, cell: Cell) {
   @asking = cell
   @draft = @cell_text()
@@ -130,6 +140,7 @@ pub fn App.enter(edit self, text: Str) -> Bool {
       Unsuitable(_) => cell.hint()
       NameTaken(_) => "Another field has that name."
       StillToCome(_) => "That time is still to come."
+      NotReached(stood) => "The arm didn't reach {stood.bearing}°."
     })
 
     return false
@@ -140,8 +151,18 @@ pub fn App.enter(edit self, text: Str) -> Bool {
     @notice = :done("Check each field's soil and arm for the new first day.")
   }
 
+  if cell is :breakdown(index, date) { @tell_stop(index, date) }
   @keep_cursor_in_table()
   true
+}
+
+// Says when the arm stopped, if the breakdown was typed and not removed.
+fn App.tell_stop(edit self, index: Size, date: Date) {
+  farm = @season.farm.value
+  field = farm.fields[index]
+  breakdown = field.breakdowns.get(date) else return
+  minute = Route(farm, field).stopped_at(farm, field, farm.hour_of(date, breakdown.hour))
+  @notice = :done("Stopped {wording.day_and_minute(farm, minute)}.")
 }
 
 // A draft that's refused stays, so that it can be mended.

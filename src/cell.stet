@@ -3,9 +3,10 @@ import time { Date }
 import zone { LocalTime }
 import ./arm { WedgeIndex, wedge_count }
 import ./farm {
-  Acres, Bearing, Capacity, EndOfHour, Farm, Field, FirstDay, Flow, HourOfDay, Hundredths, Inches,
-  Name, Reading, Shift, Speed,
+  Acres, Bearing, Breakdown, Capacity, EndOfHour, Farm, Field, FirstDay, Flow, HourOfDay,
+  Hundredths, Inches, Name, Reading, Shift, Speed,
 }
+import ./route { Route }
 import ./soil { Percent }
 
 pub table Setting | title: Str            | hint: Str {
@@ -29,6 +30,7 @@ pub type Cell =
   | setting(Size, Setting)
   | capacity(Size, WedgeIndex)
   | reading(Size, Date, WedgeIndex)
+  | breakdown(Size, Date)
 
 // What was typed doesn't suit the cell. Its hint says what would.
 pub data Unsuitable {}
@@ -38,6 +40,9 @@ pub data NameTaken {}
 
 // She can't have seen anything at the time that was typed.
 pub data StillToCome {}
+
+// The arm was never at the bearing that was typed, in the time that a breakdown looks back over.
+pub data NotReached { bearing: Bearing }
 
 pub fn Cell.hint(self) -> Str {
   match self {
@@ -50,6 +55,7 @@ pub fn Cell.hint(self) -> Str {
     :capacity(_, _) => "Inches that this wedge's soil holds for roots, from 0.01 to 99.99"
     :reading(_, _, _) =>
       "What the probe measured: 60 at 6 is 60% full (0 to 100) at 06:00 (1 to 24)"
+    :breakdown(_, _) => "Where the arm stood: 250 at 6 is 250° (0 to 359), fixed at 06:00 (1 to 24)"
   }
 }
 
@@ -66,6 +72,8 @@ pub fn Cell.text(self, farm: Farm) -> Text {
     :capacity(index, wedge) => "{farm.fields[index].capacities[wedge]}"
     :reading(index, date, wedge) =>
       farm.fields[index].reading(date, wedge).map(seen => "{seen.percent} at {seen.hour}") else ""
+    :breakdown(index, date) =>
+      farm.fields[index].breakdowns.get(date).map(seen => "{seen.bearing} at {seen.hour}") else ""
   }
 }
 
@@ -89,8 +97,8 @@ fn Setting.text(self, field: Field) -> Text {
   }
 }
 
-// Typing nothing empties a cell of the table of days, or removes a reading. The other cells can't
-// be empty.
+// Typing nothing empties a cell of the table of days, or removes a reading or a breakdown. The
+// other cells can't be empty.
 pub fn Cell.enter(self, edit farm: Farm, typed: Str) {
   text = typed.trim()
   match self {
@@ -104,15 +112,27 @@ pub fn Cell.enter(self, edit farm: Farm, typed: Str) {
     :capacity(index, wedge) => farm.fields[index].capacities[wedge] = read_capacity(text)
     :reading(index, date, wedge) =>
       put_reading(edit farm.fields[index], date, wedge, read_reading(text))
+    :breakdown(index, date) => put(edit farm.fields[index].breakdowns, date, read_breakdown(text))
   }
 }
 
 // Fails if the cell holds something that she can't have seen. That's asked only as it's typed, so
 // it doesn't hold of everything that's saved.
 pub fn Cell.check_seen(self, farm: Farm, now: LocalTime) {
-  if self is :reading(index, date, wedge)
-      and farm.fields[index].reading(date, wedge) is some(seen) {
-    check_past(date, seen.hour, now)
+  match self {
+    :reading(index, date, wedge) => {
+      seen = farm.fields[index].reading(date, wedge) else return
+      check_past(date, seen.hour, now)
+    }
+    :breakdown(index, date) => {
+      field = farm.fields[index]
+      seen = field.breakdowns.get(date) else return
+      check_past(date, seen.hour, now)
+      if not Route(farm, field).is_fix(farm.hour_of(date, seen.hour)) {
+        fail NotReached { bearing: seen.bearing }
+      }
+    }
+    else => {}
   }
 }
 
@@ -184,4 +204,9 @@ fn read_seen(text: Str) -> (Int, EndOfHour)? {
 fn read_reading(text: Str) -> Reading? {
   (number, hour) = try read_seen(text)
   Reading { percent: suitable(Percent.of(number)), hour }
+}
+
+fn read_breakdown(text: Str) -> Breakdown? {
+  (number, hour) = try read_seen(text)
+  Breakdown { bearing: suitable(Bearing.of(number)), hour }
 }

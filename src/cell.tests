@@ -3,6 +3,7 @@ import ./samples { july, two_fields }
 const rain = Cell.rain(july(6))
 const north = Cell.shift(0, july(6))
 const probe = Cell.reading(0, july(6), 3)
+const broken = Cell.breakdown(0, july(6))
 
 // Types each text in turn, and returns what the cell then shows.
 fn after_typing(cell: Cell, texts: [Str]) -> Text {
@@ -36,9 +37,14 @@ test "a reading is a percentage and an hour, and a wedge has one a day" {
   expect after_typing(probe, [" 60  at  06 "]) == "60 at 6"
 }
 
-test "a reading that makes no sense is refused" {
+test "a breakdown is a bearing and an hour, and a field has one a day" {
+  text = each("0 at 1", "250 at 6", "359 at 24")
+  expect after_typing(broken, ["50 at 9", text]) == text and after_typing(broken, [text, ""]) == ""
+}
+
+test "a reading or a breakdown that makes no sense is refused" {
   text = each("60", "60 at", "at 6", "60 6", "60 by 6", "-1 at 6", "6.5 at 6", "60 at 6 at 7")
-  expect after_typing(probe, [text]) fails Unsuitable {}
+  expect after_typing(each(probe, broken), [text]) fails Unsuitable {}
 }
 
 test "settings have ranges, and can't be empty" {
@@ -87,6 +93,6 @@ test "no number that's accepted leaves its cell empty" (number: SomeNumber, sett
 
 test "what's refused changes nothing" (text: Text, setting: Setting) {
   var plan = two_fields()
-  cell = each(rain, north, probe, Cell.first_day, Cell.well, Cell.setting(0, setting))
+  cell = each(rain, north, probe, broken, Cell.first_day, Cell.well, Cell.setting(0, setting))
   cell.enter(edit plan, text) catch _ { expect plan == two_fields() }
 }

@@ -1,11 +1,13 @@
 // Draws the table, which has a row for each day and a column for each field.
+import time { Date }
 import extra/tui { Frame, Style }
 import ./app { App }
 import ./columns { Column }
-import ./farm { Shift }
+import ./farm { Field, Shift }
 import ./palette { heading, muted }
 import ./wording
 import ./picture
+import ./route { Route }
 import ./season
 import ./arm
 
@@ -119,16 +121,20 @@ fn draw_field(edit frame: Frame, app: App, column: Column, day: Int, row: Int) {
   date = app.season.forecast.weather[day].date
   field = app.season.shown().fields[column.index]
   shift = field.shifts.get(date)
-  var text = if shift is some(work) { shift_label(work) } else { "·" }
-  var style = Style { dim: shift is none }
+  track = app.season.forecast.tracks[column.index]
+  marks = breakdown_marks(field, track.route, date, day)
+  var text = marks + if shift is some(work) { shift_label(work) } else { "·" }
+  var style = Style { dim: shift is none and marks.is_empty() }
   if app.season.proposal is some(open) and open.adds(column.index, date) {
     (text, style) = ("+{text}", palette.proposed)
   }
 
+  // The longest shifts have room for only one mark.
+  if text.char_count() > shift_width { text = text.replace("°", "") }
   style.reverse = app.cell() == :shift(column.index, date)
   frame.put(column.at, row, text.pad_end(shift_width), style)
 
-  found = app.season.forecast.tracks[column.index].days[day]
+  found = track.days[day]
   palette.put_percent(
     edit frame,
     column.at + shift_width,
@@ -137,6 +143,17 @@ fn draw_field(edit frame: Frame, app: App, column: Column, day: Int, row: Int) {
     found.end.thirsty_below,
     is_probed: field.readings.get(date) is some(of_day) and not of_day.is_empty(),
   )
+}
+
+// A ? is for a breakdown that doesn't count, and an x for a shift that lost running time.
+fn breakdown_marks(field: Field, route: Route, date: Date, day: Size) -> Text {
+  var marks = ""
+  if field.breakdowns.get(date) is some(seen) and not route.is_fix(day * 24 + seen.hour) {
+    marks.add("?")
+  }
+
+  if route.cuts_short(field.shifts.get(date), day) { marks.add("x") }
+  marks
 }
 
 fn shift_label(shift: Shift) -> Text {

@@ -46,9 +46,7 @@ fn last_breakdown_end(plan: Farm, field: Field) -> Size {
   claim ledger.is_all_fixed(plan, field, result)
 
   var end = 0
-  for date, breakdown in field.breakdowns {
-    end = max(end, plan.day_of(date) * 24 + breakdown.hour)
-  }
+  for date, breakdown in field.breakdowns { end = max(end, plan.hour_of(date, breakdown.hour)) }
 
   end
 }

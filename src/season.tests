@@ -45,10 +45,11 @@ test "the forecast grows as later days are looked at" {
   expect season.forecast.weather.size > 500
 }
 
-test "a reading is refused until its time has come" {
+test "a reading or a breakdown is refused until its time has come" {
   (now, is_past) = each((july_at(6, 5, 59), false), (july_at(6, 6), true), (july_at(1, 9), false))
   var season = Season(two_fields(), now)
-  season.enter(:reading(0, july(6), 0), "60 at 6") catch e { expect e is cell.StillToCome(_) }
+  seen = each(Cell.reading(0, july(6), 0), Cell.breakdown(0, july(6)))
+  season.enter(seen, "0 at 6") catch e { expect e is cell.StillToCome(_) }
   expect (season.farm.value != two_fields()) == is_past
 }
 

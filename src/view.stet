@@ -107,10 +107,11 @@ fn removal_dialog(edit app: App, index: Size) {
   })
 }
 
-fn help_line(keys: [(Str, Str)]) {
+// `gap` is the spaces between one key's action and the next key.
+fn help_line(keys: [(Str, Str)], gap: Size = 2) {
   runs = keys.flat_map(((key, action)) => [
     tui.Run { text: " {key}", style: palette.heading },
-    tui.Run { text: " {action} ", style: palette.muted },
+    tui.Run { text: " {action}{" ".repeat(gap - 1)}", style: palette.muted },
   ])
   ui.styled_text(runs, wraps: false)
 }
@@ -141,19 +142,24 @@ fn days_keys(edit app: App) {
   if ui.is_pressed(:char('t')) { app.go_to_today() }
   if ui.is_pressed(:char('s')) { app.open(:setup) }
   if ui.is_pressed(:char('w')) { app.open_wedges() }
+  if ui.is_pressed(:char('b')) { app.ask_for_breakdown() }
   if ui.is_pressed(:char('c')) { app.make_sheet() }
   if app.season.proposal is not none { return proposal_keys(edit app) }
   if ui.is_pressed(:char('p')) { app.season.propose() }
-  help_line([
-    ("p", "propose"),
-    ("c", "crew sheet"),
-    ("w", "wedges"),
-    ("s", "setup"),
-    ("r", "repeat"),
-    ("t", "today"),
-    ("u", "undo"),
-    ("q", "quit"),
-  ])
+  help_line(
+    [
+      ("p", "propose"),
+      ("c", "sheet"),
+      ("w", "wedges"),
+      ("b", "breakdown"),
+      ("s", "setup"),
+      ("r", "repeat"),
+      ("t", "today"),
+      ("u", "undo"),
+      ("q", "quit"),
+    ],
+    gap: 1,
+  )
 }
 
 fn proposal_keys(edit app: App) {
@@ -163,6 +169,7 @@ fn proposal_keys(edit app: App) {
     ("a", "accept the starts"),
     ("Esc", "drop them"),
     ("w", "wedges"),
+    ("b", "breakdown"),
     ("s", "setup"),
     ("q", "quit"),
   ])
@@ -187,11 +194,13 @@ fn wedges_keys(edit app: App) {
   editing_keys(edit app)
   if ui.is_pressed(:char('r')) { app.repeat_above() }
   if ui.is_pressed(:char('m')) { app.ask_for_reading() }
+  if ui.is_pressed(:char('b')) { app.ask_for_breakdown() }
   if ui.is_pressed(:escape) or ui.is_pressed(:char('w')) { app.open(:days) }
   help_line([
     ("↑↓", "wedge"),
     ("←→", "day"),
     ("m", "reading"),
+    ("b", "breakdown"),
     ("r", "repeat"),
     ("u", "undo"),
     ("Esc", "table"),

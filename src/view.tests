@@ -55,6 +55,21 @@ test "thirsty days are colored, and no others" {
   expect red[..4].map(run => run.text.trim()) == ["Sat 10 Jul", "!46%", "Sun 11 Jul", "!42%"]
 }
 
+fn expected_speed(app: App, index: Size, model: plain.Model, day: Int) -> Text {
+  (field, date) = (app.season.shown().fields[index], july(5 + day))
+  counts = plain.stoppages(app.season.shown(), field).any(stop => (stop.fixed - 1) / 24 == day)
+  var text = ""
+  if field.shifts.has(date) and not app.season.farm.fields[index].shifts.has(date) { text.add("+") }
+  if field.breakdowns.has(date) and not counts { text.add("?") }
+  if model.lost_time_on(day) { text.add("x") }
+  shift = plain.work_on(field, date)
+    else return text + if field.shifts.has(date) { "parked" } else { "·" }
+  hours = if shift.to - shift.from < 24 { " {shift.from}-{shift.to}" } else { "" }
+  text.add("{shift.speed}")
+  if text.size + hours.size < 11 { text.add("°") }
+  text + hours
+}
+
 // What a row of the table should say after its weather, by the plain model.
 fn expected_cells(app: App, models: [plain.Model], day: Int) -> List<Text> {
   plan = app.season.shown()
@@ -66,14 +81,7 @@ fn expected_cells(app: App, models: [plain.Model], day: Int) -> List<Text> {
   }
 
   for i, model in models {
-    if plain.work_on(plan.fields[i], date) is some(shift) {
-      cells.push(
-        "{if app.season.farm.fields[i].shifts.has(date) { "" } else { "+" }}{shift.speed}°"
-      )
-      if shift.to - shift.from < 24 { cells.push("{shift.from}-{shift.to}") }
-    } else {
-      cells.push(if plan.fields[i].shifts.has(date) { "parked" } else { "·" })
-    }
+    cells.push(expected_speed(app, i, model, day))
 
     probed = if plain.reading_for(plan.fields[i], date, 0) is none { "" } else { "*" }
     cells.push(
@@ -468,6 +476,67 @@ test "a reading can be undone, and a number typed after one is for the soil agai
   _ = frame_after(edit app, each("um{escape}3\r", "u3\r"))
   expect app.season.farm.fields[2].readings.is_empty()
   expect app.season.farm.fields[2].capacities[0] == 3
+}
+
+fn broken_example() -> App {
+  var app = example_on_july_9(0)
+  screen = frame_after(edit app, "{each("", "w")}b250 at 6\r").text()
+  expect line(screen, "Stopped") == "Stopped Thu 8 Jul 11:20."
+  _ = frame_after(edit app, escape)
+  app
+}
+
+test "a breakdown puts the arm back, and marks the shifts that lost time" {
+  var app = broken_example()
+  screen = frame_after(edit app, "").text()
+  expect line(screen, "Wed 7 Jul").contains(" 1550 72° ")
+    and line(screen, "Thu 8 Jul").contains(" 1550 x72° ")
+  expect line(screen, "Fri 9 Jul").contains(" 1550 x72° 0-14 ")
+  expect line(screen, "Arm, and").contains("far 274°, 0.38 in")
+  expect line(frame_after(edit app, up).text(), "Arm, and").contains("far 250°")
+
+  _ = frame_after(edit app, "{down}w")
+  expect [27, 30].map(i => wedge_column(on_wedge(edit app, 0, ""), 3)[i]) == ["83%", "69%"]
+  expect line(on_wedge(edit app, 0, "b"), ">").starts_with("> 250 at 6 ")
+  expect wedge_column(on_wedge(edit app, 0, "{backspace.repeat(8)}\r"), 3)[30] == "97%"
+  expect app.season.farm.value == samples.example()
+}
+
+test "a breakdown that a later edit puts out of reach is kept, but doesn't count" {
+  var app = broken_example()
+  counting = frame_after(edit app, "").text()
+  screen = frame_after(edit app, "{up.repeat(3)}{delete}{down.repeat(3)}").text()
+  expect line(screen, "Fri 9 Jul").contains(" ?72° 0-14 ") and not screen.contains("x72")
+  expect line(screen, "Arm, and").contains("far 258°")
+  expect frame_after(edit app, "u").text() == counting.replace(app.cell().hint(), "Undone.")
+}
+
+test "a breakdown that's out of reach, out of range or still to come is refused" {
+  (keys, reason) = each(
+    ("b340 at 20", "The arm didn't reach 340°."),
+    ("b{each("360 at 6", "250")}", "Where the arm stood: 250 at 6 is 250°"),
+    ("{down}b60 at 6", "That time is still to come."),
+    ("{left}b", "Move to a field's column"),
+  )
+  var app = example_on_july_9(0)
+  screen = frame_after(edit app, if keys.ends_with("b") { keys } else { "{keys}\r" }).text()
+  expect line(screen, "!").starts_with("! {reason}") and app.season.farm.value == samples.example()
+}
+
+test "every mark fits beside the longest shift" {
+  var saved = two_fields()
+  saved.fields[0].shifts[july(5)] = farm.Shift { speed: 999, from: 10, to: 12 }
+  saved.fields[0].breakdowns[july(5)] = farm.Breakdown { bearing: 9, hour: 1 }
+  saved.fields[0].breakdowns[july(6)] = farm.Breakdown { bearing: 0, hour: 1 }
+  saved.fields[0].readings[july(5)] = Map.of_pairs([(0, farm.Reading { percent: 40, hour: 24 })])
+  var app = App(saved, july_at(6, 8))
+  expect frame_after(edit app, "").text().contains("?x999 10-12*!40% ·")
+}
+
+test "the keys for readings and breakdowns are listed, and so is the last key" {
+  keys = screen_after(each("", "p", "{right}{right}w")).trim_end().lines().last() else ""
+  expect keys.contains("b breakdown") and keys.ends_with("q quit")
+  expect keys.contains("m reading") == keys.contains("Esc table")
 }
 
 test "undoing a new field closes its wedges" {

@@ -13,8 +13,11 @@ pub fn day_in_column(date: Date) -> Text { zone.format("%a %e %b", date.start_of
 pub fn clock(hour: Int) -> Text { "{hour.zero_pad(2)}:00" }
 
 // `hour` counts from the start of the farm's first day.
-pub fn day_and_hour(farm: Farm, hour: Int) -> Text {
-  "{day(farm.date_of(hour / 24))} {clock(hour % 24)}"
+pub fn day_and_hour(farm: Farm, hour: Int) -> Text { day_and_minute(farm, hour * 60) }
+
+pub fn day_and_minute(farm: Farm, minute: Int) -> Text {
+  hour = minute / 60
+  "{day(farm.date_of(hour / 24))} {(hour % 24).zero_pad(2)}:{(minute % 60).zero_pad(2)}"
 }
 
 // Names often differ only in a number at the end, so a shortened one keeps this many characters.
