@@ -141,6 +141,20 @@ test "a reading is there when the farm is opened again, even on an earlier day" 
   expect main() == 0 and Stdout.out.contains("*57%")
 }
 
+test "a breakdown is saved, and counts even if the farm is opened before its time" {
+  run_as_written()
+  Env.arguments = ["home", "--today", "2027-07-10"]
+  Fs.files["home/farm.json"] = copy folder.file_text(samples.example()).bytes
+  Stdin.after(1s, "\x1b[C\x1b[C\x1b[Ab250 at 6\rq")
+  expect main() == 0
+
+  Env.arguments = ["home", "--today", each("2027-07-10", "2027-07-06")]
+  Stdin.after(1s, "pacq")
+  expect main() == 0
+  expect io.read_text("home/crew-2027-07-05.txt")
+    .contains("! Home Place stood at 250° until 06:00.")
+}
+
 test "a saved farm whose fields share a name opens, but has no sheet until one is renamed" {
   run_as_written()
   Env.arguments = ["home", "--today", "2027-07-07"]

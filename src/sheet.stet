@@ -108,6 +108,13 @@ fn warnings(plan: Farm, outlook: Forecast, day: Int) -> List<Text> {
   }
 
   for index, field in plan.fields {
+    seen = field.breakdowns.get(plan.date_of(day)) else continue
+    if outlook.tracks[index].route.is_fix(day * 24 + seen.hour) {
+      found.push("{field.name} stood at {seen.bearing}° until {wording.clock(seen.hour)}.")
+    }
+  }
+
+  for index, field in plan.fields {
     if outlook.first_dry(plan, index, day * 24, day * 24 + 24) is some(spot) {
       found.push("{field.name} is thirsty, starting with {arm.wedge_name(spot.wedge)}.")
     }

@@ -1,5 +1,5 @@
 import ./plain
-import ./samples { SomeFarm, july, two_fields }
+import ./samples { SomeCorrections, SomeFarm, july, two_fields }
 
 test "a week's sheet" {
   var plan = two_fields()
@@ -189,11 +189,13 @@ test "the crew runs what's in the table, however next week changed between the s
   expect_crew_to_run(plan, read_two_weeks(earlier, plan))
 }
 
-test "a sheet warns of every overdrawn well and thirsty field, and of nothing else" (
+test "a sheet warns of every overdrawn well, breakdown and thirsty field, and of nothing else" (
   drawn: SomeFarm,
+  seen: SomeCorrections,
   first_day: SomeFirstDay,
 ) {
-  plan = named_farm(drawn, first_day)
+  plan = seen.of(named_farm(drawn, first_day))
+  stops = plan.fields.map(field => plain.stoppages(plan, field))
   models = plan.fields.map(field => plain.follow(plan, field, 14))
   for day, page in read_two_weeks(plan, plan) {
     var expected = List<Text>()
@@ -203,6 +205,12 @@ test "a sheet warns of every overdrawn well and thirsty field, and of nothing el
       expected.push("! These pivots need {peak} gal/min, which is more than the well has.")
     }
 
+    for i, field in plan.fields {
+      if not stops[i].any(stop => (stop.fixed - 1) / 24 == day) { continue }
+      stood = field.breakdowns[july(page.day)]
+      expected.push("! F{i} stood at {stood.bearing}° until {stood.hour.zero_pad(2)}:00.")
+    }
+
     for i, model in models {
       (_, wedge) = model.dry_spot_on(day) else continue
       expected.push("! F{i} is thirsty, starting with {wedge * 10}-{wedge * 10 + 10}°.")
@@ -210,6 +218,39 @@ test "a sheet warns of every overdrawn well and thirsty field, and of nothing el
 
     expect page.notes == expected
   }
+}
+
+test "corrections leave the starts and stops alone, and the bearings are the true ones" (
+  drawn: SomeFarm,
+  seen: SomeCorrections,
+  first_day: SomeFirstDay,
+) {
+  typed = named_farm(drawn, first_day)
+  plan = seen.of(typed)
+  models = plan.fields.map(field => plain.follow(plan, field, 14))
+  pages = read_two_weeks(plan, plan)
+  for day, page in read_two_weeks(typed, typed) {
+    expect pages[day].orders == page.orders.map(order => {
+      Order { ..order, bearing: models[order.index].moments[24 * day + order.hour].arm / 24 }
+    })
+  }
+}
+
+test "a breakdown is on the day of its fix, for as long as it counts" {
+  var plan = samples.example()
+  plan.fields[0].breakdowns[july(9)] = farm.Breakdown { bearing: 250, hour: 6 }
+  expect for_week(plan, july(9)).text.contains("""
+    Fri 9 Jul
+          00:00  Home Place  keep running at 72°/day  arm at 250°
+          00:00  Quail Run   keep running at 60°/day  arm at 0°
+      [ ] 14:00  Home Place  STOP                     arm at 274°
+      ! Home Place stood at 250° until 06:00.
+
+    Sat 10 Jul
+    """)
+
+  _ = plan.fields[0].shifts.swap_remove(july(6))
+  expect not for_week(plan, july(9)).text.contains("stood at")
 }
 
 test "a well that's used to the last gallon gets no warning" {
