@@ -51,6 +51,14 @@ pub fn depth_per_step(field: Field, travel: Travel) -> Int {
 // A day's rain and crop use are spread evenly over its hours. An arm that breaks down partway
 // through one has pumped only for the steps that it took.
 fn hour_of(field: Field, route: Route, weather: Weather, shift: Shift?, hour: Size) -> Hour {
+  claim every plan: Farm {
+    if route.follows(plan, field)
+        and weather == farm.weather_on(plan, hour / 24)
+        and shift == field.shifts.get(weather.date) {
+      is_hour(result, plan, field, hour)
+    }
+  }
+
   Hour {
     rain: depth(weather.rain) / 24,
     crop_use: depth(weather.crop_use) / 24,
@@ -112,6 +120,19 @@ spec fn steps_by(plan: Farm, field: Field, day: Int, hour: Int) -> Int {
   typed - ledger.steps_missed(plan, field, 24 * day, 24 * day + hour)
 }
 
+proof fn one_more_hour(plan: Farm, field: Field, day: Size, hour: Int) {
+  require 0 <= hour < 24
+  claim steps_by(plan, field, day, hour) >= 0
+  claim steps_by(plan, field, day, hour + 1)
+    == steps_by(plan, field, day, hour) + ledger.travel_in(plan, field, 24 * day + hour)
+
+  prove ledger.steps_missed(plan, field, 24 * day, 24 * day + hour + 1)
+    == ledger.steps_missed(plan, field, 24 * day, 24 * day + hour)
+      + ledger.missed_in(plan, field, 24 * day + hour)
+
+  if hour > 0 { one_more_hour(plan, field, day, hour - 1) }
+}
+
 // Whether `found` is the ledger's account of this day.
 pub spec fn is_day(found: FieldDay, plan: Farm, field: Field, day: Int) -> Bool {
   ledger.is_at(found.end, plan, field, 24 * day + 24)
@@ -149,6 +170,7 @@ fn follow_day(
         == any done in 24 * day..24 * day + hour { ledger.ends_below(plan, field, done, level) }
     }
 
+    proof one_more_hour(plan, field, day, hour)
     typed = hour_of(field, route, weather, shift, 24 * day + hour)
     tally =
       advance(edit circle, typed, proof_only(plan), proof_only(field), proof_only(24 * day + hour))

@@ -87,13 +87,37 @@ fn Circle.balance(edit self, hour: Hour) -> Int {
   lost
 }
 
+spec fn corrected(wedges: [Wedge; wedge_count], wedge: WedgeIndex, probe: Probe?) -> Int {
+  followed = probe else return wedges[wedge].held
+  change = wedges[followed.wedge].capacity * followed.percent / 100 - wedges[followed.wedge].held
+  min(max(wedges[wedge].held + change, 0), wedges[wedge].capacity)
+}
+
 // Each wedge gains or loses what its probed wedge has to, in order to be as full as was read.
 // Returns the depth that was added, over all the wedges.
 fn Circle.correct(edit self, probes: Map<WedgeIndex, Probe>) -> Int {
+  claim @arm == old @arm and @thirsty_below == old @thirsty_below
+  claim every i in 0..wedge_count {
+    @wedges[i].held == corrected(old @wedges, i, probes.get(i))
+      and @wedges[i].capacity == (old @wedges)[i].capacity
+  }
+
+  claim result == range_list(0, wedge_count)
+    .sum(i => corrected(old @wedges, i, probes.get(i)) - (old @wedges)[i].held)
+
   if probes.is_empty() { return 0 }
   before = @wedges
   var added = 0
   for i in 0..wedge_count {
+    invariant every j in 0..wedge_count {
+      @wedges[j].capacity == before[j].capacity
+        and @wedges[j].held
+          == if j < i { corrected(before, j, probes.get(j)) } else { before[j].held }
+    }
+
+    invariant added
+      == range_list(0, i).sum(j => corrected(before, j, probes.get(j)) - before[j].held)
+
     probe = probes.get(i) else continue
     probed = before[probe.wedge]
     change = probed.capacity * probe.percent / 100 - probed.held
