@@ -162,6 +162,8 @@ fn follow_day(
   var circle = start, lowest: Percent = 100, lost = 0, corrected = 0
   for hour in 0..24 {
     invariant circle.arm == (start.arm + steps_by(plan, field, day, hour)) % arm.steps_per_turn
+
+    // The circle and the day's totals keep step with the ledger.
     invariant ledger.is_at(circle, plan, field, 24 * day + hour)
     invariant lost == ledger.lost_in(plan, field, 24 * day, 24 * day + hour)
     invariant corrected == ledger.corrected_in(plan, field, 24 * day, 24 * day + hour)

@@ -17,10 +17,6 @@ proof fn one_more_hour(plan: Farm, field: Field, day: Size, hour: Int) {
   require 0 <= hour < 24
   claim steps_turned(plan, field, day, hour + 1)
     == steps_turned(plan, field, day, hour) + travel_in(plan, field, 24 * day + hour)
-
-  prove ledger.steps_missed(plan, field, 24 * day, 24 * day + hour + 1)
-    == ledger.steps_missed(plan, field, 24 * day, 24 * day + hour)
-      + ledger.missed_in(plan, field, 24 * day + hour)
 }
 
 proof fn never_turns_back(plan: Farm, field: Field, day: Size, from: Int, to: Int) {
@@ -28,10 +24,7 @@ proof fn never_turns_back(plan: Farm, field: Field, day: Size, from: Int, to: In
   claim steps_turned(plan, field, day, from) <= steps_turned(plan, field, day, to)
   decreases to
 
-  if from < to {
-    never_turns_back(plan, field, day, from, to - 1)
-    one_more_hour(plan, field, day, to - 1)
-  }
+  if from < to { never_turns_back(plan, field, day, from, to - 1) }
 }
 
 proof fn only_rain_so_far(plan: Farm, field: Field, day: Size, wedge: WedgeIndex, hour: Int) {
@@ -181,12 +174,6 @@ proof fn uncorrected_so_far(plan: Farm, field: Field, day: Size, hour: Int) {
       held_at(plan, field, wedge, last + 1) == ledger.balanced_in(plan, field, wedge, last)
     }
 
-    prove every wedge in 0..wedge_count {
-      if ledger.balanced_in(plan, field, wedge, last) == 0 {
-        ledger.is_below(plan, field, wedge, last + 1, 1)
-      }
-    }
-
     prove ledger.corrected_in_hour(plan, field, last) == 0
   }
 }
@@ -214,7 +201,6 @@ proof fn behind_is_typed(plan: Farm, field: Field, hour: Int) {
   claim steps_behind(plan, field, hour + 1) <= steps_since_seen(plan, field, hour)
   decreases 24 * farm.latest_day(plan) + 24 - hour
 
-  one_more_since_seen(plan, field, hour)
   one_more_since_seen(plan, field, hour + 1)
   if hour < 24 * farm.latest_day(plan) + 24 { behind_is_typed(plan, field, hour + 1) }
 }
@@ -232,16 +218,7 @@ proof fn arm_since_seen(plan: Farm, field: Field, hour: Int) {
 
   one_more_since_seen(plan, field, hour)
   behind_is_typed(plan, field, hour)
-  if hour > 0 {
-    arm_since_seen(plan, field, hour - 1)
-    behind_is_typed(plan, field, hour - 1)
-  }
-
-  prove arm_at(plan, field, hour + 1)
-      == (seen + steps_since_seen(plan, field, hour) - steps_behind(plan, field, hour + 1))
-        % steps_per_turn by {
-    cases last_fix(plan, field, hour) == hour
-  }
+  if hour > 0 { arm_since_seen(plan, field, hour - 1) }
 }
 
 proof fn arm_at_fix(plan: Farm, field: Field, fixed: Int) {

@@ -79,10 +79,6 @@ fn last_breakdown_end(plan: Farm, field: Field) -> Size {
     end = max(end, plan.hour_of(date, breakdown.hour))
   }
 
-  prove every day: Int {
-    if 0 <= day <= farm.latest_day(plan) { plan.day_of(farm.calendar_date(plan, day)) == day }
-  }
-
   end
 }
 
@@ -162,10 +158,6 @@ pub fn Route.stopped_at(self, plan: Farm, field: Field, fixed: Size) -> Int {
   }
 
   for hour in reverse 0..fixed {
-    invariant if @follows(plan, field) {
-      every later in hour..fixed { ledger.travel_in(plan, field, later) == 0 }
-    }
-
     if @travels[hour] > 0 {
       return hour * 60 + @travels[hour] * 60 / speed_in(plan, field, hour)
     }

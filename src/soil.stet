@@ -109,12 +109,6 @@ fn Circle.correct(edit self, probes: Map<WedgeIndex, Probe>) -> Int {
   before = @wedges
   var added = 0
   for i in 0..wedge_count {
-    invariant every j in 0..wedge_count {
-      @wedges[j].capacity == before[j].capacity
-        and @wedges[j].held
-          == if j < i { corrected(before, j, probes.get(j)) } else { before[j].held }
-    }
-
     invariant added
       == range_list(0, i).sum(j => corrected(before, j, probes.get(j)) - before[j].held)
 
