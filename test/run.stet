@@ -44,14 +44,23 @@ fn play(steps: [(Str, Str)]) {
   if not exec.wait_for_end(child) is :exited(0) { panic("it didn't end cleanly") }
 }
 
-// Forty fields, each of which has run on every other day for a year.
-fn large_farm() -> Text {
+// Forty fields, each of which has run on every other day for a year, and may have a reading and a
+// breakdown on each of those days.
+fn large_farm(is_corrected: Bool) -> Text {
   first = time.Date.of(2026, 7, 12) else panic("that's a date")
   last = time.Date.of(2027, 7, 11) else panic("that's a date")
   fields = List.filled_by(40, i => {
     dates = first.through(last).filter(date => date.day_number() % 2 == i % 2)
     shifts = dates.map(date => "\"{date}\":\{\"speed\":72}").join(",")
-    "\{\"name\":\"F{i}\",\"shifts\":\{{shifts}}}"
+    readings = dates.map(date => "\"{date}\":[[{date.day},\{\"percent\":70,\"hour\":6}]]").join(",")
+    breakdowns = dates.map(date => "\"{date}\":\{\"bearing\":{date.day * 10},\"hour\":9}").join(",")
+    seen = if is_corrected {
+      ",\"readings\":\{{readings}},\"breakdowns\":\{{breakdowns}}"
+    } else {
+      ""
+    }
+
+    "\{\"name\":\"F{i}\",\"shifts\":\{{shifts}}{seen}}"
   })
 
   weather = `"first_day":"2026-07-12","crop_use":{"2026-07-12":0.2},"rain":{"2027-07-11":5}`
@@ -70,8 +79,19 @@ fn main() {
   play([("", "First to dry: Quail Run"), plan[0], plan[1]])
   expect_start_on_sheet()
 
-  io.remove("farm/crew-2027-07-12.txt")
-  io.save("farm/farm.json", large_farm())
-  play([("", "Fields 1-3 of 40"), plan[0], plan[1]])
-  expect_start_on_sheet()
+  for is_corrected in [false, true] {
+    io.remove("farm/crew-2027-07-12.txt")
+    io.save("farm/farm.json", large_farm(is_corrected))
+    play([("", "Fields 1-3 of 40"), plan[0], plan[1]])
+    expect_start_on_sheet()
+  }
+
+  // The cursor goes to the first field's July 11, and a prompt is emptied before it's answered.
+  erase = "\x7f".repeat(9)
+  play([
+    ("", "Fields 1-3 of 40"),
+    ("\x1b[C\x1b[C\x1b[Awm{erase}33 at 24\r", "33% at 24:00"),
+    ("b{erase}360 at 6\r", "! Where the arm stood"),
+    ("{erase}\r", "Corrected by probes"),
+  ])
 }
