@@ -81,12 +81,13 @@ fn expected_cells(app: App, models: [plain.Model], day: Int) -> List<Text> {
   }
 
   for i, model in models {
-    cells.push(expected_speed(app, i, model, day))
-
     probed = if plain.reading_for(plan.fields[i], date, 0) is none { "" } else { "*" }
-    cells.push(
-      "{probed}{if model.dry_spot_on(day) is none { "" } else { "!" }}{model.lowest_on(day)}%"
-    )
+    thirsty = if model.dry_spot_on(day) is none { "" } else { "!" }
+    soil = "{probed}{thirsty}{model.lowest_on(day)}%"
+
+    // The two touch if each has so many marks that it fills its column.
+    both = expected_speed(app, i, model, day).pad_end(11) + soil.pad_start(5)
+    cells.push(both.words().list().join(" "))
   }
 
   cells
