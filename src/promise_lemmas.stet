@@ -156,6 +156,15 @@ proof fn wedges_balance(plan: Farm, field: Field, hour: Int, count: Int) {
   if count > 0 {
     wedges_balance(plan, field, hour, count - 1)
     prove irrigation_in(plan, field, count - 1, hour) >= 0
+
+    // One more wedge adds just what went from that wedge.
+    prove drunk
+      == drunk_by_first(count - 1, plan, field, hour)
+        + held_at(plan, field, count - 1, hour)
+        + ledger.hourly(rain_on(plan, hour / 24))
+        + irrigation_in(plan, field, count - 1, hour)
+        - ledger.balanced_in(plan, field, count - 1, hour)
+        - ledger.overflow_in(plan, field, count - 1, hour)
     prove if ledger.balanced_in(plan, field, count - 1, hour) == 0 { runs_dry(plan, field, hour) }
   }
 }
