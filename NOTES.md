@@ -1,9 +1,11 @@
 # Notes
 
 ## Open questions
-- **What should be proposed before a saved breakdown whose time is still to come?** That takes a
-  clock that was set back, or an earlier `--today`. A shift before the fix can move the moment when
-  the arm stopped, so here that field's whole turns wait for the fix. It still takes turns as usual.
+- **What should `x` do to an accepted shift that's under way?** Emptying its cell would forget water
+  that's already on the field, and put the arm back. So here it ends at the next whole hour, and
+  counts as cleared. Its cell isn't empty, so no proposal runs that arm again until the next day.
+- **Should `x` clear starts that were accepted before there was an `x`?** Those farms don't say which
+  shifts were typed. Here they all count as typed, so such a plan is cleared by hand one last time.
 
 ## Rules that must always hold
 1. A wedge gets irrigation only while the arm passes over it.
@@ -19,6 +21,8 @@
 10. No sheet gives two fields the same name.
 11. At the hour of each reading and breakdown that counts, the wedge or the arm is exactly as I saw it.
 12. A broken-down arm waters nothing.
+13. After `x`, no start that came from a proposal is still ahead.
+14. One `u` brings back all that `x` cleared.
 
 ## Other rules
 - A day has 24 hours by the wall clock, even when the clocks change. Its rain and crop use are spread
@@ -52,6 +56,7 @@
 - A breakdown leaves the shifts, the Well column and the sheet's starts and stops as typed. The sheet
   has the true bearings, and a line on the day of the fix.
 - A reading or a breakdown whose time is still to come is refused, but one that's saved counts.
+  Before such a breakdown, that field's whole turns wait for the fix. It still takes turns as usual.
 - Enter on a reading or a breakdown leaves the cursor where it is.
 - A proposed turn is a whole circle at the field's usual speed, from the next whole hour at the
   earliest. It pauses while the well is taken and on days that have a typed shift for that field. It
@@ -70,7 +75,10 @@
 - A field that wouldn't go thirsty in the 22 days that planning looks at gets no shifts.
 - While proposals are shown, the colors include them, and they're worked out again at each change
   and each hour. They aren't saved, and no sheet is made, until they're accepted or dropped.
-- A proposed shift that's repeated with `r`, or opened and kept with Enter, counts as typed there.
+- A proposed or accepted shift that's repeated with `r`, typed over, or opened and kept with Enter,
+  counts as typed there, even if it's the same as before. So `x` leaves it.
+- `x` goes by the clock, so it also clears accepted shifts that are ahead but before the first day.
+  With nothing to clear, it adds no step to undo.
 - A sheet runs from Monday to Sunday, and replaces any earlier one for that week. It starts and stops
   its own pivots, so one that runs through Sunday midnight has a stop on one sheet and a start on
   the next.
