@@ -78,8 +78,8 @@ test "a field with mixed soil shows its range" {
   expect Cell.setting(0, :capacity).text(plan) == "2.50 to 5.00"
 }
 
-test "any shift reads back from its text" (shift: Shift) {
-  expect read_shift(shift_text(shift)) == shift
+test "any shift reads back from its text, as a typed one" (shift: Shift) {
+  expect read_shift(shift_text(shift)) == Shift { ..shift, was_proposed: false }
 }
 
 type SomeNumber = Int where 0 <= it <= 1000

@@ -23,8 +23,13 @@ pub type SpeedOrZero = Int where 0 <= it <= 999
 
 // One arm's work on one day. It runs from the start of the hour `from` to the start of `to`. A
 // speed of 0 parks it, and is always for the whole day.
-pub data Shift { speed: SpeedOrZero, from: HourOfDay = 0, to: HourOfDay = 24 }
-  where from < to and (speed > 0 or to - from == 24)
+pub data Shift {
+  speed: SpeedOrZero,
+  from: HourOfDay = 0,
+  to: HourOfDay = 24,
+  // It came from a proposal, and she hasn't typed over it. Only she parks an arm.
+  was_proposed: Bool = false,
+} where from < to and (speed > 0 or (to - from == 24 and not was_proposed))
 
 // A time of day, from 01:00 to the midnight that ends the day.
 pub type EndOfHour = Int where 1 <= it <= 24

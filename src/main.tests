@@ -57,6 +57,13 @@ test "any farm reads back as it was saved" (
   expect json.decode_saved<Farm>(folder.file_text(saved)) == saved
 }
 
+test "a farm that doesn't say which shifts were proposed has only typed ones" {
+  saved = json.decode_saved<Farm>(
+    `{"first_day":"2027-07-05","fields":[{"name":"North","shifts":{"2027-07-06":{"speed":72}}}]}`
+  )
+  expect saved.fields[0].shifts.values() == [farm.Shift { speed: 72, was_proposed: false }]
+}
+
 test "a file that isn't a farm is left alone" {
   run_as_written()
   text = each("shopping list", "\{}", folder.file_text(two_fields()).replace("600", "-600"))

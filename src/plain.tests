@@ -217,7 +217,10 @@ pub fn taking_turns(typed: Farm, from: Int, end: Int) -> Farm {
     for (_, i) in order.sorted() {
       has_room = peak_draw(plan, date) + plan.fields[i].flow <= plan.well
       if has_room and not plan.fields[i].shifts.has(date) {
-        plan.fields[i].shifts[date] = Shift { speed: plan.fields[i].usual_speed }
+        plan.fields[i].shifts[date] = Shift {
+          speed: plan.fields[i].usual_speed,
+          was_proposed: true,
+        }
       }
     }
   }

@@ -22,7 +22,7 @@ test "a turn starts once the soil has room for it, and nothing goes thirsty" {
 
   // A pass puts on 1.105 inches in 3 hours 20, and the crop takes 0.20 a day.
   expect plan.fields[0].shifts.keys()[0] == july(10)
-  expect plan.fields[0].shifts.get(july(10)) == Shift { speed: 72, from: 9 }
+  expect plan.fields[0].shifts.get(july(10)) == Shift { speed: 72, from: 9, was_proposed: true }
   expect thirsty_days(plan) == 0 and Forecast(plan, 22).tracks[0].inches_lost(22) == 0
 }
 
@@ -150,8 +150,8 @@ test "a turn pauses while a typed shift has the well" {
   typed.fields[1].first_percent = 50
   typed.fields[0].shifts[july(6)] = Shift { speed: 72, from: 8, to: 20 }
   shifts = planned(typed).fields[1].shifts
-  expect shifts.get(july(6)) == Shift { speed: 72, to: 8 }
-  expect shifts.get(july(7)) == Shift { speed: 72 }
+  expect shifts.get(july(6)) == Shift { speed: 72, to: 8, was_proposed: true }
+  expect shifts.get(july(7)) == Shift { speed: 72, was_proposed: true }
 }
 
 test "a turn is planned by a reading, even one that's still to come" {
@@ -166,7 +166,8 @@ test "a turn waits for a broken-down arm to be fixed" {
   var typed = one_field(50)
   typed.fields[0].breakdowns[july(6)] = farm.Breakdown { bearing: 0, hour: 6 }
   shifts = planned(typed).fields[0].shifts
-  expect not shifts.has(july(5)) and shifts.get(july(6)) == Shift { speed: 72, from: 6 }
+  expect not shifts.has(july(5))
+  expect shifts.get(july(6)) == Shift { speed: 72, from: 6, was_proposed: true }
 }
 
 test "whole turns lessen the corrected thirst" (seed: u32, seen: samples.SomeCorrections) {

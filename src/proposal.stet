@@ -51,7 +51,7 @@ pub fn Proposal.add(edit self, index: Size, date: Date, shift: Shift) -> Bool {
     })
 
   claim if result {
-    @planned.fields[index].shifts.get(date) == shift
+    @planned.fields[index].shifts.get(date) == Shift { ..shift, was_proposed: true }
   } else {
     identical(self, old self)
   }
@@ -67,7 +67,7 @@ pub fn Proposal.add(edit self, index: Size, date: Date, shift: Shift) -> Bool {
   }
 
   spec before = @planned
-  @planned.fields[index].shifts[date] = shift
+  @planned.fields[index].shifts[date] = Shift { ..shift, was_proposed: true }
   prove every day: Date, hour: Int {
     gallons_a_minute(@planned, day, hour)
       == gallons_a_minute(before, day, hour)

@@ -22,3 +22,12 @@ test "a typed shift isn't replaced" {
   expect proposal.add(0, july(6), Shift { speed: 72 })
   expect proposal.adds(0, july(6)) and not proposal.adds(0, july(5))
 }
+
+test "a shift that's added says that it was proposed, and a typed one doesn't" {
+  var typed = two_fields()
+  typed.fields[0].shifts[july(5)] = Shift { speed: 72 }
+  var proposal = Proposal(typed)
+  expect proposal.add(0, july(6), Shift { speed: 72 })
+  expect proposal.planned.fields[0].shifts.values().map(shift => shift.was_proposed)
+    == [false, true]
+}

@@ -196,7 +196,7 @@ pub fn Season.drop_proposal(edit self) {
   @refresh(@now, is_proposing: false)
 }
 
-// The proposed shifts become typed ones, as one change.
+// The proposed shifts join the farm, as one change.
 pub fn Season.accept_proposal(edit self) {
   // She gets just what she was shown.
   claim @proposal is none and @farm.value == with_proposal(old @farm.value, old @proposal)

@@ -95,7 +95,9 @@ test "after any steps, the farm is as she left it, and the proposal is made from
 
         season.enter(:shift(index, july(day)), text)
         _ = farm.fields[index].shifts.swap_remove(july(day))
-        if shift is some(typed) { farm.fields[index].shifts[july(day)] = typed }
+        if shift is some(typed) {
+          farm.fields[index].shifts[july(day)] = Shift { ..typed, was_proposed: false }
+        }
       }
       :well(flow) => {
         season.enter(:well, "{flow}")

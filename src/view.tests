@@ -217,7 +217,8 @@ test "r and Enter start from what the table shows, with or without proposed star
   (keeping, kept_on) = each(("\r\r", day), ("{down}r", day + 1))
   _ = frame_after(edit app, keeping)
   app.season.drop_proposal()
-  expect shown_in(app, column, kept_on) == shown
+  as_typed = shown.1.map(shift => farm.Shift { ..shift, was_proposed: false })
+  expect shown_in(app, column, kept_on) == (shown.0, as_typed)
 }
 
 test "typing more than the well supplies is flagged" {
