@@ -82,6 +82,26 @@ pub fn Field.is_running(self, date: Date, hour: Int) -> Bool {
   @shifts.get(date) is some(shift) and shift.covers(hour)
 }
 
+// Clears the accepted shifts from this hour of `today` on, and returns how many it changed. One
+// that has begun keeps its earlier hours, since their water is on the field.
+fn Field.clear_accepted(edit self, today: Date, hour: HourOfDay) -> Int {
+  shift_count = @shifts.size
+  @shifts.retain((date, shift) => not shift.was_proposed or (date, shift.from) < (today, hour))
+  removed = shift_count - @shifts.size
+
+  edit begun = @shifts.get(today) else return removed
+  if not begun.was_proposed or begun.to <= hour { return removed }
+  begun.to = hour
+  removed + 1
+}
+
+// The same, in every field.
+pub fn Farm.clear_accepted(edit self, today: Date, hour: HourOfDay) -> Int {
+  var count = 0
+  for edit field in @fields { count += field.clear_accepted(today, hour) }
+  count
+}
+
 pub fn Field.reading(self, date: Date, wedge: WedgeIndex) -> Reading? {
   of_day = try @readings.get(date)
   of_day.get(wedge)

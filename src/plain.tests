@@ -227,3 +227,24 @@ pub fn taking_turns(typed: Farm, from: Int, end: Int) -> Farm {
 
   plan
 }
+
+// The farm with no accepted shift running from the hour `from` on, and how many shifts that
+// changes.
+pub fn without_accepted(before: Farm, from: Int) -> (Farm, Int) {
+  var plan = copy before, count = 0
+  for i, field in before.fields {
+    for date, shift in field.shifts {
+      midnight = 24 * (date.day_number() - before.first_day.day_number())
+      hours = List.filled_by(shift.to - shift.from, n => shift.from + n)
+      kept = hours.filter(hour => not shift.was_proposed or midnight + hour < from)
+      if kept != hours { count += 1 }
+      if kept.last() is some(last) {
+        plan.fields[i].shifts[date] = Shift { ..shift, to: last + 1 }
+      } else {
+        _ = plan.fields[i].shifts.swap_remove(date)
+      }
+    }
+  }
+
+  (plan, count)
+}

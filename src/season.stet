@@ -2,7 +2,7 @@
 import time { Date }
 import zone { LocalTime }
 import ./cell { Cell }
-import ./farm { Farm, Field, gallons_a_minute, runs }
+import ./farm { Farm, Field, HourOfDay, gallons_a_minute, runs }
 import ./forecast { DrySpot, Forecast }
 import ./ledger
 import ./planner
@@ -55,6 +55,7 @@ pub type Season {
     add_field,
     remove_field,
     accept_proposal,
+    clear_accepted,
     undo,
     replace_farm,
     switch_to,
@@ -84,9 +85,12 @@ fn this_hour_of(farm: Farm, now: LocalTime) -> Int {
 
 fn today_of(farm: Farm, now: LocalTime) -> Size { this_hour_of(farm, now) / 24 }
 
-// The first whole hour that hasn't begun.
+// The first whole hour that hasn't begun, which is 24 in a day's last hour.
+fn next_hour_today(now: LocalTime) -> HourOfDay { now.time.ms_since_midnight().ceil_div(3_600_000) }
+
+// The same hour, counted from the start of the first day.
 fn next_hour_of(farm: Farm, now: LocalTime) -> Int {
-  max(farm.day_of(now.date) * 24 + now.time.ms_since_midnight().ceil_div(3_600_000), 0)
+  max(farm.day_of(now.date) * 24 + next_hour_today(now), 0)
 }
 
 pub fn Season.this_hour(self) -> Int { this_hour_of(@farm.value, @now) }
@@ -219,6 +223,14 @@ pub fn Season.accept_proposal(edit self) {
   if open.is_empty() { return @drop_proposal() }
   @past.push(@farm)
   @switch_to(Frozen.of(open.planned), is_proposing: false)
+}
+
+// Clears the accepted shifts from the next whole hour on, as one change, and returns how many.
+pub fn Season.clear_accepted(edit self) -> Int {
+  var farm = copy @farm.value
+  count = farm.clear_accepted(@now.date, next_hour_today(@now))
+  @replace_farm(farm)
+  count
 }
 
 // Returns false if there's nothing to undo.

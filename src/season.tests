@@ -65,6 +65,7 @@ type Step =
   | propose
   | drop
   | accept
+  | clear
   | undo
   | clock(SomeDay, SomeHour)
 
@@ -126,6 +127,11 @@ test "after any steps, the farm is as she left it, and the proposal is made from
         season.accept_proposal()
         is_proposing = false
       }
+      :clear => {
+        (left, count) = plain.without_accepted(farm, next_hour)
+        expect season.clear_accepted() == count
+        farm = left
+      }
       :undo => {
         expect season.undo() == not past.is_empty()
         if past.pop() is some(earlier) { farm = earlier }
@@ -180,6 +186,59 @@ test "a proposal that's open follows an edit, a removed field and an undo" {
   season.accept_proposal()
   expect season.farm.fields.map(field => field.name) == ["North"]
   expect not season.farm.fields[0].shifts.is_empty()
+}
+
+// North's accepted shift on July 6 is from 06:00 to 18:00.
+test "clearing leaves the hours of a shift that have begun, and a second time finds nothing" {
+  (now, ends) = each<(LocalTime, Int?)>(
+    (july_at(5, 23, 59), none),
+    (july_at(6, 5, 1), none),
+    (july_at(6, 6), none),
+    (july_at(6, 6, 1), 7),
+    (july_at(6, 17), 17),
+    (july_at(6, 17, 1), 18),
+    (july_at(6, 23, 59), 18),
+    (july_at(7, 0), 18),
+  )
+  var saved = two_fields()
+  saved.fields[0].shifts[july(6)] = Shift { speed: 72, from: 6, to: 18, was_proposed: true }
+  var season = Season(saved, now)
+  expect season.clear_accepted() == if ends == 18 { 0 } else { 1 }
+  expect season.farm.fields[0].shifts.get(july(6))?.to == ends
+  expect season.clear_accepted() == 0
+}
+
+test "accepted shifts that are ahead are cleared, even before the first day or years away" {
+  var saved = two_fields()
+  far = time.Date.of(9999, 12, 31) else panic("that's a date")
+  for date in [far, july(1), july(3)] {
+    saved.fields[0].shifts[date] = Shift { speed: 72, was_proposed: true }
+  }
+
+  var season = Season(saved, july_at(2, 8))
+  expect season.clear_accepted() == 2 and season.farm.fields[0].shifts.keys() == [july(1)]
+}
+
+// Some of a drawn farm's shifts are accepted ones, and some are typed.
+test "clearing does what the plain model does, changes no hour so far, and is undone in one step" (
+  drawn: samples.SomeFarm,
+  day: SomeDay,
+  hour: SomeHour,
+  is_on_the_hour: Bool,
+) {
+  set_time_limit(120s)
+  before = drawn.farm()
+  next_hour = (day - 5) * 24 + hour + if is_on_the_hour { 0 } else { 1 }
+  var season = Season(before, july_at(day, hour, if is_on_the_hour { 0 } else { 30 }))
+  count = season.clear_accepted()
+  after = copy season.farm.value
+  expect (after, count) == plain.without_accepted(before, next_hour)
+  for i, field in before.fields {
+    expect plain.follow(after, after.fields[i], day - 4).moments[..next_hour + 1]
+      == plain.follow(before, field, day - 4).moments[..next_hour + 1]
+  }
+
+  expect season.undo() == (count > 0) and season.farm.value == before
 }
 
 type EarlyDay = Int where 3 <= it <= 8
