@@ -228,6 +228,15 @@ pub fn App.accept_proposal(edit self) {
   @season.accept_proposal()
 }
 
+pub fn App.clear_accepted(edit self) {
+  count = @season.clear_accepted()
+  @notice = match count {
+    0 => :problem("No accepted starts to clear.")
+    1 => :done("Cleared 1 shift. Press p to plan again, or u to bring it back.")
+    else => :done("Cleared {count} shifts. Press p to plan again, or u to bring them back.")
+  }
+}
+
 // With starts proposed, a sheet would differ from either the screen or the saved farm.
 pub fn App.make_sheet(edit self) {
   if @season.proposal is not none {

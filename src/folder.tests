@@ -31,6 +31,16 @@ test "a second copy is kept out, and a power cut loses nothing" with scenarios {
   })
 }
 
+test "accepting and clearing are each saved at once" with scenarios {
+  scenarios.run(main.main, autostart: false, () => {
+    press(open_farm(), "nQuail Run\rs\x1b[D.2\rpa", "The starts are in the table")
+    power_loss()
+    press(open_farm(), "x", "Cleared")
+    power_loss()
+    press(open_farm(), "x", "No accepted starts to clear.")
+  })
+}
+
 test "a save that failed is made once the disk has room" with scenarios {
   scenarios.run(main.main, autostart: false, () => {
     first = open_farm()

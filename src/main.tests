@@ -133,6 +133,24 @@ test "parked days are saved, and stay off the sheet" {
     .all(line => not line.contains("Quail Run") or line.contains("is thirsty"))
 }
 
+test "x clears shifts that were accepted before the farm was closed, and they stay gone" {
+  run_as_written()
+  Env.arguments = ["home", "--today", "2027-07-11"]
+  Fs.files["home/farm.json"] = copy folder.file_text(samples.example()).bytes
+  Stdin.after(1s, "pa\x1b[B\x1b[B2\rq")
+  expect main() == 0
+  var expected = folder.load("home") else panic("the farm was saved")
+  for edit field in expected.fields { field.shifts.retain((date, _) => date < july(14)) }
+
+  Env.arguments = ["home", "--today", "2027-07-14"]
+  for message in ["Cleared 22 shifts.", "No accepted starts to clear."] {
+    Stdout.out.clear()
+    Stdin.after(1s, "x")
+    Stdin.after(2s, "q")
+    expect main() == 0 and Stdout.out.contains(message) and folder.load("home") == expected
+  }
+}
+
 test "a reading is there when the farm is opened again, even on an earlier day" {
   run_as_written()
   Env.arguments = ["home", "--today", "2027-07-10"]

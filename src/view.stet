@@ -144,17 +144,19 @@ fn days_keys(edit app: App) {
   if ui.is_pressed(:char('w')) { app.open_wedges() }
   if ui.is_pressed(:char('b')) { app.ask_for_breakdown() }
   if ui.is_pressed(:char('c')) { app.make_sheet() }
+  if ui.is_pressed(:char('x')) { app.clear_accepted() }
   if app.season.proposal is not none { return proposal_keys(edit app) }
   if ui.is_pressed(:char('p')) { app.season.propose() }
   help_line(
     [
-      ("p", "propose"),
+      ("p", "plan"),
+      ("x", "clear"),
       ("c", "sheet"),
-      ("w", "wedges"),
+      ("w", "wedge"),
       ("b", "breakdown"),
       ("s", "setup"),
       ("r", "repeat"),
-      ("t", "today"),
+      ("t", "now"),
       ("u", "undo"),
       ("q", "quit"),
     ],
@@ -165,14 +167,18 @@ fn days_keys(edit app: App) {
 fn proposal_keys(edit app: App) {
   if ui.is_pressed(:char('a')) { app.accept_proposal() }
   if ui.is_pressed(:escape) or ui.is_pressed(:char('p')) { app.season.drop_proposal() }
-  help_line([
-    ("a", "accept the starts"),
-    ("Esc", "drop them"),
-    ("w", "wedges"),
-    ("b", "breakdown"),
-    ("s", "setup"),
-    ("q", "quit"),
-  ])
+  help_line(
+    [
+      ("a", "accept the starts"),
+      ("Esc", "drop them"),
+      ("x", "clear"),
+      ("w", "wedges"),
+      ("b", "breakdown"),
+      ("s", "setup"),
+      ("q", "quit"),
+    ],
+    gap: 1,
+  )
 }
 
 fn setup_keys(edit app: App) {

@@ -1,4 +1,5 @@
 // A Session runs the view with no terminal.
+import zone
 import ./cell { Cell }
 import ./plain
 import ./samples { SomeFarm, july, july_at, two_fields }
@@ -577,6 +578,133 @@ test "proposed starts follow each change, and the clock" {
 test "it says why nothing is proposed" {
   expect screen_after("{right}0\rp").contains("No start would help yet, and none of the next 14")
   expect screen_after("s{down}400\rsp").contains("North draws more than the well supplies")
+}
+
+// The example farm once its starts were proposed and accepted on July 11.
+fn accepted_example() -> App {
+  var app = App(samples.example(), july_at(11, 0))
+  _ = frame_after(edit app, "pa")
+  app
+}
+
+fn reopened(app: App, now: zone.LocalTime) -> App { App(app.season.farm.value, now) }
+
+fn shifts_from(app: App, day: Int) -> List<Int> {
+  app.season.farm.fields.map(field => field.shifts.count((date, _) => date >= july(day)))
+}
+
+fn cleared(count: Int) -> Text {
+  "Cleared {count} shifts. Press p to plan again, or u to bring them back."
+}
+
+const nothing_to_clear = "! No accepted starts to clear."
+
+test "x clears the accepted plan wherever the cursor is, and p proposes it again" {
+  var app = accepted_example(), untouched = App(samples.example(), july_at(11, 0))
+  accepted = copy app.season.farm.value
+  expect shifts_from(app, 11) == [7, 13, 8]
+
+  moves = each("", "{right.repeat(3)}{up.repeat(4)}", down.repeat(40))
+  screen = frame_after(edit app, "{moves}x").text()
+  expect line(screen, "Cleared") == cleared(28)
+  expect screen.contains("First to dry: Quail Run 190-200°, Wed 14 Jul 14:00")
+  expect frame_after(edit app, "t").text() == frame_after(edit untouched, "{moves}t").text()
+  expect app.season.farm.value == samples.example()
+
+  _ = frame_after(edit app, "p")
+  expect app.season.shown() == accepted
+}
+
+test "a second x finds nothing, and one u brings back all that the first cleared" {
+  var app = accepted_example()
+  accepted = copy app.season.farm.value
+  expect line(frame_after(edit app, "xx").text(), "!") == nothing_to_clear
+  _ = frame_after(edit app, "u")
+  expect app.season.farm.value == accepted
+  expect line(frame_after(edit app, "x").text(), "Cleared") == cleared(28)
+}
+
+// Two inches fell on July 13, and she opens the farm the next day.
+fn rained_out_example() -> App {
+  var app = accepted_example()
+  _ = frame_after(edit app, "{down}{down}2\r")
+  reopened(app, july_at(14, 0))
+}
+
+test "after rain, x leaves the earlier days, and the sheet stops the pivots" {
+  var app = rained_out_example()
+  screen = frame_after(edit app, "x").text()
+  expect line(screen, "Cleared") == cleared(22)
+  expect shifts_from(app, 11).sum() == 6 and shifts_from(app, 14) == [0, 0, 0]
+  expect line(screen, "Arm, and").words().filter(word => word.ends_with("°,"))
+    == ["42°,", "285°,", "270°,"]
+  expect screen.contains("First to dry: Quail Run 70-80°, Tue 20 Jul 08:00")
+
+  _ = frame_after(edit app, "c")
+  week = app.sheet_to_save else panic("c makes a sheet")
+  (until_tuesday, some(rest)) = week.text.cut_text("Wed 14 Jul") else panic("it has each day")
+  tuesday = until_tuesday.cut_text("Tue 13 Jul").1 else panic("it has each day")
+  expect tuesday.contains("24:00  Quail Run   STOP") and tuesday.contains("24:00  Section 9   STOP")
+  expect rest.count("All pivots are off.") == 5
+}
+
+test "a proposal stays open after x, and is worked out again" {
+  var app = rained_out_example(), unproposed = rained_out_example()
+  screen = frame_after(edit app, "px").text()
+  expect line(screen, "Cleared") == cleared(22)
+  expect screen.contains("With the starts marked +, none of the next 14 days are thirsty.")
+  expect line(screen, "Wed 14 Jul").words().list()[6..].chunks(2).map(cells => Text(cells[0]))
+    == ["+72°", "+60°", "·"]
+
+  expect frame_after(edit app, escape).text() == frame_after(edit unproposed, "xt").text()
+  expect app.season.farm.value == unproposed.season.farm.value
+}
+
+test "x says so if it cleared just one shift" {
+  var app = reopened(accepted_example(), july_at(24, 0))
+  screen = frame_after(edit app, "{right.repeat(3)}{delete}x").text()
+  expect line(screen, "Cleared") == "Cleared 1 shift. Press p to plan again, or u to bring it back."
+  expect shifts_from(app, 24) == [0, 0, 0]
+}
+
+test "x leaves a plan that's over, with nothing to save or undo" {
+  var app = reopened(accepted_example(), july_at(25, 0))
+  expect line(frame_after(edit app, "x").text(), "!") == nothing_to_clear
+  expect shifts_from(app, 11) == [7, 13, 8] and app.season.revision == 0
+  expect frame_after(edit app, "u").text().contains("There's nothing to undo.")
+}
+
+test "x leaves an accepted shift that she has typed over, kept, repeated or parked" {
+  var app = accepted_example()
+  (keys, speed) = each(("45\r", 45), ("60\r", 60), ("\r\r", 60), ("r", 60), ("0\r", 0))
+  screen = frame_after(edit app, "{right.repeat(3)}{down.repeat(3)}{keys}x").text()
+  expect line(screen, "Cleared") == cleared(27) and shifts_from(app, 11) == [0, 1, 0]
+  expect app.season.farm.fields[1].shifts.get(july(14)) == farm.Shift { speed }
+}
+
+test "a shift is still an accepted one after a draft that's dropped, or an edit that's undone" {
+  var app = accepted_example()
+  keys = each("\r{escape}", "45\ru", "\r\ru", "{delete}u")
+  screen = frame_after(edit app, "{right.repeat(3)}{down.repeat(3)}{keys}x").text()
+  expect line(screen, "Cleared") == cleared(28)
+}
+
+test "in the middle of a day, x stops the running pivots at the next whole hour" {
+  var app = reopened(accepted_example(), july_at(14, 9, 30))
+  screen = frame_after(edit app, "xc").text()
+  expect line(screen, "Wed 14 Jul").contains("60° 0-10") and shifts_from(app, 15) == [0, 0, 0]
+  expect app.sheet_to_save is some(week) and week.text.contains("10:00  Quail Run   STOP")
+}
+
+test "x clears nothing from the setup or the wedges" {
+  var app = accepted_example()
+  _ = frame_after(edit app, each("sx", "s{down}{down}x", "{right}{right}wx"))
+  expect shifts_from(app, 11) == [7, 13, 8]
+}
+
+test "x is listed with the table's keys, whether or not starts are proposed" {
+  keys = screen_after(each("", "p")).trim_end().lines().last() else ""
+  expect keys.contains("x clear") and keys.ends_with("q quit")
 }
 
 test "no keys on any screen size make it panic" (choices: List<u8>, width: u8, height: u8) {
