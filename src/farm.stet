@@ -82,9 +82,27 @@ pub fn Field.is_running(self, date: Date, hour: Int) -> Bool {
   @shifts.get(date) is some(shift) and shift.covers(hour)
 }
 
+// Whether `after` is `before` with its accepted shifts cleared from this hour of `today` on.
+pub spec fn is_cleared(after: Field, before: Field, today: Date, hour: Int) -> Bool {
+  identical(after, Field { ..before, shifts: after.shifts }) and every date: Date {
+    after.shifts.get(date) == left_of(before.shifts.get(date), date, today, hour)
+  }
+}
+
+spec fn left_of(cell: Shift?, date: Date, today: Date, hour: Int) -> Shift? {
+  shift = try cell
+  if not shift.was_proposed or date < today { return shift }
+  if date > today or shift.from >= hour { return none }
+  Shift { ..shift, to: min(shift.to, hour) }
+}
+
 // Clears the accepted shifts from this hour of `today` on, and returns how many it changed. One
 // that has begun keeps its earlier hours, since their water is on the field.
 fn Field.clear_accepted(edit self, today: Date, hour: HourOfDay) -> Int {
+  claim is_cleared(self, old self, today, hour)
+  claim result >= 0 and (result == 0) == (@shifts == old @shifts)
+  claim if result == 0 { identical(self, old self) }
+
   shift_count = @shifts.size
   @shifts.retain((date, shift) => not shift.was_proposed or (date, shift.from) < (today, hour))
   removed = shift_count - @shifts.size
@@ -97,6 +115,10 @@ fn Field.clear_accepted(edit self, today: Date, hour: HourOfDay) -> Int {
 
 // The same, in every field.
 pub fn Farm.clear_accepted(edit self, today: Date, hour: HourOfDay) -> Int {
+  claim identical(self, Farm { ..old self, fields: @fields }) and @fields.size == old @fields.size
+  claim every i, field in old @fields { is_cleared(@fields[i], field, today, hour) }
+  claim if result == 0 { identical(self, old self) } else { self != old self }
+
   var count = 0
   for edit field in @fields { count += field.clear_accepted(today, hour) }
   count

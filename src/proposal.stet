@@ -17,6 +17,11 @@ pub type Proposal { pub readonly typed: Farm, pub readonly planned: Farm }
     every date, shift in field.shifts { @planned.fields[i].shifts.get(date) == shift }
   }
 
+  // Every shift that's added says that it was proposed.
+  claim every i, field in @typed.fields {
+    every date, shift in @planned.fields[i].shifts { field.shifts.has(date) or shift.was_proposed }
+  }
+
   // No arm runs on a day that she parked it.
   claim every i, field in @typed.fields {
     every date: Date, hour: Int {

@@ -2,7 +2,7 @@
 import time { Date }
 import zone { LocalTime }
 import ./cell { Cell }
-import ./farm { Farm, Field, HourOfDay, gallons_a_minute, runs }
+import ./farm { Farm, Field, HourOfDay, gallons_a_minute, is_cleared, runs, travel }
 import ./forecast { DrySpot, Forecast }
 import ./ledger
 import ./planner
@@ -93,6 +93,10 @@ fn next_hour_of(farm: Farm, now: LocalTime) -> Int {
   max(farm.day_of(now.date) * 24 + next_hour_today(now), 0)
 }
 
+spec fn has_begun(date: Date, hour: Int, now: LocalTime) -> Bool {
+  date < now.date or (date == now.date and hour * 3_600_000 < now.time.ms_since_midnight())
+}
+
 pub fn Season.this_hour(self) -> Int { this_hour_of(@farm.value, @now) }
 
 // The farm with any proposed shifts in it.
@@ -163,6 +167,13 @@ fn Season.switch_to(edit self, take farm: Frozen<Farm>, is_proposing: Bool) {
 }
 
 fn Season.replace_farm(edit self, take farm: Farm) {
+  claim @now == old @now and (@proposal is none) == (old @proposal is none)
+  claim if old farm == old @farm.value {
+    identical(self, old self)
+  } else {
+    identical(@farm.value, old farm) and identical(@past, old @past + [old @farm])
+  }
+
   if farm == @farm.value { return }
   @past.push(@farm)
   @switch_to(Frozen.of(farm), @is_proposing())
@@ -219,6 +230,11 @@ pub fn Season.accept_proposal(edit self) {
     }
   }
 
+  // Each shift that it adds is one that can be cleared.
+  claim every i, field in old @farm.fields {
+    every date, shift in @farm.fields[i].shifts { field.shifts.has(date) or shift.was_proposed }
+  }
+
   open = @proposal else return
   if open.is_empty() { return @drop_proposal() }
   @past.push(@farm)
@@ -227,6 +243,44 @@ pub fn Season.accept_proposal(edit self) {
 
 // Clears the accepted shifts from the next whole hour on, as one change, and returns how many.
 pub fn Season.clear_accepted(edit self) -> Int {
+  claim @farm.fields.size == old @farm.fields.size and @now == old @now
+  claim (@proposal is none) == (old @proposal is none)
+  claim identical(@farm.value, Farm { ..old @farm.value, fields: @farm.fields })
+  claim every i, field in old @farm.fields {
+    is_cleared(@farm.fields[i], field, @now.date, next_hour_today(@now))
+  }
+
+  // No shift that came from a proposal runs in an hour that hasn't begun.
+  claim every field in @farm.fields {
+    every date: Date, hour: Int {
+      if runs(field, date, hour) and not has_begun(date, hour, @now) {
+        not field.shifts[date].was_proposed
+      }
+    }
+  }
+
+  // What she typed stays, so do earlier days, and no hour that has begun loses its water.
+  claim every i, field in old @farm.fields {
+    every date, shift in field.shifts {
+      if not shift.was_proposed or date < @now.date { @farm.fields[i].shifts.get(date) == shift }
+    }
+  }
+
+  claim every i, field in old @farm.fields {
+    every date: Date, hour: Int {
+      if has_begun(date, hour, @now) {
+        travel(@farm.fields[i].shifts.get(date), hour) == travel(field.shifts.get(date), hour)
+      }
+    }
+  }
+
+  // It's one step to undo, or else it changes nothing.
+  claim if result == 0 {
+    identical(self, old self)
+  } else {
+    @farm.value != old @farm.value and identical(@past, old @past + [old @farm])
+  }
+
   var farm = copy @farm.value
   count = farm.clear_accepted(@now.date, next_hour_today(@now))
   @replace_farm(farm)
@@ -235,6 +289,9 @@ pub fn Season.clear_accepted(edit self) -> Int {
 
 // Returns false if there's nothing to undo.
 pub fn Season.undo(edit self) -> Bool {
+  claim result == not (old @past).is_empty()
+  claim if result { identical(old @past, @past + [@farm]) }
+
   earlier = @past.pop() else return false
   @switch_to(earlier, @is_proposing())
   true
