@@ -84,6 +84,12 @@ fn main() {
     io.save("farm/farm.json", large_farm(is_corrected))
     play([("", "Fields 1-3 of 40"), plan[0], plan[1]])
     expect_start_on_sheet()
+    play([
+      ("", "Fields 1-3 of 40"),
+      ("x", "Cleared"),
+      ("x", "No accepted starts to clear."),
+      ("u", "Undone."),
+    ])
   }
 
   // The cursor goes to the first field's July 11, and a prompt is emptied before it's answered.
