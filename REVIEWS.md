@@ -59,3 +59,73 @@ All of it was on the built program, in a terminal.
   1, 360 and 999°/day each propose in under half a second.
 - An empty and a cut farm.json, one that links out of its folder, and a second copy through a link,
   which were all refused. With its folder removed, it said so, and saved once that was back.
+
+## 8 January 2027, a second review, of 1f51f01
+
+This one looked where the first didn't. Two bugs were seen, and no panic. The code hasn't changed, so
+the bug and the questions above still stand.
+
+### Bug 1: a proposal runs an arm 2 hours a day, while the well is idle for 18
+- **Input:** Open a new farm with `--today 2027-07-11`. Add "Small" with 15 acres and "Big" with
+  800 gal/min, and leave the other settings, so that the well runs one at a time. Type a use of 0.2,
+  and `720 2-6` for Small on each day from 11 July to 1 August. Press `p`.
+- **Right answer:** Big runs in the free hours from 06:00. Typing `72 6-` for it on each of the 14
+  days stays within the well, and leaves none of them thirsty. README.md allows that a better plan
+  may exist, but NOTES.md has a turn pause "while the well is taken", and no owner would want a field
+  dried out beside an idle well.
+- **What it did:** It proposes `6-24` on the first day, and then `0-2` on each of the next 21. Seven
+  of the 14 days are thirsty, and Big falls to 24% on 24 July and 0% on the 30th. With Small at
+  `720 6-10`, it proposes `0-6` and leaves 7 thirsty days, where `10-24` leaves 2.
+
+### Bug 2: undoing a mistyped year leaves the table in that year
+- **Input:** Open the example farm with `--today 2027-07-11`. Press `s`, enter 2028-07-05 as the first
+  day, and press `u` and `s`. Move to the rain of 11 Jul, enter 2, and press `c`.
+- **Right answer:** The table is back in July 2027, where it was before the slip, or at least shows
+  that it's in another year.
+- **What it did:** It shows July 2028, with no year anywhere on the screen. The rain is saved under
+  2028-07-11, so this season doesn't get it, and the sheet is crew-2028-07-10.txt. Before typing, the
+  signs are the weekdays, soil at 0% and no mark for today. `t` goes back.
+
+### For the owner to decide
+Each was seen on the example farm, with today as 11 July unless it says otherwise. The notes allow
+them, but they could hurt. The worst is first.
+
+1. **Should a reading outweigh last night's, from across the field?** In Home Place, type `40 at 24`
+   for 350-360° on 9 July, and 11 July is thirsty at 32%. Then type `85 at 6` for 170-180° on the
+   10th. The wedge that was probed dry six hours before gains nearly an inch, and 11 July shows as
+   not thirsty, at 51%. Had the first been `40 at 1` on the 10th, it would stay at 32%.
+2. **Should the count of thirsty days rely on water that the well hasn't got?** Press `p` and `a`,
+   lower the well to 1000, and press `p`. It says "No start would help yet, and 2 of the next 14 days
+   are thirsty." All 14 overdraw the well, as the Well column marks. After `x`, the plan that fits
+   the well has 9 thirsty days.
+3. **Should a second wet reading make a day thirsty?** With today as 15 July, type `80 at 1` for Home
+   Place's 350-360° on the 14th, and that day shows 75%. Add `76 at 23` for 340-350°, which agrees,
+   and it turns red at 49%. Half the field now waits until 23:00 to be corrected.
+4. **Should a bearing that's one degree ahead erase a turn?** Make Home Place's 9 July `72`, so that
+   its arm parks at 0°. A breakdown of `1 at 6` on the 10th takes away all five days of water, and
+   today falls from 82% to 61%. It marks those shifts and says "Stopped Mon 5 Jul 00:20.", but
+   doesn't ask.
+5. **Should letters start editing a name, as digits do?** After `p` and `a`, type "Home six" over a
+   name in the setup, without pressing Enter first. The `s` and the `x` act as keys, and clear the 28
+   accepted shifts. It says so, and offers `u`.
+
+A smaller thing: on a field with sandy wedges, the setup's "Soil holds" replaces them all without
+asking. Its hint does say that it sets every wedge.
+
+### What else was tried
+All of it was on the built program, in a terminal, and none of it went wrong.
+- 150 drawn farms, some across New Year or a leap day, with 606 readings and 594 breakdowns typed by
+  key, of which 99 were rightly refused. Each was then planned, accepted and reopened. A separate
+  model matched the stop times, the wedges, the table's percentages and marks, and both totals. It
+  also matched four weeks of sheets for each: starts, stops, bearings and warnings. No proposal
+  overdrew the well, or left more thirsty days than no plan.
+- Midnight passing by the real clock, with a proposal open and a reading half typed, and nine
+  settings of the time zone. A change to or from summer time wasn't tried.
+- SIGTERM, SIGHUP, SIGINT and SIGKILL while typing, each followed by reopening. Ctrl-C, a closed
+  terminal, and a sheet that can't be saved.
+- Names of 300 letters, in Japanese and Arabic, and with quotes or an emoji, saved and reopened.
+  A farm with no fields.
+- A farm.json with a misspelled key, a repeated date, three decimals or its whole text twice, which
+  were refused, and one with a byte order mark, which opened.
+- Ten fields with 36 readings and a breakdown on every day for two years. Proposing, accepting and
+  saving its 34 MB took under 2 seconds, and it opened again.
