@@ -707,6 +707,40 @@ test "x is listed with the table's keys, whether or not starts are proposed" {
   expect keys.contains("x clear") and keys.ends_with("q quit")
 }
 
+// The example farm with rain and an accepted plan, and the cursor on Home Place's name.
+fn on_name() -> App {
+  var app = App(samples.example(), july_at(11, 0))
+  _ = frame_after(edit app, "1.5\rpas{down}{down}")
+  app
+}
+
+test "a name is typed over without Enter, and the farm's records stay" {
+  var app = on_name(), expected = copy app.season.farm.value
+  name = each("South", "Roxy", "Home six", "quarter")
+  _ = frame_after(edit app, "{name}\r")
+  expected.fields[0].name = name
+  expect app.season.farm.value == expected
+}
+
+test "Esc drops a name that's being typed, and a second Esc opens the table" {
+  var app = on_name(), untouched = on_name()
+  expect frame_after(edit app, "south{escape}").text() == frame_after(edit untouched, "").text()
+  expect app.season.farm.value == untouched.season.farm.value
+  expect frame_after(edit app, escape).text().contains("Wedge that dries out first")
+}
+
+test "the setup's letters are keys below a name, and aren't offered on one" {
+  var app = on_name()
+  expect line(frame_after(edit app, "").text(), "Enter") == "Enter edit Esc table"
+  expect line(frame_after(edit app, down).text(), "Enter")
+    == "Enter edit n new field x remove field u undo Esc table q quit"
+  expect frame_after(edit app, "x").text().contains("Remove Home Place and all its shifts?")
+  _ = frame_after(edit app, "{escape}u")
+  expect shifts_from(app, 11) == [0, 0, 0]
+  _ = frame_after(edit app, "n")
+  expect app.season.farm.fields.size == 4
+}
+
 test "no keys on any screen size make it panic" (choices: List<u8>, width: u8, height: u8) {
   set_time_limit(120s)
   var app = sample_app(), session = ui.Session.new((Int(width), Int(height)))
