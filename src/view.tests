@@ -741,6 +741,32 @@ test "the setup's letters are keys below a name, and aren't offered on one" {
   expect app.season.farm.fields.size == 4
 }
 
+// The name begins with each character of the keyboard in turn, so that no key can be missed.
+test "typing any name changes that name, and nothing else" (
+  rest: farm.Name,
+  index: samples.SomeIndex,
+  is_proposing: Bool,
+) {
+  set_time_limit(120s)
+  var start = on_name()
+  if is_proposing { start.season.propose() }
+  _ = frame_after(edit start, right.repeat(index))
+  for first in List.filled_by(95, i => "{Char(u8(32 + i))}") + ["é", "Ж", "田"] {
+    var app = copy start, expected = copy start.season.farm.value
+    typed = "{first}{rest}"
+    _ = frame_after(edit app, typed)
+    expect app.draft == typed and app.season.revision == start.season.revision
+
+    _ = frame_after(edit app, "\r")
+    if not expected.is_name_taken(typed.trim(), index) {
+      expected.fields[index].name = typed.trim()
+    }
+
+    expect app.season.farm.value == expected
+    expect app.screen is :setup and (app.season.proposal is not none) == is_proposing
+  }
+}
+
 test "no keys on any screen size make it panic" (choices: List<u8>, width: u8, height: u8) {
   set_time_limit(120s)
   var app = sample_app(), session = ui.Session.new((Int(width), Int(height)))
