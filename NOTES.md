@@ -23,6 +23,7 @@
 12. A broken-down arm waters nothing.
 13. After `x`, no start that came from a proposal is still ahead.
 14. One `u` brings back all that `x` cleared.
+15. Typing a name changes nothing but that name.
 
 ## Other rules
 - A day has 24 hours by the wall clock, even when the clocks change. Its rain and crop use are spread

@@ -10,7 +10,7 @@ import ./route { Route }
 import ./soil { Percent }
 
 pub table Setting | title: Str            | hint: Str {
-  label           | "Name"                | "The field's name, as the crew knows it. Press Enter to change it"
+  label           | "Name"                | "The field's name, as the crew knows it. Type over it, or press Enter"
   acres           | "Acres"               | "The acres under the arm, from 1 to 9999"
   flow            | "Flow (gal/min)"      | "Gallons a minute that this pivot draws, from 1 to 99999"
   usual_speed     | "Usual speed (°/day)" | "Degrees a day for proposed turns, from 1 to 999"

@@ -35,6 +35,8 @@ pub fn show(edit app: App) {
   if app.draft is not none { return draft_line(edit app) }
   if app.removing is some(index) { return removal_dialog(edit app, index) }
   cursor_keys(edit app)
+  if app.cell() is :setting(_, :label) { return name_keys(edit app) }
+  if ui.is_pressed(:char('q')) { ui.quit() }
   match app.screen {
     :days => days_keys(edit app)
     :setup => setup_keys(edit app)
@@ -123,7 +125,19 @@ fn cursor_keys(edit app: App) {
   if ui.is_pressed(:right) { app.move(right: 1) }
   if ui.is_pressed(:page_up) { app.move(down: -7) }
   if ui.is_pressed(:page_down) { app.move(down: 7) }
-  if ui.is_pressed(:char('q')) { ui.quit() }
+}
+
+// A name may begin with any character, so none is a key here.
+fn name_keys(edit app: App) {
+  ui.on_event(event => {
+    :key(:char(char), :plain) = event else return false
+    app.draft = "{char}"
+    true
+  })
+
+  if ui.is_pressed(:enter) { app.draft = app.cell_text() }
+  if ui.is_pressed(:escape) { app.open(:days) }
+  help_line([("Enter", "edit"), ("Esc", "table")])
 }
 
 fn editing_keys(edit app: App) {

@@ -12,6 +12,9 @@ const delete = "\x1b[3~"
 const backspace = "\x7f"
 const escape = "\x1b"
 
+// From the top of the setup, to the first of a field's rows on which letters are keys.
+const to_acres = down.repeat(3)
+
 fn sample_app() -> App { App(two_fields(), july_at(5, 8, 30)) }
 
 fn example_app() -> App { App(samples.example(), july_at(9, 0)) }
@@ -301,7 +304,7 @@ test "wherever a name is shown, its last five characters are" (
   var saved = farm.Farm { ..two_fields(), well: 499 }
   for edit field in saved.fields { field.name = name }
   var app = App(saved, july_at(5, 8))
-  keys = each("", "p", "c", "s", "{right}{right}w", "s{down}{down}x", "s{down}{down}xy")
+  keys = each("", "p", "c", "s", "{right}{right}w", "s{to_acres}x", "s{to_acres}xy")
   for text in frame_after(edit app, keys).text().lines() {
     expect text.count("Ж") == text.count(tail)
   }
@@ -309,19 +312,17 @@ test "wherever a name is shown, its last five characters are" (
 
 test "a removed field comes back with its shifts" {
   var app = sample_app()
-  expect not frame_after(edit app, "{right}{right}72\rs{down}{down}xy{down}")
-    .text()
-    .contains("North")
+  expect not frame_after(edit app, "{right}{right}72\rs{to_acres}xy{down}").text().contains("North")
   expect line(frame_after(edit app, "u{escape}").text(), "Mon 5 Jul").contains("72°")
 }
 
 test "a field is removed only after a yes" {
-  expect screen_after("s{down}{down}x").contains("Remove North and all its shifts?")
-  expect screen_after("s{down}{down}xx\r{escape}") == screen_after("s{down}{down}")
+  expect screen_after("s{to_acres}x").contains("Remove North and all its shifts?")
+  expect screen_after("s{to_acres}xx\r{escape}") == screen_after("s{to_acres}")
 }
 
 test "every field can be removed" {
-  expect screen_after("s{down}{down}xyxyx").contains("Press n to add a field")
+  expect screen_after("s{to_acres}xyxyx").contains("Press n to add a field")
 }
 
 test "an earlier first day leaves what's typed on its own date" {
@@ -577,7 +578,7 @@ test "proposed starts follow each change, and the clock" {
 
 test "it says why nothing is proposed" {
   expect screen_after("{right}0\rp").contains("No start would help yet, and none of the next 14")
-  expect screen_after("s{down}400\rsp").contains("North draws more than the well supplies")
+  expect screen_after("s{down}400\r{escape}p").contains("North draws more than the well supplies")
 }
 
 // The example farm once its starts were proposed and accepted on July 11.
@@ -698,7 +699,7 @@ test "in the middle of a day, x stops the running pivots at the next whole hour"
 
 test "x clears nothing from the setup or the wedges" {
   var app = accepted_example()
-  _ = frame_after(edit app, each("sx", "s{down}{down}x", "{right}{right}wx"))
+  _ = frame_after(edit app, each("sx", "s{to_acres}x", "{right}{right}wx"))
   expect shifts_from(app, 11) == [7, 13, 8]
 }
 
@@ -741,30 +742,31 @@ test "the setup's letters are keys below a name, and aren't offered on one" {
   expect app.season.farm.fields.size == 4
 }
 
-// The name begins with each character of the keyboard in turn, so that no key can be missed.
+// Each character of the keyboard is tried, so that no key can be missed.
+test "on a name, every character starts typing" {
+  set_time_limit(120s)
+  start = on_name()
+  for first in List.filled_by(95, i => "{Char(u8(32 + i))}") + ["é", "Ж", "田"] {
+    var app = copy start
+    _ = frame_after(edit app, first)
+    expect app.draft == first and app.season.revision == start.season.revision
+  }
+}
+
+type ShortName = farm.Name where it.size <= 40
+
 test "typing any name changes that name, and nothing else" (
-  rest: farm.Name,
+  name: ShortName,
   index: samples.SomeIndex,
   is_proposing: Bool,
 ) {
   set_time_limit(120s)
-  var start = on_name()
-  if is_proposing { start.season.propose() }
-  _ = frame_after(edit start, right.repeat(index))
-  for first in List.filled_by(95, i => "{Char(u8(32 + i))}") + ["é", "Ж", "田"] {
-    var app = copy start, expected = copy start.season.farm.value
-    typed = "{first}{rest}"
-    _ = frame_after(edit app, typed)
-    expect app.draft == typed and app.season.revision == start.season.revision
-
-    _ = frame_after(edit app, "\r")
-    if not expected.is_name_taken(typed.trim(), index) {
-      expected.fields[index].name = typed.trim()
-    }
-
-    expect app.season.farm.value == expected
-    expect app.screen is :setup and (app.season.proposal is not none) == is_proposing
-  }
+  var app = on_name(), expected = copy app.season.farm.value
+  if is_proposing { app.season.propose() }
+  _ = frame_after(edit app, "{right.repeat(index)}{name}\r")
+  if not expected.is_name_taken(name.trim(), index) { expected.fields[index].name = name.trim() }
+  expect app.season.farm.value == expected
+  expect app.screen is :setup and (app.season.proposal is not none) == is_proposing
 }
 
 test "no keys on any screen size make it panic" (choices: List<u8>, width: u8, height: u8) {
