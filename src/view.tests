@@ -652,7 +652,7 @@ test "after rain, x leaves the earlier days, and the sheet stops the pivots" {
 test "a proposal stays open after x, and is worked out again" {
   var app = rained_out_example(), unproposed = rained_out_example()
   screen = frame_after(edit app, "px").text()
-  expect line(screen, "Cleared") == cleared(22)
+  expect line(screen, "Cleared") == "Cleared 22 shifts. Press u to bring them back."
   expect screen.contains("With the starts marked +, none of the next 14 days are thirsty.")
   expect line(screen, "Wed 14 Jul").words().list()[6..].chunks(2).map(cells => Text(cells[0]))
     == ["+72°", "+60°", "·"]
@@ -666,6 +666,18 @@ test "x says so if it cleared just one shift" {
   screen = frame_after(edit app, "{right.repeat(3)}{delete}x").text()
   expect line(screen, "Cleared") == "Cleared 1 shift. Press p to plan again, or u to bring it back."
   expect shifts_from(app, 24) == [0, 0, 0]
+}
+
+test "with a proposal open, x doesn't say to press p" {
+  var app = accepted_example()
+  accepted = copy app.season.farm.value
+  expect line(frame_after(edit app, "px").text(), "Cleared")
+    == "Cleared 28 shifts. Press u to bring them back."
+  expect app.season.farm.value == samples.example() and app.season.shown() == accepted
+
+  var later = App(accepted, july_at(24, 0))
+  expect line(frame_after(edit later, "{right.repeat(3)}{delete}px").text(), "Cleared")
+    == "Cleared 1 shift. Press u to bring it back."
 }
 
 test "x leaves a plan that's over, with nothing to save or undo" {
