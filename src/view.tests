@@ -720,6 +720,27 @@ test "x is listed with the table's keys, whether or not starts are proposed" {
   expect keys.contains("x clear") and keys.ends_with("q quit")
 }
 
+fn any_deed() -> Text { each<Text>("p", "a", "x", "u", "s{to_acres}xy") }
+
+test "after any three deeds, a key that a message names does what the message says" {
+  set_time_limit(120s)
+  var app = accepted_example()
+  for keys in [any_deed(), any_deed(), any_deed()] {
+    before = copy app.season.farm.value
+    _ = frame_after(edit app, keys)
+    some(:done(message)) = app.notice else continue
+    for key in message.words().filter(word => word is "p" | "u" | "c") {
+      var obeyed = copy app
+      _ = frame_after(edit obeyed, key)
+      expect match key {
+        "p" => obeyed.season.proposal is not none
+        "u" => obeyed.season.farm.value == before
+        else => obeyed.sheet_to_save is not none
+      }
+    }
+  }
+}
+
 // The example farm with rain and an accepted plan, and the cursor on Home Place's name.
 fn on_name() -> App {
   var app = App(samples.example(), july_at(11, 0))
