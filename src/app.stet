@@ -230,10 +230,13 @@ pub fn App.accept_proposal(edit self) {
 
 pub fn App.clear_accepted(edit self) {
   count = @season.clear_accepted()
+
+  // An open proposal is planned again by itself, and p would drop it.
+  keys = if @season.proposal is none { "p to plan again, or u" } else { "u" }
   @notice = match count {
     0 => :problem("No accepted starts to clear.")
-    1 => :done("Cleared 1 shift. Press p to plan again, or u to bring it back.")
-    else => :done("Cleared {count} shifts. Press p to plan again, or u to bring them back.")
+    1 => :done("Cleared 1 shift. Press {keys} to bring it back.")
+    else => :done("Cleared {count} shifts. Press {keys} to bring them back.")
   }
 }
 
