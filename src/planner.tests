@@ -226,6 +226,38 @@ test "where the pivots and the well can keep up, nothing goes thirsty" (
   expect thirsty_days(planned(typed)) == 0
 }
 
+type MidDayHour = Int where 2 <= it <= 22
+
+// North is so dry that it can't wait. South needs no water, but has a typed shift that takes the
+// well.
+test "in either plan of whole turns, an arm goes on exactly if it's on an accepted, usual shift" (
+  from: MidDayHour,
+  usual_speed: WorkableSpeed,
+  busy: Shift,
+) {
+  set_time_limit(120s)
+  running = Shift { speed: usual_speed, to: from, was_proposed: true }
+  begun = each(
+    running,
+    Shift { ..running, was_proposed: false },
+    Shift { ..running, speed: usual_speed + 1 },
+    Shift { ..running, to: from - 1 },
+    Shift { ..running, to: from + 1 },
+  )
+  var typed = two_fields()
+  typed.fields[0] = Field { name: "North", usual_speed, first_percent: 10 }
+  typed.fields[0].shifts[july(5)] = begun
+  typed.fields[1].thirsty_below = 0
+  typed.fields[1].shifts[july(5)] = busy
+
+  var to = begun.to
+  while begun == running and to < 24 and not busy.covers(to) { to += 1 }
+  turns = rota.without_waste(rota.take_turns(typed, from, 14), 0, 14, 22)
+  for base in [Proposal(typed), turns] {
+    expect book_turns(base, from).planned.fields[0].shifts[july(5)] == Shift { ..begun, to }
+  }
+}
+
 fn thirsty_days_of(plan: Farm, index: Size) -> Int {
   plain.thirsty_days(Farm { ..plan, fields: [plan.fields[index]] }, 0)
 }
