@@ -1,11 +1,7 @@
 # Notes
 
 ## Open questions
-- **What should `x` do to an accepted shift that's under way?** Emptying its cell would forget water
-  that's already on the field, and put the arm back. So here it ends at the next whole hour, and
-  counts as cleared. Its cell isn't empty, so no proposal runs that arm again until the next day.
-- **Should `x` clear starts that were accepted before there was an `x`?** Those farms don't say which
-  shifts were typed. Here they all count as typed, so such a plan is cleared by hand one last time.
+None.
 
 ## Rules that must always hold
 1. A wedge gets irrigation only while the arm passes over it.
@@ -24,6 +20,7 @@
 13. After `x`, no start that came from a proposal is still ahead.
 14. One `u` brings back all that `x` cleared.
 15. Typing a name changes nothing but that name.
+16. A proposal changes no shift that I typed, and no hour that has begun.
 
 ## Other rules
 - A day has 24 hours by the wall clock, even when the clocks change. Its rain and crop use are spread
@@ -63,6 +60,9 @@
   earliest. It pauses while the well is taken and on days that have a typed shift for that field. It
   ends early after a day of rain, if it lessens thirst without the rest. It also ends 21 days after
   the day that planning starts.
+- A turn may begin by carrying on an accepted shift in any plan that has whole turns, but taking turns
+  never does. That start is weighed like any other, so a field that can wait may still stop.
+- A cell that's carried on is edited as the whole shift. Delete empties it, past hours and all.
 - A whole turn is proposed only if it lessens thirst in that time, counted as how far below their
   level the wedges are, hour by hour. Its start is the one with the least thirst until the turn is
   done, then the least lost water, and then the earliest.
@@ -79,7 +79,7 @@
 - A proposed or accepted shift that's repeated with `r`, typed over, or opened and kept with Enter,
   counts as typed there, even if it's the same as before. So `x` leaves it.
 - `x` goes by the clock, so it also clears accepted shifts that are ahead but before the first day.
-  With nothing to clear, it adds no step to undo.
+  A shift that it ends early counts as cleared. With nothing to clear, it adds no step to undo.
 - A sheet runs from Monday to Sunday, and replaces any earlier one for that week. It starts and stops
   its own pivots, so one that runs through Sunday midnight has a stop on one sheet and a start on
   the next.

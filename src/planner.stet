@@ -32,6 +32,8 @@ data Plot {
   typed: List<Hour>,
   // No turn runs before the arm's last breakdown is fixed, since `typed` might then be wrong.
   fixed: Int,
+  // The hour at which the first day's shift ends, if a turn may carry that shift on.
+  carries_from: Int?,
   booked: List<Int> = [],
   settled: Int,
   // The field as `settled` begins.
@@ -49,7 +51,7 @@ data Trial { turn: List<Int>, thirst: Int, harm: Harm }
 // The day `today` and the hour `from` count from the start of the farm's first day. No shift is
 // proposed before `from`, which is today or at the midnight that ends it.
 pub fn propose(farm: Farm, today: Size, from: Int) -> Proposal {
-  claim identical(result.typed, farm)
+  claim identical(result.typed, farm) and result.from == from
 
   // It never leaves more thirsty days than taking turns would.
   claim if rota.take_turns(farm, from, today + start_days) returns turns {
@@ -57,14 +59,14 @@ pub fn propose(farm: Farm, today: Size, from: Int) -> Proposal {
       <= ledger.thirsty_days(turns.planned, today, today + start_days)
   }
 
-  booked = book_turns(Proposal(farm), from)
+  booked = book_turns(Proposal(farm, from))
   if count_thirsty(booked.planned, today) == 0 { return booked }
 
   turns = rota.take_turns(farm, from, today + start_days)
   needed = rota.without_waste(turns, today, today + start_days, from / 24 + window_days)
 
   // In a tie the earlier plan wins, so `turns`, which may pump for nothing, only sets the limit.
-  plans = [booked, book_turns(needed, from), needed, turns]
+  plans = [booked, book_turns(needed), needed, turns]
   plans.min_by(plan => count_thirsty(plan.planned, today)) else panic("there are four plans")
 }
 
@@ -76,15 +78,18 @@ fn count_thirsty(plan: Farm, today: Size) -> Int {
 }
 
 // Adds whole turns to the shifts that `base` has.
-fn book_turns(base: Proposal, from: Int) -> Proposal {
-  claim identical(result.typed, base.typed)
+fn book_turns(base: Proposal) -> Proposal {
+  claim identical(result.typed, base.typed) and result.from == base.from
 
-  farm = base.planned
+  (farm, from) = (base.planned, base.from)
   outlook = Forecast(farm, from / 24 + window_days)
   weather = outlook.weather[from / 24..]
   var spare =
     List.filled_by(window_hours, hour => farm.well - farm.draw(weather[hour / 24].date, hour % 24))
-  var plots = List.filled_by(farm.fields.size, index => first_plot(farm, outlook, index, from))
+  var plots = List.filled_by(farm.fields.size, index => {
+    first_plot(farm, outlook, index, from, base.can_carry_on(index, weather[0].date))
+  })
+
   for edit plot in plots { plot.deadline = plot.find_deadline() }
   while most_urgent(plots) is some(index) { plots[index].book_next_turn(edit spare) }
 
@@ -106,7 +111,7 @@ fn book_turns(base: Proposal, from: Int) -> Proposal {
   proposal
 }
 
-fn first_plot(farm: Farm, outlook: Forecast, index: Size, from: Int) -> Plot {
+fn first_plot(farm: Farm, outlook: Forecast, index: Size, from: Int, can_carry_on: Bool) -> Plot {
   require index < farm.fields.size and from >= 0
   proved require outlook.follows(farm)
 
@@ -125,6 +130,7 @@ fn first_plot(farm: Farm, outlook: Forecast, index: Size, from: Int) -> Plot {
     weather: outlook.weather[from / 24..],
     typed: List.filled_by(window_hours, hour => outlook.typed_hour(field, route, midnight + hour)),
     fixed: route.settled() - midnight,
+    carries_from: if can_carry_on { from - midnight } else { none },
     settled: from - midnight,
     circle: outlook.circle_at(farm, index, from),
   }
@@ -189,6 +195,7 @@ fn Plot.harm_with(self, turn: [Int]) -> Harm {
 // Returns none if no turn would leave the field less thirsty than it is without one.
 fn Plot.best_turn(self, spare: [Int]) -> List<Int>? {
   without = @harm_with([])
+  last_run = @booked.last() else @carries_from.map(hour => hour - 1)
   var circle = @circle, before = Harm {}, best: Trial? = none
   for start in @settled..window_hours {
     // Waiting longer can't undo the thirst so far, or lose less water than not running at all.
@@ -196,7 +203,7 @@ fn Plot.best_turn(self, spare: [Int]) -> List<Int>? {
       break
     }
 
-    if @can_run(start, @booked.last(), spare) {
+    if @can_run(start, last_run, spare) {
       trial = @try_turn(circle, before, @turn_from(start, spare))
       is_better =
         best is not some(rival) or (trial.thirst, trial.harm.lost) < (rival.thirst, rival.harm.lost)
@@ -212,10 +219,9 @@ fn Plot.best_turn(self, spare: [Int]) -> List<Int>? {
 // A day has one shift, so an arm that has stopped doesn't start again until the next day.
 fn Plot.can_run(self, hour: Int, last_run: Int?, spare: [Int]) -> Bool {
   has_stopped = last_run is some(last) and last / 24 == hour / 24 and last + 1 < hour
-  hour >= @fixed
-    and not has_stopped
-    and spare[hour] >= @field.flow
-    and not @field.shifts.has(@weather[hour / 24].date)
+  is_open =
+    not @field.shifts.has(@weather[hour / 24].date) or (hour < 24 and @carries_from is not none)
+  hour >= @fixed and not has_stopped and is_open and spare[hour] >= @field.flow
 }
 
 // The hours of one whole turn, which pauses wherever it can't run.

@@ -79,7 +79,7 @@ test "a field that won't go thirsty gets no shifts, however the others share the
 test "whole turns are kept unless another plan has fewer thirsty days" (seed: u32) {
   set_time_limit(120s)
   typed = samples.tight_farm(seed)
-  (plan, booked) = (planned(typed), book_turns(Proposal(typed), 0).planned)
+  (plan, booked) = (planned(typed), book_turns(Proposal(typed, 0)).planned)
   expect plan == booked or plain.thirsty_days(plan, 0) < plain.thirsty_days(booked, 0)
 }
 
@@ -87,7 +87,7 @@ test "the hours that taking turns leaves idle are used" {
   var typed = full_fields(0.23)
   typed.fields[0].first_percent = 90
   plan = planned(typed, 9)
-  expect plan != book_turns(Proposal(typed), 9).planned and plan.peak_draw(july(5)) == 500
+  expect plan != book_turns(Proposal(typed, 9)).planned and plan.peak_draw(july(5)) == 500
 }
 
 test "a well that can't keep up is shared, and is never idle" {
@@ -173,7 +173,7 @@ test "a turn waits for a broken-down arm to be fixed" {
 test "whole turns lessen the corrected thirst" (seed: u32, seen: samples.SomeCorrections) {
   set_time_limit(120s)
   typed = seen.of(samples.tight_farm(seed))
-  booked = book_turns(Proposal(typed), 0).planned
+  booked = book_turns(Proposal(typed, 0)).planned
   for i, field in typed.fields {
     expect plain.stoppages(booked, booked.fields[i]) == plain.stoppages(typed, field)
     if booked.fields[i] != field { expect thirst(booked, i) < thirst(typed, i) }
@@ -185,19 +185,33 @@ type SomeHour = Int where 0 <= it < 72
 test "proposals fit the well, keep to the future and leave typed shifts alone" (
   drawn: SomeFarm,
   from: SomeHour,
+  running: (samples.SomeIndex, Bool)?,
 ) {
   set_time_limit(120s)
-  typed = drawn.farm()
+  var typed = drawn.farm()
+  if from % 24 > 0 and running is some((index, was_proposed)) {
+    shift = Shift { speed: typed.fields[index].usual_speed, to: from % 24, was_proposed }
+    typed.fields[index].shifts[july(5 + from / 24)] = shift
+  }
+
   plan = planned(typed, from)
   for hour in 0..40 * 24 {
     date = typed.date_of(hour / 24)
     var gallons = 0, is_proposed = false
     for i, field in plan.fields {
       shift = field.shifts.get(date)
-      if typed.fields[i].shifts.get(date) is some(hers) { expect shift == hers }
+      before = typed.fields[i].shifts.get(date)
+      if before is some(hers) and shift != hers {
+        expect hers.was_proposed and hers.speed == field.usual_speed
+        expect hour / 24 * 24 + hers.to == from
+        expect shift is some(longer)
+          and longer.to > hers.to
+          and longer == Shift { ..hers, to: longer.to }
+      }
+
       if plain.work_on(field, date) is some(work) and work.from <= hour % 24 < work.to {
         gallons += field.flow
-        is_proposed = is_proposed or not typed.fields[i].shifts.has(date)
+        is_proposed = is_proposed or before is not some(had) or had.to <= hour % 24
       }
     }
 
@@ -228,8 +242,7 @@ test "where the pivots and the well can keep up, nothing goes thirsty" (
 
 type MidDayHour = Int where 2 <= it <= 22
 
-// North is so dry that it can't wait. South needs no water, but has a typed shift that takes the
-// well.
+// North is too dry to wait. South needs no water, but has a shift that takes the well.
 test "in either plan of whole turns, an arm goes on exactly if it's on an accepted, usual shift" (
   from: MidDayHour,
   usual_speed: WorkableSpeed,
@@ -253,8 +266,8 @@ test "in either plan of whole turns, an arm goes on exactly if it's on an accept
   var to = begun.to
   while begun == running and to < 24 and not busy.covers(to) { to += 1 }
   turns = rota.without_waste(rota.take_turns(typed, from, 14), 0, 14, 22)
-  for base in [Proposal(typed), turns] {
-    expect book_turns(base, from).planned.fields[0].shifts[july(5)] == Shift { ..begun, to }
+  for base in [Proposal(typed, from), turns] {
+    expect book_turns(base).planned.fields[0].shifts[july(5)] == Shift { ..begun, to }
   }
 }
 
@@ -265,7 +278,7 @@ fn thirsty_days_of(plan: Farm, index: Size) -> Int {
 // Any field that's given a shift has to be less thirsty for it. In a plan that's made from taking
 // turns, it may have fewer thirsty days instead.
 fn expect_starts_to_help(typed: Farm) {
-  (plan, booked) = (planned(typed), book_turns(Proposal(typed), 0).planned)
+  (plan, booked) = (planned(typed), book_turns(Proposal(typed, 0)).planned)
   for i, field in typed.fields {
     if booked.fields[i] != field { expect thirst(booked, i) < thirst(typed, i) }
     if plan != booked and plan.fields[i] != field {

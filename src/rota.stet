@@ -9,11 +9,11 @@ import ./soil { Circle }
 // At each midnight from the hour `from` until the day `end`, the fields pick driest first, and in
 // a tie in the table's order. Each runs all day if its cell is empty and the well has room.
 pub fn take_turns(farm: Farm, from: Int, end: Size) -> Proposal {
-  claim identical(result.typed, farm)
+  claim identical(result.typed, farm) and result.from == from
 
   first = from.ceil_div(24)
   outlook = Forecast(farm, end)
-  var turns = Proposal(farm)
+  var turns = Proposal(farm, from)
   var circles = List.filled_by(farm.fields.size, i => outlook.circle_at(farm, i, first * 24))
   for day in first..end {
     order = List.filled_by(circles.size, i => (circles[i].wedges[circles[i].driest()].share(), i))
@@ -50,10 +50,10 @@ fn pass_day(edit circle: Circle, outlook: Forecast, field: Field, route: Route, 
 // Leaves out the proposed shifts that pump for nothing. Without them, a field has no more thirsty
 // days in `today..end`, and no more thirst before the day `horizon`.
 pub fn without_waste(turns: Proposal, today: Size, end: Size, horizon: Size) -> Proposal {
-  claim identical(result.typed, turns.typed)
+  claim identical(result.typed, turns.typed) and result.from == turns.from
 
   outlook = Forecast(turns.typed, horizon)
-  var kept = Proposal(turns.typed)
+  var kept = Proposal(turns.typed, turns.from)
   for i, typed in turns.typed.fields {
     trial = Trial { farm: turns.typed, outlook, track: outlook.tracks[i], today, end }
     for date, shift in trial.needed(typed, turns.planned.fields[i]).shifts {

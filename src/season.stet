@@ -6,7 +6,7 @@ import ./farm { Farm, Field, HourOfDay, gallons_a_minute, is_cleared, runs, trav
 import ./forecast { DrySpot, Forecast }
 import ./ledger
 import ./planner
-import ./proposal { Proposal }
+import ./proposal { Proposal, is_kept }
 
 // How far ahead to look for thirst.
 pub const outlook_days = 21
@@ -216,16 +216,26 @@ pub fn Season.accept_proposal(edit self) {
   // She gets just what she was shown.
   claim @proposal is none and @farm.value == with_proposal(old @farm.value, old @proposal)
 
-  // Accepting loses no field or shift of the farm as it was, and overdraws the well in no new hour.
+  // Accepting loses no field or shift of the farm as it was, lengthens none that she typed, and
+  // overdraws the well in no new hour.
   claim @farm.well == old @farm.well and @farm.fields.size == old @farm.fields.size
   claim every i, field in old @farm.fields {
-    every date, shift in field.shifts { @farm.fields[i].shifts.get(date) == shift }
+    every date, shift in field.shifts { is_kept(@farm.fields[i].shifts.get(date), shift) }
   }
 
   claim every i, field in old @farm.fields {
     every date: Date, hour: Int {
       if runs(@farm.fields[i], date, hour) and not runs(field, date, hour) {
         gallons_a_minute(@farm.value, date, hour) <= @farm.well
+      }
+    }
+  }
+
+  // It changes no hour that has begun.
+  claim every i, field in old @farm.fields {
+    every date: Date, hour: Int {
+      if has_begun(date, hour, old @now) {
+        travel(@farm.fields[i].shifts.get(date), hour) == travel(field.shifts.get(date), hour)
       }
     }
   }

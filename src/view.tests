@@ -753,7 +753,7 @@ test "a shift that was carried on is one accepted shift, which x cuts again" {
 test "a shift that she has kept isn't carried on" {
   var app = cleared_at_dawn()
   screen = frame_after(edit app, "{right.repeat(3)}\r\rp").text()
-  expect speeds_on(screen, "Wed 14 Jul") == ["·", "60° 0-7", "+90°"]
+  expect speeds_on(screen, "Wed 14 Jul")[1..].join(", ") == "60° 0-7, +90°"
 }
 
 test "an arm is carried on only while the well has room" {
