@@ -154,6 +154,48 @@ test "a turn pauses while a typed shift has the well" {
   expect shifts.get(july(7)) == Shift { speed: 72, was_proposed: true }
 }
 
+// She runs Small in the same hours each day, and the well can't supply Big beside it.
+fn beside_small_pivot(daily: Shift) -> Farm {
+  var typed = Farm {
+    first_day: july(11),
+    fields: [Field { name: "Small", acres: 15 }, Field { name: "Big", flow: 800 }],
+    crop_use: Map.of_pairs([(july(11), 0.20)]),
+  }
+
+  for day in 0..22 { typed.fields[0].shifts[typed.date_of(day)] = daily }
+  typed
+}
+
+fn thirsty_dates(plan: Farm) -> List<Int> {
+  models = plan.fields.map(field => plain.follow(plan, field, 14))
+  List
+    .filled_by(14, day => 11 + day)
+    .filter(date => models.any(model => model.dry_spot_on(date - 11) is not none))
+}
+
+fn expect_big_to_run(plan: Farm, first: Int, last: Int, shift: Shift) {
+  for day in first..=last {
+    expect plan.fields[1].shifts.get(july(day)) == Shift { ..shift, was_proposed: true }
+  }
+}
+
+test "a turn takes the long stretch after an early typed shift, and not the short one before it" {
+  plan = planned(beside_small_pivot(Shift { speed: 720, from: 2, to: 6 }))
+  expect_big_to_run(plan, 12, 17, Shift { speed: 72, from: 6 })
+  expect thirsty_dates(plan) == []
+}
+
+test "it takes the longer stretch even if that isn't enough" {
+  plan = planned(beside_small_pivot(Shift { speed: 720, from: 6, to: 10 }))
+  expect_big_to_run(plan, 11, 24, Shift { speed: 72, from: 10 })
+  expect thirsty_dates(plan) == [18, 19]
+}
+
+test "of two stretches that tie, it takes the earlier" {
+  plan = planned(beside_small_pivot(Shift { speed: 720, from: 10, to: 14 }))
+  expect_big_to_run(plan, 12, 24, Shift { speed: 72, to: 10 })
+}
+
 test "a turn is planned by a reading, even one that's still to come" {
   var typed = one_field(60)
   typed.crop_use[july(5)] = 0.10
