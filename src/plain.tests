@@ -248,3 +248,24 @@ pub fn without_accepted(before: Farm, from: Int) -> (Farm, Int) {
 
   (plan, count)
 }
+
+// The hours of this date that a turn takes, if it's under way and needs this many more. `others` is
+// the farm without that turn.
+pub fn hours_taken(others: Farm, field: Field, date: Date, needed: Int) -> List<Int> {
+  if field.shifts.has(date) { return [] }
+  var gallons = [Int(field.flow); 24]
+  for other in others.fields {
+    shift = work_on(other, date) else continue
+    for hour in shift.from..shift.to { gallons[hour] += other.flow }
+  }
+
+  for length in reverse 1..min(needed, 24) + 1 {
+    for from in 0..25 - length {
+      if gallons[from..from + length].all(draw => draw <= others.well) {
+        return List.filled_by(length, i => from + i)
+      }
+    }
+  }
+
+  []
+}

@@ -1,3 +1,4 @@
+import random
 import ./plain
 import ./samples { SomeFarm, july, two_fields }
 
@@ -194,6 +195,44 @@ test "it takes the longer stretch even if that isn't enough" {
 test "of two stretches that tie, it takes the earlier" {
   plan = planned(beside_small_pivot(Shift { speed: 720, from: 10, to: 14 }))
   expect_big_to_run(plan, 12, 24, Shift { speed: 72, to: 10 })
+}
+
+// Only North needs water. Either of the others takes the well, for hours that differ each day.
+test "on each day after its first, a turn takes the hours that the plain model does" (
+  seed: u32,
+  usual_speed: farm.Speed,
+  parked: samples.SomeDay,
+) {
+  set_time_limit(120s)
+  var typed = one_field(55), rng = random.new(seed)
+  typed.fields[0].usual_speed = usual_speed
+  typed.fields[0].shifts[july(parked)] = Shift { speed: 0 }
+  for name in ["South", "East"] {
+    var other = Field { name, thirsty_below: 0 }
+    for day in 0..window_days {
+      from = rng.below(24)
+      to = min(from + 1 + rng.below(6), 24)
+      other.shifts[typed.date_of(day)] = Shift { speed: 72, from, to }
+    }
+
+    typed.fields.push(other)
+  }
+
+  // No rain cuts a turn short, so counting hours tells how many the turn under way still needs.
+  north = book_turns(Proposal(typed, 0)).planned.fields[0]
+  expect north != typed.fields[0]
+  var needed = 0
+  for day in 0..window_days {
+    date = typed.date_of(day)
+    hours = plain.work_on(north, date)
+        .map(work => List.filled_by(work.to - work.from, i => work.from + i))
+      else []
+    if needed > 0 {
+      expect hours.first_items(needed) == plain.hours_taken(typed, typed.fields[0], date, needed)
+    }
+
+    needed = (needed - hours.size).floor_mod(Int(8640).ceil_div(usual_speed))
+  }
 }
 
 test "a turn is planned by a reading, even one that's still to come" {
