@@ -57,9 +57,11 @@ None.
   Before such a breakdown, that field's whole turns wait for the fix. It still takes turns as usual.
 - Enter on a reading or a breakdown leaves the cursor where it is.
 - A proposed turn is a whole circle at the field's usual speed, from the next whole hour at the
-  earliest. It pauses while the well is taken and on days that have a typed shift for that field. It
-  ends early after a day of rain, if it lessens thirst without the rest. It also ends 21 days after
-  the day that planning starts.
+  earliest. It skips days that have a shift for that field. It ends early after a day of rain, if it
+  lessens thirst without the rest. It also ends 21 days after the day that planning starts.
+- On its first day, a turn runs from its start until the well is taken. On each later day, it takes
+  the longest unbroken stretch of hours for which the well has room, or the earliest in a tie. A
+  stretch counts only for as many hours as the turn still needs.
 - A turn may begin by carrying on an accepted shift in any plan that has whole turns, but taking turns
   never does. That start is weighed like any other, so a field that can wait may still stop.
 - A cell that's carried on is edited as the whole shift. Delete empties it, past hours and all.

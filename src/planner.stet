@@ -195,7 +195,6 @@ fn Plot.harm_with(self, turn: [Int]) -> Harm {
 // Returns none if no turn would leave the field less thirsty than it is without one.
 fn Plot.best_turn(self, spare: [Int]) -> List<Int>? {
   without = @harm_with([])
-  last_run = @booked.last() else @carries_from.map(hour => hour - 1)
   var circle = @circle, before = Harm {}, best: Trial? = none
   for start in @settled..window_hours {
     // Waiting longer can't undo the thirst so far, or lose less water than not running at all.
@@ -203,8 +202,8 @@ fn Plot.best_turn(self, spare: [Int]) -> List<Int>? {
       break
     }
 
-    if @can_run(start, last_run, spare) {
-      trial = @try_turn(circle, before, @turn_from(start, spare))
+    if @can_run(start, spare) and not @has_stopped(start) {
+      trial = @try_turn(circle, before, @turn_from(start, spare), spare)
       is_better =
         best is not some(rival) or (trial.thirst, trial.harm.lost) < (rival.thirst, rival.harm.lost)
       if is_better and trial.harm.thirst < without.thirst { best = trial }
@@ -216,30 +215,60 @@ fn Plot.best_turn(self, spare: [Int]) -> List<Int>? {
   best?.turn
 }
 
-// A day has one shift, so an arm that has stopped doesn't start again until the next day.
-fn Plot.can_run(self, hour: Int, last_run: Int?, spare: [Int]) -> Bool {
-  has_stopped = last_run is some(last) and last / 24 == hour / 24 and last + 1 < hour
+fn Plot.can_run(self, hour: Int, spare: [Int]) -> Bool {
   is_open =
     not @field.shifts.has(@weather[hour / 24].date) or (hour < 24 and @carries_from is not none)
-  hour >= @fixed and not has_stopped and is_open and spare[hour] >= @field.flow
+  hour >= @fixed and is_open and spare[hour] >= @field.flow
 }
 
-// The hours of one whole turn, which pauses wherever it can't run.
+// A day has one shift, so an arm that has stopped doesn't start again until the next day.
+fn Plot.has_stopped(self, hour: Int) -> Bool {
+  stop = @booked.last().map(last => last + 1) else @carries_from else return false
+  hour / 24 * 24 < stop < hour
+}
+
+fn Plot.turn_hours(self) -> Int { steps_per_turn.ceil_div(@field.usual_speed) }
+
+// The hours of one whole turn. It runs from its start for as long as it can that day, and then for
+// one stretch a day.
 fn Plot.turn_from(self, start: Int, spare: [Int]) -> List<Int> {
-  length = steps_per_turn.ceil_div(@field.usual_speed)
-  var turn: List<Int> = [start]
-  for hour in start + 1..window_hours {
+  length = @turn_hours()
+  var turn = List<Int>()
+  for hour in start..min(start + length, start / 24 * 24 + 24) {
+    if not @can_run(hour, spare) { break }
+    turn.push(hour)
+  }
+
+  for day in start / 24 + 1..window_days {
     if turn.size == length { break }
-    if @can_run(hour, turn.last(), spare) { turn.push(hour) }
+    (from, to) = @longest_stretch(day, length - turn.size, spare)
+    for hour in from..to { turn.push(hour) }
   }
 
   turn
 }
 
+// The most hours in a row that the arm can run this day, up to those needed, and in a tie the
+// earliest.
+fn Plot.longest_stretch(self, day: Int, needed: Int, spare: [Int]) -> (Int, Int) {
+  var from = 24 * day, best = (from, from)
+  for hour in 24 * day..24 * day + 24 {
+    if not @can_run(hour, spare) { from = hour + 1 }
+    if best.1 - best.0 < hour + 1 - from <= needed { best = (from, hour + 1) }
+  }
+
+  best
+}
+
 // `start` is the field as the turn begins, and `before` is the harm until then.
-fn Plot.try_turn(self, start: Circle, before: Harm, take turn: List<Int>) -> Trial {
-  var circle = start
-  end = turn[turn.size - 1] + 1
+fn Plot.try_turn(self, start: Circle, before: Harm, take turn: List<Int>, spare: [Int]) -> Trial {
+  var circle = start, end = turn[turn.size - 1] + 1
+
+  // If it can't finish, it mustn't beat earlier starts just by stopping sooner on their last day.
+  if turn.size < @turn_hours() {
+    end = max(end, @longest_stretch((end - 1) / 24, 24, spare).1)
+  }
+
   until_done = before.plus(@play(edit circle, turn[0], end, turn))
   harm = until_done.plus(@play(edit circle, end, window_hours, []))
   Trial { turn, thirst: until_done.thirst, harm }

@@ -197,6 +197,14 @@ test "of two stretches that tie, it takes the earlier" {
   expect_big_to_run(plan, 12, 24, Shift { speed: 72, to: 10 })
 }
 
+// A start at 00:00 on the last day would end at 02:00, with most of that day's thirst still to
+// come.
+test "a turn that's too slow to finish isn't put off because a later one would end sooner" {
+  var typed = beside_small_pivot(Shift { speed: 720, from: 2, to: 6 })
+  typed.fields[1].usual_speed = each(1, 2)
+  expect_big_to_run(planned(typed), 20, 24, Shift { speed: typed.fields[1].usual_speed, from: 6 })
+}
+
 // Only North needs water. Either of the others takes the well, for hours that differ each day.
 test "on each day after its first, a turn takes the hours that the plain model does" (
   seed: u32,
