@@ -346,6 +346,37 @@ test "a changed first day, and nothing else, says to check the soil and arms" {
   expect not screen_after("s{each("2027-07-05", "2027-13-01", "{down}800")}\r").contains(reminder)
 }
 
+fn example_on_july_11() -> App { App(samples.example(), july_at(11, 0)) }
+
+test "a first day in another year shows that year, on the table and the wedges" {
+  var app = example_on_july_11()
+  screen = frame_after(edit app, "s2028-07-05\r{escape}").text()
+  expect line(screen, "At the end").starts_with("At the end of Wed 5 Jul 2028")
+  expect line(screen, "Day").starts_with("Day 2028 Rain")
+  expect frame_after(edit app, "w").text().contains("Home Place at the end of Wed 5 Jul 2028, arm")
+}
+
+test "undoing a mistyped year goes back to today, for the rain and the sheet" {
+  var app = example_on_july_11()
+  _ = frame_after(edit app, "s2028-07-05\r{each("u{escape}", "{escape}u", "{escape}wu{escape}")}")
+  expect app.date == july(11)
+
+  screen = frame_after(edit app, "{left}{left}2\r{up}c").text()
+  expect app.season.farm.rain.keys() == [july(8), july(11)]
+  expect screen.contains("First to dry: Quail Run 70-80°, Sun 18 Jul 10:00")
+  expect app.sheet_to_save?.monday == july(5)
+}
+
+// An edit's time goes with the days that it forecasts.
+test "once a mistyped year is undone or retyped, an edit forecasts no more days than before" {
+  var app = example_on_july_11()
+  days = app.season.forecast.weather.size
+  _ = frame_after(edit app, "s2072-07-05\r{each("u", "{up}2027-07-05\r")}")
+  expect app.season.forecast.weather.size == days
+  _ = frame_after(edit app, "{escape}1\r")
+  expect app.season.forecast.weather.size == days
+}
+
 test "the top line says so if no crop use is typed, unless a field is thirsty" {
   var app = App(farm.Farm { first_day: july(5) }, july_at(5, 8))
   expect line(frame_after(edit app, "nWest\r{escape}").text(), "Water for")
