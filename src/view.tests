@@ -1,4 +1,5 @@
 // A Session runs the view with no terminal.
+import time
 import zone
 import ./cell { Cell }
 import ./plain
@@ -375,6 +376,68 @@ test "once a mistyped year is undone or retyped, an edit forecasts no more days 
   expect app.season.forecast.weather.size == days
   _ = frame_after(edit app, "{escape}1\r")
   expect app.season.forecast.weather.size == days
+}
+
+type SomeDays = Int where -400 <= it <= 400
+type Wander = first_day(SomeDays) | edit_well | undo | move(SomeDays) | today
+type Wanders = List<Wander> where it.size <= 6
+type SomeHeight = Int where 12 <= it <= 30
+
+fn days_after(date: time.Date, days: Int) -> time.Date {
+  date.plus_days(days) else panic("the tests' dates are in this century")
+}
+
+// The model is the selected day, the first day, and the first day before each change.
+test "wherever she wanders, the right day is selected, and its year is shown unless it's today's" (
+  steps: Wanders,
+  height: SomeHeight,
+) {
+  set_time_limit(120s)
+  var app = App(two_fields(), july_at(11, 8))
+  var selected = july(11), first = july(5), past = List<time.Date>()
+  _ = frame_after(edit app, "{right}{right}")
+  for i, step in [Wander.first_day(each(0, 366))] + steps {
+    revision = app.season.revision
+    match step {
+      :first_day(days) => {
+        typed = days_after(july(5), days)
+        _ = frame_after(edit app, "s{typed}\r{up}{escape}")
+        if typed != first { past.push(first) }
+        (first, selected) = (typed, july(11))
+      }
+      :edit_well => {
+        _ = frame_after(edit app, "s{down}{700 + i}\r{up}{up}{escape}")
+        past.push(first)
+      }
+      :undo => {
+        _ = frame_after(edit app, "u")
+        if past.pop() is some(earlier) and earlier != first {
+          (first, selected) = (earlier, july(11))
+        }
+      }
+      :move(days) => {
+        app.move(down: days)
+        selected = days_after(selected, days)
+      }
+      :today => {
+        _ = frame_after(edit app, "t")
+        selected = july(11)
+      }
+    }
+
+    selected = max(selected, first)
+    expect app.date == selected
+    for keys in ["w", escape] {
+      screen = frame_after(edit app, keys, (80, height)).text()
+      expect screen.contains("{selected.year}") == (selected.year != 2027)
+    }
+
+    // A change costs what the selected day and today call for, wherever she has been before.
+    if app.season.revision != revision {
+      expect app.season.forecast.weather.size
+        == time.days_between(first, max(selected, july(11))) + 200
+    }
+  }
 }
 
 test "the top line says so if no crop use is typed, unless a field is thirsty" {
