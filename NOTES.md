@@ -21,6 +21,7 @@ None.
 14. One `u` brings back all that `x` cleared.
 15. Typing a name changes nothing but that name.
 16. A proposal changes no shift that I typed, and no hour that has begun.
+17. The screen never passes another day or year off as the present.
 
 ## Other rules
 - A day has 24 hours by the wall clock, even when the clocks change. Its rain and crop use are spread
@@ -31,6 +32,9 @@ None.
   pumped reaches the soil, even from a typed shift that overdraws the well.
 - A setting applies to the whole table, so a new flow or acreage also changes the days that are past.
 - Changing the first day leaves each field's first soil and arm as typed, and says to check them.
+- Typing a first day, or undoing a change of it, selects today, or the first day if that's later.
+  Other undos leave the selected day alone.
+- If the selected day isn't in today's year, the table and the wedges screen show its year.
 - If no crop use is typed on any day and no field goes thirsty, the top line says that none is typed.
 - An arm has at most one shift a day, in whole hours. A typed 0 is a shift that parks it all day.
   For the soil, the well and the sheet, that's like an empty cell.

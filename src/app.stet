@@ -48,6 +48,11 @@ pub fn App.new(take farm: Farm, now: LocalTime) -> App {
 
 pub fn App.day(self) -> Int { @season.farm.day_of(@date) }
 
+// The selected day's year, to follow a date or a heading. It's empty if that's today's year.
+pub fn App.year_suffix(self) -> Text {
+  if @date.year == @season.now.date.year { "" } else { " {@date.year}" }
+}
+
 // The selected field's position, or none in a column of weather.
 pub fn App.field(self) -> Size? { Size.of(@column - weather_columns) }
 
@@ -185,8 +190,9 @@ pub fn App.repeat_above(edit self) {
 }
 
 pub fn App.undo(edit self) {
-  field_count = @season.farm.fields.size
+  (field_count, first_day) = (@season.farm.fields.size, @season.farm.first_day)
   @notice = if @season.undo() { :done("Undone.") } else { :problem("There's nothing to undo.") }
+  if @season.farm.first_day != first_day { @date = @season.now.date }
 
   // The field that was being looked at may be gone.
   if @screen is :wedges and @season.farm.fields.size != field_count { @screen = :days }

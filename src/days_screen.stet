@@ -30,7 +30,7 @@ pub fn draw(edit frame: Frame, app: App) {
 
 // Shows each field as the selected day ends.
 fn draw_pictures(edit frame: Frame, app: App, shown: [Column]) {
-  frame.put(1, 1, "At the end of {wording.day(app.date)}", heading)
+  frame.put(1, 1, "At the end of {wording.day(app.date)}{app.year_suffix()}", heading)
   for i, kind in palette.Moisture.all {
     frame.put(1, 2 + i, "██", Style { color: palette.color(kind) })
     frame.put(4, 2 + i, kind.name.replace("_", " "), muted)
@@ -74,7 +74,7 @@ pub fn dry_time(app: App, hour: Int) -> Text {
 
 fn draw_days(edit frame: Frame, app: App, shown: [Column], top: Int) {
   titles = Style { underline: true }
-  frame.put(0, top, " Day         Rain   Use  Well ", titles)
+  frame.put(0, top, " Day{app.year_suffix().pad_end(5)}    Rain   Use  Well ", titles)
   for column in shown { frame.put(column.at, top, "Speed       Soil ", titles) }
 
   // The selected day stays near the top, since the days to come matter most.

@@ -11,7 +11,7 @@ import ./proposal { Proposal, is_kept }
 // How far ahead to look for thirst.
 pub const outlook_days = 21
 
-// The forecast goes this far past any day that's looked at, so that it fills a tall screen.
+// The forecast goes this far past the day that's looked at, so that it fills a tall screen.
 const spare_days = 100
 
 // The large values are Frozen because the screen copies its state for every key.
@@ -26,7 +26,7 @@ pub type Season {
   pub readonly dry_spots: List<DrySpot?> = [],
   // This goes up at every change to the farm, even an undo.
   pub readonly revision: Int = 0,
-  furthest: Date,
+  looked_at: Date,
   past: List<Frozen<Farm>> = [],
 }
   // The proposal is the one for the farm as it is now, from the next whole hour.
@@ -75,7 +75,7 @@ pub fn Season.new(take farm: Farm, now: LocalTime) -> Season {
   claim identical(result.farm.value, old farm) and result.proposal is none
 
   (proposal, forecast, dry_spots) = work_out(farm, now, now.date, is_proposing: false)
-  Season { farm: Frozen.of(farm), now, proposal, forecast, dry_spots, furthest: now.date }
+  Season { farm: Frozen.of(farm), now, proposal, forecast, dry_spots, looked_at: now.date }
 }
 
 // The hour that's under way, or the first of all if the season hasn't begun.
@@ -110,7 +110,7 @@ pub fn Season.shown(self) -> read Farm {
 fn work_out(
   farm: Farm,
   now: LocalTime,
-  furthest: Date,
+  looked_at: Date,
   is_proposing: Bool,
 ) -> (Frozen<Proposal>?, Frozen<Forecast>, List<DrySpot?>) {
   claim (result.0 is not none) == is_proposing
@@ -130,7 +130,7 @@ fn work_out(
 
   shown = if proposal is some(open) { open.planned } else { farm }
   hour = this_hour_of(farm, now)
-  last_day = max(farm.day_of(furthest), hour / 24)
+  last_day = max(farm.day_of(looked_at), hour / 24)
   outlook = Forecast(shown, last_day + 2 * spare_days)
   dry_spots = List.filled_by(farm.fields.size, index => {
     outlook.first_dry(shown, index, hour, hour + outlook_days * 24)
@@ -140,13 +140,13 @@ fn work_out(
 }
 
 fn Season.refresh(edit self, now: LocalTime, is_proposing: Bool) {
-  (@proposal, @forecast, @dry_spots) = work_out(@farm.value, now, @furthest, is_proposing)
+  (@proposal, @forecast, @dry_spots) = work_out(@farm.value, now, @looked_at, is_proposing)
   @now = now
 }
 
 // Makes sure that the forecast reaches well past this date.
 pub fn Season.look_at(edit self, date: Date) {
-  if date > @furthest { @furthest = date }
+  @looked_at = date
   if @farm.day_of(date) + spare_days > @forecast.weather.size { @refresh(@now, @is_proposing()) }
 }
 
@@ -161,7 +161,9 @@ pub fn Season.set_time(edit self, now: LocalTime) {
 fn Season.is_proposing(self) -> Bool { @proposal is not none }
 
 fn Season.switch_to(edit self, take farm: Frozen<Farm>, is_proposing: Bool) {
-  (@proposal, @forecast, @dry_spots) = work_out(farm.value, @now, @furthest, is_proposing)
+  // Another first day takes her back to today, and the day that she leaves may be decades away.
+  if farm.first_day != @farm.first_day { @looked_at = @now.date }
+  (@proposal, @forecast, @dry_spots) = work_out(farm.value, @now, @looked_at, is_proposing)
   @farm = farm
   @revision += 1
 }

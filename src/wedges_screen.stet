@@ -21,7 +21,8 @@ pub fn draw(edit frame: Frame, app: App) {
   track = app.season.forecast.tracks[index]
   circle = track.days[app.day()].end
   name = wording.name(field.name)
-  title = "{name} at the end of {wording.day(app.date)}, arm at {arm.degrees(circle.arm)}°"
+  day = "{wording.day(app.date)}{app.year_suffix()}"
+  title = "{name} at the end of {day}, arm at {arm.degrees(circle.arm)}°"
   frame.put(1, 1, title, palette.heading)
 
   var rows = frame.rows - 3, picture_at = list_width
