@@ -52,6 +52,16 @@ test "of two fields that are thirsty now, the drier is named first" {
   expect line(frame_after(edit app, "").text(), "Water for").ends_with("South 350-360°, now")
 }
 
+test "thirst in the first hour of a first day that's still to come isn't now" {
+  august_1 = days_after(july(31), 1)
+  (today, when) =
+    each((july(11), "Sun 1 Aug 00:00"), (july(31), "Sun 1 Aug 00:00"), (august_1, "now"))
+  var app = App(samples.example(), zone.LocalTime { ..july_at(11, 0), date: today })
+  screen = frame_after(edit app, "s2027-08-01\r{down.repeat(7)}50\r{escape}").text()
+  expect line(screen, "It's thirsty").starts_with("It's thirsty from {when} ")
+  expect line(screen, "Water for").ends_with("First to dry: Home Place 350-360°, {when}")
+}
+
 test "thirsty days are colored, and no others" {
   var app = sample_app()
   red = frame_after(edit app, "")
