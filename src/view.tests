@@ -5,6 +5,7 @@ import ./cell { Cell }
 import ./plain
 import ./samples { SomeFarm, july, july_at, two_fields }
 import ./farm
+import ./soil
 
 const up = "\x1b[A"
 const down = "\x1b[B"
@@ -60,6 +61,36 @@ test "thirst in the first hour of a first day that's still to come isn't now" {
   screen = frame_after(edit app, "s2027-08-01\r{down.repeat(7)}50\r{escape}").text()
   expect line(screen, "It's thirsty").starts_with("It's thirsty from {when} ")
   expect line(screen, "Water for").ends_with("First to dry: Home Place 350-360°, {when}")
+}
+
+type NearDay = Int where 3 <= it <= 7
+type ClockHour = Int where 0 <= it < 24
+
+// The table begins on July 5. North is thirsty from then on, and South is drawn.
+test "the screen speaks of now, and of the next days, only if they are" (
+  day: NearDay,
+  hour: ClockHour,
+  first_percent: soil.Percent,
+) {
+  set_time_limit(120s)
+  var saved = two_fields()
+  saved.fields[0].first_percent = 20
+  saved.fields[1].first_percent = first_percent
+  var app = App(saved, july_at(day, hour, 30))
+  present = (day - 5) * 24 + hour
+  times = saved.fields.filter_map(field => {
+    (dry, _) = try plain.follow(saved, field, 21).dry_spot(max(present, 0), 21 * 24)
+    if dry == present {
+      "now"
+    } else {
+      "{wording.day(july(5 + dry / 24))} {(dry % 24).zero_pad(2)}:00"
+    }
+  })
+
+  screen = frame_after(edit app, "").text()
+  expect line(screen, "It's thirsty") == "It's thirsty from {times.join(" ")}"
+  expect line(screen, "Water for").ends_with("°, {times[0]}")
+  expect frame_after(edit app, "p").text().contains("of the next 14 days") == (day >= 5)
 }
 
 test "thirsty days are colored, and no others" {
