@@ -43,6 +43,7 @@ None.
 - Thirst is judged as each hour ends, so a wedge that's thirsty at midnight counts for the day before.
 - The wedge that dries out first is the driest one in the first thirsty hour of the next 21 days.
   Wedges that are as full to a millionth tie, and then it's the one that the arm reaches last.
+  Its time is "now" only if it's the present hour.
 - Water lost is shown as inches over the whole field, from the first day through the selected one.
 - A wedge has at most one probe reading a day. It sets the wedge as the hour before it ends, after
   the water is balanced and before thirst is judged.
@@ -78,7 +79,8 @@ None.
   all day. Shifts are then dropped, earliest first, where that adds no thirst and no thirsty day,
   and whole turns fill the time that's left, unless they add a thirsty day. That plan is proposed
   if it has fewer thirsty days, added up over the fields, even if it leaves more thirst after them.
-- If the first day is still to come, the 14 days are the table's first.
+- If the first day is still to come, the 14 days are the table's first, and a proposal calls them
+  "the first 14 days".
 - A field that wouldn't go thirsty in the 22 days that planning looks at gets no shifts.
 - While proposals are shown, the colors include them, and they're worked out again at each change
   and each hour. They aren't saved, and no sheet is made, until they're accepted or dropped.

@@ -65,7 +65,7 @@ fn draw_outlook(edit frame: Frame, app: App, shown: [Column], top: Int) {
 }
 
 pub fn dry_time(app: App, hour: Int) -> Text {
-  if hour == app.season.this_hour() {
+  if hour == app.season.present_hour() {
     "now"
   } else {
     wording.day_and_hour(app.season.farm.value, hour)

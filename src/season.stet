@@ -78,10 +78,11 @@ pub fn Season.new(take farm: Farm, now: LocalTime) -> Season {
   Season { farm: Frozen.of(farm), now, proposal, forecast, dry_spots, looked_at: now.date }
 }
 
-// The hour that's under way, or the first of all if the season hasn't begun.
-fn this_hour_of(farm: Farm, now: LocalTime) -> Int {
-  max(farm.day_of(now.date) * 24 + now.time.hour, 0)
-}
+// The hour that's under way, which is negative if the season hasn't begun.
+fn present_hour_of(farm: Farm, now: LocalTime) -> Int { farm.day_of(now.date) * 24 + now.time.hour }
+
+// The same, or the first of all if the season hasn't begun.
+fn this_hour_of(farm: Farm, now: LocalTime) -> Int { max(present_hour_of(farm, now), 0) }
 
 fn today_of(farm: Farm, now: LocalTime) -> Size { this_hour_of(farm, now) / 24 }
 
@@ -97,7 +98,9 @@ spec fn has_begun(date: Date, hour: Int, now: LocalTime) -> Bool {
   date < now.date or (date == now.date and hour * 3_600_000 < now.time.ms_since_midnight())
 }
 
-pub fn Season.this_hour(self) -> Int { this_hour_of(@farm.value, @now) }
+pub fn Season.present_hour(self) -> Int { present_hour_of(@farm.value, @now) }
+
+fn Season.this_hour(self) -> Int { this_hour_of(@farm.value, @now) }
 
 // The farm with any proposed shifts in it.
 pub fn Season.shown(self) -> read Farm {

@@ -60,8 +60,8 @@ fn title_line(app: App) {
 
 fn proposal_summary(season: Season, open: Proposal) -> Text {
   thirsty = season.thirsty_days()
-  outcome =
-    "{if thirsty == 0 { "none" } else { "{thirsty}" }} of the next {planner.start_days} days"
+  days = "{if season.present_hour() < 0 { "first" } else { "next" }} {planner.start_days} days"
+  outcome = "{if thirsty == 0 { "none" } else { "{thirsty}" }} of the {days}"
   verb = if thirsty == 1 { "is" } else { "are" }
   if open.typed.fields.first_where(field => field.flow > open.typed.well) is some(field) {
     return "{wording.name(field.name)} draws more than the well supplies, so it gets no proposed starts."

@@ -90,7 +90,8 @@ test "the screen speaks of now, and of the next days, only if they are" (
   screen = frame_after(edit app, "").text()
   expect line(screen, "It's thirsty") == "It's thirsty from {times.join(" ")}"
   expect line(screen, "Water for").ends_with("°, {times[0]}")
-  expect frame_after(edit app, "p").text().contains("of the next 14 days") == (day >= 5)
+  days = if day >= 5 { "next" } else { "first" }
+  expect frame_after(edit app, "p").text().contains("of the {days} 14 days")
 }
 
 test "thirsty days are colored, and no others" {
