@@ -30,7 +30,10 @@ pub type Season {
   past: List<Frozen<Farm>> = [],
 }
   // The proposal is the one for the farm as it is now, from the next whole hour.
-  claim if @proposal is some(open) { identical(open.typed, @farm.value) }
+  claim if @proposal is some(open) {
+    identical(open.typed, @farm.value) and open.from == next_hour_of(@farm.value, @now)
+  }
+
   claim if @proposal is some(open) {
     identical(
       open.value,
@@ -119,6 +122,7 @@ fn work_out(
   claim (result.0 is not none) == is_proposing
   claim if result.0 is some(open) {
     identical(open.typed, farm)
+      and open.from == next_hour_of(farm, now)
       and identical(open.value, planner.propose(farm, today_of(farm, now), next_hour_of(farm, now)))
   }
 
