@@ -92,6 +92,14 @@ fn main() {
     ])
   }
 
+  // A mistyped year is undone, and a name that begins with a key's letter is typed over.
+  play([
+    ("", "Fields 1-3 of 40"),
+    ("s2072-07-12\rs", "Day 2072"),
+    ("u", "At the end of Mon 12 Jul  "),
+    ("s\x1b[Bquux\rs", "quux "),
+  ])
+
   // The cursor goes to the first field's July 11, and a prompt is emptied before it's answered.
   erase = "\x7f".repeat(9)
   play([
