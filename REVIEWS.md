@@ -1,5 +1,8 @@
 # Reviews
 
+Nothing here is still open. The three bugs are fixed, and so are idling a running arm and typing over
+a name. The owner settled the other questions as the program has them.
+
 ## 8 January 2027, of acb216e
 
 One small bug was seen. No panic was, and no water that didn't add up.

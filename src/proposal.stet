@@ -50,6 +50,7 @@ pub type Proposal { pub readonly typed: Farm, pub readonly planned: Farm, pub re
     }
   }
 
+// Whether the cell still has this shift, which may end later only if it's an accepted one.
 pub spec fn is_kept(cell: Shift?, before: Shift) -> Bool {
   cell is some(after)
     and (after.speed, after.from, after.was_proposed)
