@@ -2,41 +2,14 @@
 import time
 import zone
 import ./cell { Cell }
+import ./keyboard { backspace, delete, down, escape, left, right, up }
 import ./plain
 import ./samples { SomeFarm, july, july_at, two_fields }
 import ./farm
 import ./soil
-
-const up = "\x1b[A"
-const down = "\x1b[B"
-const right = "\x1b[C"
-const delete = "\x1b[3~"
-const backspace = "\x7f"
-const escape = "\x1b"
-
-// From the top of the setup, to the first of a field's rows on which letters are keys.
-const to_acres = down.repeat(3)
-
-fn sample_app() -> App { App(two_fields(), july_at(5, 8, 30)) }
-
-fn example_app() -> App { App(samples.example(), july_at(9, 0)) }
-
-// Types the keys, and returns what's on the screen then.
-fn frame_after(edit app: App, keys: Str, size: (Int, Int) = (80, 24)) -> tui.Frame {
-  var session = ui.Session.new(size)
-  session.send_keys(keys, uses_alt: false)
-  session.render((edit provider) => with ui.View = edit provider { show(edit app) })
-}
-
-fn screen_after(keys: Str) -> Text {
-  var app = sample_app()
-  frame_after(edit app, keys).text()
-}
-
-// The words of the first line that starts like this, with one space between them.
-fn line(screen: Str, start: Str) -> Text {
-  lines = screen.lines().map(text => text.replace("▸", "").words().list().join(" "))
-  lines.first_where(text => text.starts_with(start)) else panic("no {start} in\n{screen}")
+import ./view_tests/driver {
+  cleared, frame_after, line, open_example, open_two_fields, reopened, screen_after, shifts_from,
+  to_acres,
 }
 
 test "the table shows each day's soil, and which wedge dries out first" {
@@ -47,7 +20,7 @@ test "the table shows each day's soil, and which wedge dries out first" {
 }
 
 test "of two fields that are thirsty now, the drier is named first" {
-  var app = sample_app()
+  var app = open_two_fields()
   app.season.enter(:setting(0, :first_percent), "49")
   app.season.enter(:setting(1, :first_percent), "10")
   expect line(frame_after(edit app, "").text(), "Water for").ends_with("South 350-360°, now")
@@ -95,7 +68,7 @@ test "the screen speaks of now, and of the next days, only if they are" (
 }
 
 test "thirsty days are colored, and no others" {
-  var app = sample_app()
+  var app = open_two_fields()
   red = frame_after(edit app, "")
     .runs()
     .flat_map(row => row.filter(run => run.style == palette.alarm))
@@ -196,13 +169,13 @@ test "a slip stays to be mended, and Esc drops it" {
 }
 
 test "r repeats the day above, Delete clears and u undoes" {
-  var app = sample_app()
+  var app = open_two_fields()
   _ = frame_after(edit app, "{right}{right}60\rrrr{up}{delete}{up}{delete}u")
   expect app.season.farm.fields[0].shifts.keys() == [july(5), july(6), july(7)]
 }
 
 test "r under a proposed shift repeats it, and doesn't clear her own" {
-  var app = sample_app()
+  var app = open_two_fields()
   app.season.enter(:shift(1, july(7)), "60")
   screen = frame_after(edit app, "p{right}{right}{right}{down}{down}").text()
   expect line(screen, "Tue 6 Jul").contains("+72°")
@@ -216,7 +189,7 @@ fn park_quail_run(edit app: App) -> Text {
 }
 
 test "no start is proposed on a day that she parked" {
-  var app = example_app()
+  var app = open_example(9)
   _ = park_quail_run(edit app)
   _ = frame_after(edit app, "pa")
   for day in [13, 14] {
@@ -225,7 +198,7 @@ test "no start is proposed on a day that she parked" {
 }
 
 test "a parked day shows as one, and is cleared and undone like any shift" {
-  var app = example_app()
+  var app = open_example(9)
   screen = park_quail_run(edit app)
   expect line(screen, "Tue 13 Jul") == "Tue 13 Jul · 0.22 · 53% parked 53% · 61%"
   expect line(screen, "Wed 14 Jul") == "Wed 14 Jul · 0.22 · !48% parked !47% · 56%"
@@ -278,7 +251,7 @@ test "t goes back to today" {
 }
 
 test "fields that don't fit are reached by moving right" {
-  var app = sample_app()
+  var app = open_two_fields()
   expect frame_after(edit app, "", (50, 24)).text().contains("North")
   screen = frame_after(edit app, right.repeat(9), (50, 24)).text()
   expect screen.contains("Fields 2-2 of 2") and not screen.contains("North")
@@ -293,14 +266,14 @@ test "a new farm opens on the setup, where a field is added" {
 }
 
 test "a name that another field has is refused, whatever its case" {
-  var app = example_app()
+  var app = open_example(9)
   screen = frame_after(edit app, "s{down}{down}{right}\r{backspace.repeat(9)}home place\r").text()
   expect screen.contains("! Another field has that name.")
   expect app.season.farm.value == samples.example()
 }
 
 test "a field's own name can change its case" {
-  var app = example_app()
+  var app = open_example(9)
   _ = frame_after(edit app, "s{down}{down}\r{backspace.repeat(10)}HOME PLACE\r")
   expect app.season.farm.fields[0].name == "HOME PLACE"
 }
@@ -318,7 +291,7 @@ test "a saved farm's fields with one name get no sheet until one is renamed" {
 }
 
 test "long names keep their ends on the screen, and are whole on the sheet" {
-  var app = example_app()
+  var app = open_example(9)
   for i in 0..3 {
     app.season.enter(:setting(i, :label), "Johnson Farm Pivot {i + 1}")
   }
@@ -354,7 +327,7 @@ test "wherever a name is shown, its last five characters are" (
 }
 
 test "a removed field comes back with its shifts" {
-  var app = sample_app()
+  var app = open_two_fields()
   expect not frame_after(edit app, "{right}{right}72\rs{to_acres}xy{down}").text().contains("North")
   expect line(frame_after(edit app, "u{escape}").text(), "Mon 5 Jul").contains("72°")
 }
@@ -375,7 +348,7 @@ test "an earlier first day leaves what's typed on its own date" {
 }
 
 test "a later first day keeps the crop use from before it" {
-  var app = example_app()
+  var app = open_example(9)
   screen = frame_after(edit app, "s2027-07-14\r{escape}").text()
   expect line(screen, "Wed 14 Jul") == "Wed 14 Jul · 0.22 · 75% · 77% · 83%"
   expect line(screen, "Wedge that").ends_with("350-360° 70-80° 80-90°")
@@ -389,10 +362,8 @@ test "a changed first day, and nothing else, says to check the soil and arms" {
   expect not screen_after("s{each("2027-07-05", "2027-13-01", "{down}800")}\r").contains(reminder)
 }
 
-fn example_on_july_11() -> App { App(samples.example(), july_at(11, 0)) }
-
 test "a first day in another year shows that year, on the table and the wedges" {
-  var app = example_on_july_11()
+  var app = open_example(11)
   screen = frame_after(edit app, "s2028-07-05\r{escape}").text()
   expect line(screen, "At the end").starts_with("At the end of Wed 5 Jul 2028")
   expect line(screen, "Day").starts_with("Day 2028 Rain")
@@ -400,7 +371,7 @@ test "a first day in another year shows that year, on the table and the wedges" 
 }
 
 test "undoing a mistyped year goes back to today, for the rain and the sheet" {
-  var app = example_on_july_11()
+  var app = open_example(11)
   _ = frame_after(edit app, "s2028-07-05\r{each("u{escape}", "{escape}u", "{escape}wu{escape}")}")
   expect app.date == july(11)
 
@@ -412,7 +383,7 @@ test "undoing a mistyped year goes back to today, for the rain and the sheet" {
 
 // An edit's time goes with the days that it forecasts.
 test "once a mistyped year is undone or retyped, an edit forecasts no more days than before" {
-  var app = example_on_july_11()
+  var app = open_example(11)
   days = app.season.forecast.weather.size
   _ = frame_after(edit app, "s2072-07-05\r{each("u", "{up}2027-07-05\r")}")
   expect app.season.forecast.weather.size == days
@@ -506,7 +477,7 @@ test "the wedges screen lists each wedge's water, a day at a time" {
 }
 
 test "the wedges screen marks thirst by the field's own level" {
-  var app = sample_app()
+  var app = open_two_fields()
   level = each(76, 77)
   app.season.enter(:setting(0, :thirsty_below), "{level}")
   screen = frame_after(edit app, "{right}{right}w").text()
@@ -519,14 +490,8 @@ test "a patch of sandy soil dries out first" {
   expect screen.contains("First to dry: North 130-140°, Thu 8 Jul 00:00")
 }
 
-const left = "\x1b[D"
-
-// The example farm with today as July 10, and the cursor on this field's July 9.
-fn example_on_july_9(index: Size) -> App {
-  var app = App(samples.example(), july_at(10, 0))
-  _ = frame_after(edit app, "{right.repeat(2 + index)}{up}")
-  app
-}
+// The keys from the rain of July 10 to this field's July 9.
+fn to_july_9(index: Size) -> Text { "{right.repeat(2 + index)}{up}" }
 
 // Moves to a wedge on the wedges screen, and returns the screen once the keys are typed there.
 fn on_wedge(edit app: App, wedge: Int, keys: Str) -> Text {
@@ -534,8 +499,7 @@ fn on_wedge(edit app: App, wedge: Int, keys: Str) -> Text {
 }
 
 fn probed_example(index: Size, wedge: Int, reading: Str) -> App {
-  var app = example_on_july_9(index)
-  _ = frame_after(edit app, "w")
+  var app = open_example(10, "{to_july_9(index)}w")
   _ = on_wedge(edit app, wedge, "m{reading}\r")
   app
 }
@@ -572,7 +536,7 @@ test "each wedge follows the nearest reading, and an empty answer removes one" {
   expect line(on_wedge(edit app, 18, "m"), ">").starts_with("> 90 at 12 ")
   _ = frame_after(edit app, "{backspace.repeat(8)}\r")
   expect not on_wedge(edit app, 0, "m{backspace.repeat(7)}\r").contains("Corrected")
-  var untouched = example_on_july_9(2)
+  var untouched = open_example(10, to_july_9(2))
   expect frame_after(edit app, escape).text() == frame_after(edit untouched, "").text()
   expect app.season.farm.value == samples.example()
 }
@@ -603,7 +567,7 @@ test "a wet reading stops at full, and none of it is lost water" {
 }
 
 test "a reading that's out of range or still to come is refused" {
-  var app = example_on_july_9(0)
+  var app = open_example(10, to_july_9(0))
   slip = frame_after(edit app, "wm{each("101 at 6", "60 at 0", "60 at 25")}\r").text()
   expect line(slip, "!").contains("60 at 6 is 60% full")
   early = frame_after(edit app, "{escape}{right}m60 at 6\r").text()
@@ -619,7 +583,7 @@ test "a reading can be undone, and a number typed after one is for the soil agai
 }
 
 fn broken_example() -> App {
-  var app = example_on_july_9(0)
+  var app = open_example(10, to_july_9(0))
   screen = frame_after(edit app, "{each("", "w")}b250 at 6\r").text()
   expect line(screen, "Stopped") == "Stopped Thu 8 Jul 11:20."
   _ = frame_after(edit app, escape)
@@ -658,7 +622,7 @@ test "a breakdown that's out of reach, out of range or still to come is refused"
     ("{down}b60 at 6", "That time is still to come."),
     ("{left}b", "Move to a field's column"),
   )
-  var app = example_on_july_9(0)
+  var app = open_example(10, to_july_9(0))
   screen = frame_after(edit app, if keys.ends_with("b") { keys } else { "{keys}\r" }).text()
   expect line(screen, "!").starts_with("! {reason}") and app.season.farm.value == samples.example()
 }
@@ -691,7 +655,7 @@ test "p proposes starts from the next whole hour, and Esc drops them" {
 }
 
 test "proposed starts join the farm only when they're accepted, as one change" {
-  var app = sample_app()
+  var app = open_two_fields()
   _ = frame_after(edit app, "p")
   expect app.season.farm.value == two_fields() and app.season.revision == 0
 
@@ -706,7 +670,7 @@ test "proposed starts join the farm only when they're accepted, as one change" {
 test "proposed starts follow each change, and the clock" {
   expect not line(screen_after("p3\r"), "Mon 5 Jul").contains("+")
 
-  var app = sample_app()
+  var app = open_two_fields()
   _ = frame_after(edit app, "p")
   app.season.set_time(july_at(5, 14, 1))
   expect line(frame_after(edit app, "").text(), "Mon 5 Jul").contains("+72° 15-24")
@@ -717,27 +681,10 @@ test "it says why nothing is proposed" {
   expect screen_after("s{down}400\r{escape}p").contains("North draws more than the well supplies")
 }
 
-// The example farm once its starts were proposed and accepted on July 11.
-fn accepted_example() -> App {
-  var app = App(samples.example(), july_at(11, 0))
-  _ = frame_after(edit app, "pa")
-  app
-}
-
-fn reopened(app: App, now: zone.LocalTime) -> App { App(app.season.farm.value, now) }
-
-fn shifts_from(app: App, day: Int) -> List<Int> {
-  app.season.farm.fields.map(field => field.shifts.count((date, _) => date >= july(day)))
-}
-
-fn cleared(count: Int) -> Text {
-  "Cleared {count} shifts. Press p to plan again, or u to bring them back."
-}
-
 const nothing_to_clear = "! No accepted starts to clear."
 
 test "x clears the accepted plan wherever the cursor is, and p proposes it again" {
-  var app = accepted_example(), untouched = App(samples.example(), july_at(11, 0))
+  var app = open_example(11, "pa"), untouched = open_example(11)
   accepted = copy app.season.farm.value
   expect shifts_from(app, 11) == [7, 13, 8]
 
@@ -753,7 +700,7 @@ test "x clears the accepted plan wherever the cursor is, and p proposes it again
 }
 
 test "a second x finds nothing, and one u brings back all that the first cleared" {
-  var app = accepted_example()
+  var app = open_example(11, "pa")
   accepted = copy app.season.farm.value
   expect line(frame_after(edit app, "xx").text(), "!") == nothing_to_clear
   _ = frame_after(edit app, "u")
@@ -763,7 +710,7 @@ test "a second x finds nothing, and one u brings back all that the first cleared
 
 // Two inches fell on July 13, and she opens the farm the next day.
 fn rained_out_example() -> App {
-  var app = accepted_example()
+  var app = open_example(11, "pa")
   _ = frame_after(edit app, "{down}{down}2\r")
   reopened(app, july_at(14, 0))
 }
@@ -798,14 +745,14 @@ test "a proposal stays open after x, and is worked out again" {
 }
 
 test "x says so if it cleared just one shift" {
-  var app = reopened(accepted_example(), july_at(24, 0))
+  var app = reopened(open_example(11, "pa"), july_at(24, 0))
   screen = frame_after(edit app, "{right.repeat(3)}{delete}x").text()
   expect line(screen, "Cleared") == "Cleared 1 shift. Press p to plan again, or u to bring it back."
   expect shifts_from(app, 24) == [0, 0, 0]
 }
 
 test "with a proposal open, x doesn't say to press p" {
-  var app = accepted_example()
+  var app = open_example(11, "pa")
   accepted = copy app.season.farm.value
   expect line(frame_after(edit app, "px").text(), "Cleared")
     == "Cleared 28 shifts. Press u to bring them back."
@@ -817,14 +764,14 @@ test "with a proposal open, x doesn't say to press p" {
 }
 
 test "x leaves a plan that's over, with nothing to save or undo" {
-  var app = reopened(accepted_example(), july_at(25, 0))
+  var app = reopened(open_example(11, "pa"), july_at(25, 0))
   expect line(frame_after(edit app, "x").text(), "!") == nothing_to_clear
   expect shifts_from(app, 11) == [7, 13, 8] and app.season.revision == 0
   expect frame_after(edit app, "u").text().contains("There's nothing to undo.")
 }
 
 test "x leaves an accepted shift that she has typed over, kept, repeated or parked" {
-  var app = accepted_example()
+  var app = open_example(11, "pa")
   (keys, speed) = each(("45\r", 45), ("60\r", 60), ("\r\r", 60), ("r", 60), ("0\r", 0))
   screen = frame_after(edit app, "{right.repeat(3)}{down.repeat(3)}{keys}x").text()
   expect line(screen, "Cleared") == cleared(27) and shifts_from(app, 11) == [0, 1, 0]
@@ -832,14 +779,14 @@ test "x leaves an accepted shift that she has typed over, kept, repeated or park
 }
 
 test "a shift is still an accepted one after a draft that's dropped, or an edit that's undone" {
-  var app = accepted_example()
+  var app = open_example(11, "pa")
   keys = each("\r{escape}", "45\ru", "\r\ru", "{delete}u")
   screen = frame_after(edit app, "{right.repeat(3)}{down.repeat(3)}{keys}x").text()
   expect line(screen, "Cleared") == cleared(28)
 }
 
 test "in the middle of a day, x stops the running pivots at the next whole hour" {
-  var app = reopened(accepted_example(), july_at(14, 9, 30))
+  var app = reopened(open_example(11, "pa"), july_at(14, 9, 30))
   screen = frame_after(edit app, "xc").text()
   expect line(screen, "Wed 14 Jul").contains("60° 0-10") and shifts_from(app, 15) == [0, 0, 0]
   expect app.sheet_to_save is some(week) and week.text.contains("10:00  Quail Run   STOP")
@@ -855,7 +802,7 @@ const cut_at_seven: List<Text> = ["·", "60° 0-7", "90° 0-7"]
 
 // She has cleared the accepted plan at 06:34 on July 14, while two arms were running.
 fn cleared_at_dawn() -> App {
-  var app = reopened(accepted_example(), july_at(14, 6, 34))
+  var app = reopened(open_example(11, "pa"), july_at(14, 6, 34))
   screen = frame_after(edit app, "x").text()
   expect line(screen, "Cleared") == cleared(22) and speeds_on(screen, "Wed 14 Jul") == cut_at_seven
   app
@@ -906,7 +853,7 @@ test "an arm that has stopped waits for the next day" {
 }
 
 test "x clears nothing from the setup or the wedges" {
-  var app = accepted_example()
+  var app = open_example(11, "pa")
   _ = frame_after(edit app, each("sx", "s{to_acres}x", "{right}{right}wx"))
   expect shifts_from(app, 11) == [7, 13, 8]
 }
@@ -920,7 +867,7 @@ fn any_deed() -> Text { each<Text>("p", "a", "x", "u", "s{to_acres}xy") }
 
 test "after any three deeds, a key that a message names does what the message says" {
   set_time_limit(120s)
-  var app = accepted_example()
+  var app = open_example(11, "pa")
   for keys in [any_deed(), any_deed(), any_deed()] {
     before = copy app.season.farm.value
     _ = frame_after(edit app, keys)
@@ -937,15 +884,11 @@ test "after any three deeds, a key that a message names does what the message sa
   }
 }
 
-// The example farm with rain and an accepted plan, and the cursor on Home Place's name.
-fn on_name() -> App {
-  var app = App(samples.example(), july_at(11, 0))
-  _ = frame_after(edit app, "1.5\rpas{down}{down}")
-  app
-}
+// Types rain, accepts a plan, and moves to Home Place's name.
+const plan_then_name = "1.5\rpas{down}{down}"
 
 test "a name is typed over without Enter, and the farm's records stay" {
-  var app = on_name(), expected = copy app.season.farm.value
+  var app = open_example(11, plan_then_name), expected = copy app.season.farm.value
   name = each("South", "Roxy", "Home six", "quarter")
   _ = frame_after(edit app, "{name}\r")
   expected.fields[0].name = name
@@ -953,14 +896,14 @@ test "a name is typed over without Enter, and the farm's records stay" {
 }
 
 test "Esc drops a name that's being typed, and a second Esc opens the table" {
-  var app = on_name(), untouched = on_name()
+  var app = open_example(11, plan_then_name), untouched = open_example(11, plan_then_name)
   expect frame_after(edit app, "south{escape}").text() == frame_after(edit untouched, "").text()
   expect app.season.farm.value == untouched.season.farm.value
   expect frame_after(edit app, escape).text().contains("Wedge that dries out first")
 }
 
 test "the setup's letters are keys below a name, and aren't offered on one" {
-  var app = on_name()
+  var app = open_example(11, plan_then_name)
   expect line(frame_after(edit app, "").text(), "Enter") == "Enter edit Esc table"
   expect line(frame_after(edit app, down).text(), "Enter")
     == "Enter edit n new field x remove field u undo Esc table q quit"
@@ -974,7 +917,7 @@ test "the setup's letters are keys below a name, and aren't offered on one" {
 // Each character of the keyboard is tried, so that no key can be missed.
 test "on a name, every character starts typing" {
   set_time_limit(120s)
-  start = on_name()
+  start = open_example(11, plan_then_name)
   for first in List.filled_by(95, i => "{Char(u8(32 + i))}") + ["é", "Ж", "田"] {
     var app = copy start
     _ = frame_after(edit app, first)
@@ -990,7 +933,7 @@ test "typing any name changes that name, and nothing else" (
   is_proposing: Bool,
 ) {
   set_time_limit(120s)
-  var app = on_name(), expected = copy app.season.farm.value
+  var app = open_example(11, plan_then_name), expected = copy app.season.farm.value
   if is_proposing { app.season.propose() }
   _ = frame_after(edit app, "{right.repeat(index)}{name}\r")
   if not expected.is_name_taken(name.trim(), index) { expected.fields[index].name = name.trim() }
@@ -1000,7 +943,7 @@ test "typing any name changes that name, and nothing else" (
 
 test "no keys on any screen size make it panic" (choices: List<u8>, width: u8, height: u8) {
   set_time_limit(120s)
-  var app = sample_app(), session = ui.Session.new((Int(width), Int(height)))
+  var app = open_two_fields(), session = ui.Session.new((Int(width), Int(height)))
   _ = session.render((edit provider) => with ui.View = edit provider { show(edit app) })
   for choice in choices[..min(choices.size, 60)] {
     events = session.active_events()
