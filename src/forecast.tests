@@ -131,13 +131,14 @@ test "every field's days are exactly the plain model's" (drawn: SomeFarm, seen: 
   }
 }
 
-type SomeHour = Int where 0 <= it <= 11 * 24
+// Any hour of a forecast of 11 days, or the one that begins as it ends.
+type ForecastHour = Int where 0 <= it <= 11 * 24
 
 test "the field at any hour, and the next dry spot's hour and wedge, are the plain model's" (
   drawn: SomeFarm,
   seen: SomeCorrections,
-  from: SomeHour,
-  to: SomeHour,
+  from: ForecastHour,
+  to: ForecastHour,
 ) {
   plan = seen.of(drawn.farm())
   forecast = Forecast(plan, 11)

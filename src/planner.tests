@@ -1,6 +1,6 @@
 import random
 import ./plain
-import ./samples { SomeFarm, july, two_fields }
+import ./samples { PlanningHour, SomeFarm, july, two_fields }
 
 fn planned(typed: Farm, from: Int = 0) -> Farm { propose(typed, from / 24, from).planned }
 
@@ -269,11 +269,9 @@ test "whole turns lessen the corrected thirst" (seed: u32, seen: samples.SomeCor
   }
 }
 
-type SomeHour = Int where 0 <= it < 72
-
 test "proposals fit the well, keep to the future and leave typed shifts alone" (
   drawn: SomeFarm,
-  from: SomeHour,
+  from: PlanningHour,
   running: (samples.SomeIndex, Bool)?,
 ) {
   set_time_limit(120s)

@@ -1,7 +1,5 @@
 import ./plain
-import ./samples { SomeCorrections, SomeFarm, july, two_fields }
-
-type SomeHour = Int where 0 <= it < 72
+import ./samples { PlanningHour, SomeCorrections, SomeFarm, july, two_fields }
 
 fn days_run(turns: Proposal) -> List<List<Int>> {
   turns.planned.fields.map(field => field.shifts.keys().map(date => Int(date.day)))
@@ -10,7 +8,7 @@ fn days_run(turns: Proposal) -> List<List<Int>> {
 test "fields take turns as they do in the plain model" (
   drawn: SomeFarm,
   seed: u32,
-  from: SomeHour,
+  from: PlanningHour,
 ) {
   set_time_limit(120s)
   typed = each(drawn.farm(), samples.tight_farm(seed))
@@ -21,7 +19,7 @@ test "fields take turns as they do in the plain model" (
 test "they do so by the corrected soil and arms" (
   seed: u32,
   seen: SomeCorrections,
-  from: SomeHour,
+  from: PlanningHour,
 ) {
   set_time_limit(120s)
   typed = seen.of(samples.tight_farm(seed))
@@ -47,7 +45,7 @@ test "shifts on full soil are left out, and so are all of a field's if it won't 
   expect days_run(without_waste(turns, 0, 14, 14)) == [[12, 13, 14, 15, 16], []]
 }
 
-test "leaving out waste makes no field thirstier" (drawn: SomeFarm, seed: u32, from: SomeHour) {
+test "leaving out waste makes no field thirstier" (drawn: SomeFarm, seed: u32, from: PlanningHour) {
   set_time_limit(120s)
   today = from / 24
   turns = take_turns(each(drawn.farm(), samples.tight_farm(seed)), from, today + 14)
@@ -62,7 +60,7 @@ test "leaving out waste makes no field thirstier" (drawn: SomeFarm, seed: u32, f
 test "nor does it on a corrected farm, from today on" (
   seed: u32,
   seen: SomeCorrections,
-  from: SomeHour,
+  from: PlanningHour,
 ) {
   set_time_limit(120s)
   today = from / 24

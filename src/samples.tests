@@ -88,6 +88,12 @@ pub fn SomeFarm.farm(self) -> Farm {
 
 pub type SomeIndex = Int where 0 <= it <= 2
 
+// The hour that a clock shows.
+pub type ClockHour = Int where 0 <= it < 24
+
+// An hour to plan from, in the table's first three days.
+pub type PlanningHour = Int where 0 <= it < 72
+
 // These begin the day before the table does. Readings have few days, so that they share them.
 pub type ProbedDay = Int where 4 <= it <= 8
 pub type BrokenDay = Int where 4 <= it <= 15

@@ -1,6 +1,6 @@
 import ./farm { Shift }
 import ./plain
-import ./samples { SomeDay, SomeFlow, SomeInches, july, july_at, two_fields }
+import ./samples { ClockHour, SomeDay, SomeFlow, SomeInches, SomeIndex, july, july_at, two_fields }
 
 fn first_dry_day(season: Season) -> (Size, Int)? {
   (index, spot) = try season.first_to_dry()
@@ -53,9 +53,6 @@ test "a reading or a breakdown is refused until its time has come" {
   expect (season.farm.value != two_fields()) == is_past
 }
 
-type SomeIndex = Int where 0 <= it <= 2
-type SomeHour = Int where 0 <= it < 24
-
 type Step =
   | rain(SomeDay, SomeInches?)
   | shift(SomeIndex, SomeDay, Shift?)
@@ -67,7 +64,7 @@ type Step =
   | accept
   | clear
   | undo
-  | clock(SomeDay, SomeHour)
+  | clock(SomeDay, ClockHour)
 
 type Steps = List<Step> where it.size <= 12
 
@@ -157,7 +154,7 @@ test "after any steps, the farm is as she left it, and the proposal is made from
 test "an arm stays put on the days that she parked, whenever starts are proposed" (
   drawn: samples.SomeFarm,
   parked: [(SomeIndex, SomeDay); 4],
-  hour: SomeHour,
+  hour: ClockHour,
   is_proposed_first: Bool,
 ) {
   set_time_limit(120s)
@@ -223,7 +220,7 @@ test "accepted shifts that are ahead are cleared, even before the first day or y
 test "clearing does what the plain model does, changes no hour so far, and is undone in one step" (
   drawn: samples.SomeFarm,
   day: SomeDay,
-  hour: SomeHour,
+  hour: ClockHour,
   is_on_the_hour: Bool,
 ) {
   set_time_limit(120s)
@@ -244,7 +241,7 @@ test "clearing does what the plain model does, changes no hour so far, and is un
 type EarlyDay = Int where 3 <= it <= 8
 
 // The table begins on July 5, and the days are counted from there if it's earlier than that.
-fn expect_to_match_taking_turns(typed: Farm, day: EarlyDay, hour: SomeHour) {
+fn expect_to_match_taking_turns(typed: Farm, day: EarlyDay, hour: ClockHour) {
   var season = Season(typed, july_at(day, hour, 30))
   season.propose()
   today = max(day - 5, 0)
@@ -255,13 +252,13 @@ fn expect_to_match_taking_turns(typed: Farm, day: EarlyDay, hour: SomeHour) {
 test "on a tight well, a proposal has no more thirsty days than taking turns" (
   seed: u32,
   day: EarlyDay,
-  hour: SomeHour,
+  hour: ClockHour,
 ) {
   set_time_limit(120s)
   expect_to_match_taking_turns(samples.tight_farm(seed), day, hour)
 }
 
-test "nor has it on any other farm" (drawn: samples.SomeFarm, day: EarlyDay, hour: SomeHour) {
+test "nor has it on any other farm" (drawn: samples.SomeFarm, day: EarlyDay, hour: ClockHour) {
   set_time_limit(120s)
   expect_to_match_taking_turns(drawn.farm(), day, hour)
 }
@@ -270,7 +267,7 @@ test "nor on a corrected farm, even if what she saw is still to come" (
   seed: u32,
   seen: samples.SomeCorrections,
   day: EarlyDay,
-  hour: SomeHour,
+  hour: ClockHour,
 ) {
   set_time_limit(120s)
   expect_to_match_taking_turns(seen.of(samples.tight_farm(seed)), day, hour)

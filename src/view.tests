@@ -4,7 +4,7 @@ import zone
 import ./cell { Cell }
 import ./keyboard { backspace, delete, down, escape, left, right, up }
 import ./plain
-import ./samples { SomeFarm, july, july_at, two_fields }
+import ./samples { ClockHour, SomeFarm, july, july_at, two_fields }
 import ./farm
 import ./soil
 import ./view_tests/driver {
@@ -37,7 +37,6 @@ test "thirst in the first hour of a first day that's still to come isn't now" {
 }
 
 type NearDay = Int where 3 <= it <= 7
-type ClockHour = Int where 0 <= it < 24
 
 // The table begins on July 5. North is thirsty from then on, and South is drawn.
 test "the screen speaks of now, and of the next days, only if they are" (
