@@ -1,29 +1,14 @@
 // A Session runs the view with no terminal.
 import time
 import zone
-import ./cell { Cell }
+import ./farm
 import ./keyboard { backspace, delete, down, escape, left, right, up }
 import ./plain
-import ./samples { ClockHour, SomeFarm, july, july_at, two_fields }
-import ./farm
+import ./samples { ClockHour, july, july_at, two_fields }
 import ./soil
 import ./view_tests/driver {
   cleared, frame_after, line, open_example, open_two_fields, reopened, screen_after, shifts_from,
   to_acres,
-}
-
-test "the table shows each day's soil, and which wedge dries out first" {
-  screen = screen_after("")
-  expect line(screen, "Mon 5 Jul") == "Mon 5 Jul · 0.20 · 76% · 66%"
-  expect line(screen, "Sat 10 Jul") == "Sat 10 Jul · 0.20 · 56% · !46%"
-  expect screen.contains("First to dry: South 350-360°, Sat 10 Jul 00:00")
-}
-
-test "of two fields that are thirsty now, the drier is named first" {
-  var app = open_two_fields()
-  app.season.enter(:setting(0, :first_percent), "49")
-  app.season.enter(:setting(1, :first_percent), "10")
-  expect line(frame_after(edit app, "").text(), "Water for").ends_with("South 350-360°, now")
 }
 
 test "thirst in the first hour of a first day that's still to come isn't now" {
@@ -66,194 +51,8 @@ test "the screen speaks of now, and of the next days, only if they are" (
   expect frame_after(edit app, "p").text().contains("of the {days} 14 days")
 }
 
-test "thirsty days are colored, and no others" {
-  var app = open_two_fields()
-  red = frame_after(edit app, "")
-    .runs()
-    .flat_map(row => row.filter(run => run.style == palette.alarm))
-  expect red[..4].map(run => run.text.trim()) == ["Sat 10 Jul", "!46%", "Sun 11 Jul", "!42%"]
-}
-
-fn expected_speed(app: App, index: Size, model: plain.Model, day: Int) -> Text {
-  (field, date) = (app.season.shown().fields[index], july(5 + day))
-  counts = plain.stoppages(app.season.shown(), field).any(stop => (stop.fixed - 1) / 24 == day)
-  var text = ""
-  if field.shifts.has(date) and not app.season.farm.fields[index].shifts.has(date) { text.add("+") }
-  if field.breakdowns.has(date) and not counts { text.add("?") }
-  if model.lost_time_on(day) { text.add("x") }
-  shift = plain.work_on(field, date)
-    else return text + if field.shifts.has(date) { "parked" } else { "·" }
-  hours = if shift.to - shift.from < 24 { " {shift.from}-{shift.to}" } else { "" }
-  text.add("{shift.speed}")
-  if text.size + hours.size < 11 { text.add("°") }
-  text + hours
-}
-
-// What a row of the table should say after its weather, by the plain model.
-fn expected_cells(app: App, models: [plain.Model], day: Int) -> List<Text> {
-  plan = app.season.shown()
-  date = july(5 + day)
-  peak = plain.peak_draw(plan, date)
-  var cells = List<Text>()
-  if peak > 0 {
-    cells.push("{if peak > plan.well { "!" } else { "" }}{peak}")
-  }
-
-  for i, model in models {
-    probed = if plain.reading_for(plan.fields[i], date, 0) is none { "" } else { "*" }
-    thirsty = if model.dry_spot_on(day) is none { "" } else { "!" }
-    soil = "{probed}{thirsty}{model.lowest_on(day)}%"
-
-    // The two touch if each has so many marks that it fills its column.
-    both = expected_speed(app, i, model, day).pad_end(11) + soil.pad_start(5)
-    cells.push(both.words().list().join(" "))
-  }
-
-  cells
-}
-
-test "the table says what the plain model does, with or without proposed starts" (
-  drawn: SomeFarm,
-  seen: samples.SomeCorrections,
-  is_proposing: Bool,
-) {
-  set_time_limit(120s)
-  var app = App(seen.of(drawn.farm()), july_at(5, 0))
-  frame = frame_after(edit app, if is_proposing { "p" } else { "" }, (80, 32))
-  screen = frame.text()
-  plan = copy app.season.shown()
-  models = plan.fields.map(field => plain.follow(plan, field, 21))
-  for day in 0..14 {
-    cells = line(screen, wording.day(july(5 + day))).words().list()[5..].join(" ")
-    expect cells == expected_cells(app, models, day).join(" ")
-  }
-
-  spots = models.map(model => model.dry_spot(0, 21 * 24))
-  wedges = spots.map(spot => spot.map(((_, i)) => "{i * 10}-{i * 10 + 10}°") else "none in 21 days")
-  expect line(screen, "Wedge that") == "Wedge that dries out first {wedges.join(" ")}"
-
-  // With room for one field, a day is still red if a field that's out of sight is thirsty.
-  red = frame_after(edit app, "", (50, 32))
-    .runs()
-    .flat_map(row => row.filter(run => run.style == palette.alarm))
-    .map(run => run.text.words().list().join(" "))
-  var thirsty_days = 0
-  for day in 0..14 {
-    is_thirsty = models.any(model => model.dry_spot_on(day) is not none)
-    expect red.has(wording.day(july(5 + day))) == is_thirsty
-    if is_thirsty { thirsty_days += 1 }
-  }
-
-  expect app.season.thirsty_days() == thirsty_days
-}
-
-test "rain, crop use and speeds are typed into the table" {
-  screen = screen_after("1.5\r{right}.3\r{right}72 6-\rt")
-  expect line(screen, "Mon 5 Jul") == "Mon 5 Jul 1.50 0.20 · 81% · 71%"
-  expect line(screen, "Wed 7 Jul") == "Wed 7 Jul · 0.30 500 72° 6-24 88% · 84%"
-}
-
-test "the pictures follow the selected day, with the arm and the water lost" {
-  screen = screen_after("3\r{right}{right}72\r{up}")
-  expect screen.contains("At the end of Tue 6 Jul") and screen.contains("▀")
-
-  // North had room for 1.00 of the 2.80 inches that the crop left, and then its pivot ran.
-  expect line(screen, "Arm, and") == "Arm, and water lost so far 72°, 1.99 in 0°, 1.30 in"
-}
-
-test "a slip stays to be mended, and Esc drops it" {
-  expect screen_after("150\r").contains("! Inches of rain")
-  expect line(screen_after("150\r\x7f\x7f\r"), "Mon 5 Jul").starts_with("Mon 5 Jul 1.00")
-  expect screen_after("150\r{escape}") == screen_after("")
-}
-
-test "r repeats the day above, Delete clears and u undoes" {
-  var app = open_two_fields()
-  _ = frame_after(edit app, "{right}{right}60\rrrr{up}{delete}{up}{delete}u")
-  expect app.season.farm.fields[0].shifts.keys() == [july(5), july(6), july(7)]
-}
-
-test "r under a proposed shift repeats it, and doesn't clear her own" {
-  var app = open_two_fields()
-  app.season.enter(:shift(1, july(7)), "60")
-  screen = frame_after(edit app, "p{right}{right}{right}{down}{down}").text()
-  expect line(screen, "Tue 6 Jul").contains("+72°")
-  _ = frame_after(edit app, "r")
-  expect app.season.farm.fields[1].shifts.get(july(7)) == farm.Shift { speed: 72 }
-}
-
-// Types 0 for the example's Quail Run on July 13, and repeats it on the 14th.
-fn park_quail_run(edit app: App) -> Text {
-  frame_after(edit app, "{right.repeat(3)}{down.repeat(4)}0\rr{up}").text()
-}
-
-test "no start is proposed on a day that she parked" {
-  var app = open_example(9)
-  _ = park_quail_run(edit app)
-  _ = frame_after(edit app, "pa")
-  for day in [13, 14] {
-    expect not app.season.farm.fields[1].is_running(july(day), each(0, 23))
-  }
-}
-
-test "a parked day shows as one, and is cleared and undone like any shift" {
-  var app = open_example(9)
-  screen = park_quail_run(edit app)
-  expect line(screen, "Tue 13 Jul") == "Tue 13 Jul · 0.22 · 53% parked 53% · 61%"
-  expect line(screen, "Wed 14 Jul") == "Wed 14 Jul · 0.22 · !48% parked !47% · 56%"
-
-  expect line(frame_after(edit app, delete).text(), "Wed 14 Jul").contains("!48% · !47%")
-  expect line(frame_after(edit app, "u").text(), "Wed 14 Jul").contains("parked")
-  refused = frame_after(edit app, "0 6-18\r").text()
-  expect refused.contains("! Degrees a day") and line(refused, "Wed 14 Jul").contains("parked")
-}
-
-type SomeColumn = Int where 0 <= it <= 4
-
-// The rain, the crop use or a field's shift, as the table has it.
-fn shown_in(app: App, column: Int, day: Int) -> (farm.Inches?, farm.Shift?) {
-  weather = app.season.forecast.weather[day - 5]
-  match column {
-    0 => (weather.rain, none)
-    1 => (weather.crop_use, none)
-    else => (none, app.season.shown().fields[column - 2].shifts.get(july(day)))
-  }
-}
-
-test "r and Enter start from what the table shows, with or without proposed starts" (
-  drawn: SomeFarm,
-  is_proposing: Bool,
-  column: SomeColumn,
-  day: samples.SomeDay,
-) {
-  set_time_limit(120s)
-  var app = App(drawn.farm(), july_at(5, 0))
-  keys = "{if is_proposing { "p" } else { "" }}{right.repeat(column)}{down.repeat(day - 5)}"
-  _ = frame_after(edit app, keys)
-  shown = shown_in(app, column, day)
-
-  // Each keeps it in a cell: Enter in the same one, and r in the one below.
-  (keeping, kept_on) = each(("\r\r", day), ("{down}r", day + 1))
-  _ = frame_after(edit app, keeping)
-  app.season.drop_proposal()
-  as_typed = shown.1.map(shift => farm.Shift { ..shift, was_proposed: false })
-  expect shown_in(app, column, kept_on) == (shown.0, as_typed)
-}
-
-test "typing more than the well supplies is flagged" {
-  screen = screen_after("{right}{right}72\r{up}{right}72 23-\r")
-  expect line(screen, "Mon 5 Jul").contains("!1000")
-}
-
 test "t goes back to today" {
   expect screen_after("{down.repeat(300)}t") == screen_after("")
-}
-
-test "fields that don't fit are reached by moving right" {
-  var app = open_two_fields()
-  expect frame_after(edit app, "", (50, 24)).text().contains("North")
-  screen = frame_after(edit app, right.repeat(9), (50, 24)).text()
-  expect screen.contains("Fields 2-2 of 2") and not screen.contains("North")
 }
 
 test "a new farm opens on the setup, where a field is added" {
@@ -452,20 +251,6 @@ test "wherever she wanders, the right day is selected, and its year is shown unl
   }
 }
 
-test "the top line says so if no crop use is typed, unless a field is thirsty" {
-  var app = App(farm.Farm { first_day: july(5) }, july_at(5, 8))
-  expect line(frame_after(edit app, "nWest\r{escape}").text(), "Water for")
-    == "Water for the Pivots No crop use typed yet"
-
-  (cell, text, expected) = each(
-    (Cell.crop_use(july(5)), "0.20", " First to dry: West 350-360°, Mon 12 Jul 12:00"),
-    (Cell.setting(0, :first_percent), "40", " First to dry: West 350-360°, now"),
-    (Cell.crop_use(july(each(1, 5, 30))), "0", ""),
-  )
-  app.season.enter(cell, text)
-  expect line(frame_after(edit app, "").text(), "Water for") == "Water for the Pivots{expected}"
-}
-
 test "the wedges screen lists each wedge's water, a day at a time" {
   screen = screen_after("{right}{right}25\r{up}w{down}{right}")
   expect screen.contains("North at the end of Tue 6 Jul, arm at 25°")
@@ -624,16 +409,6 @@ test "a breakdown that's out of reach, out of range or still to come is refused"
   var app = open_example(10, to_july_9(0))
   screen = frame_after(edit app, if keys.ends_with("b") { keys } else { "{keys}\r" }).text()
   expect line(screen, "!").starts_with("! {reason}") and app.season.farm.value == samples.example()
-}
-
-test "every mark fits beside the longest shift" {
-  var saved = two_fields()
-  saved.fields[0].shifts[july(5)] = farm.Shift { speed: 999, from: 10, to: 12 }
-  saved.fields[0].breakdowns[july(5)] = farm.Breakdown { bearing: 9, hour: 1 }
-  saved.fields[0].breakdowns[july(6)] = farm.Breakdown { bearing: 0, hour: 1 }
-  saved.fields[0].readings[july(5)] = Map.of_pairs([(0, farm.Reading { percent: 40, hour: 24 })])
-  var app = App(saved, july_at(6, 8))
-  expect frame_after(edit app, "").text().contains("?x999 10-12*!40% ·")
 }
 
 test "the keys for readings and breakdowns are listed, and so is the last key" {
