@@ -6,7 +6,6 @@ import ../keyboard { escape, right, up }
 import ../palette
 import ../plain
 import ../samples { SomeFarm, july, july_at, two_fields }
-import ../soil
 import ../wording
 import ./driver { frame_after, line, open_two_fields, screen_after }
 
