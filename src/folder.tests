@@ -3,6 +3,7 @@ import extra/tui
 import server/scenarios {
   HostProcess, becomes_true, power_loss, read_file, set_disk_fault, start_command, wait,
 }
+import ./keyboard { left }
 import ./main
 
 fn open_farm() -> HostProcess { start_command("home --today 2027-07-05", has_terminal: true) }
@@ -25,7 +26,7 @@ test "a second copy is kept out, and a power cut loses nothing" with scenarios {
     second = open_farm()
     expect second.wait_for_exit(1s) == 1 and shows(second, "open in another window")
 
-    press(first, "s\x1b[D\x1b[D1.25\r", "1.25")
+    press(first, "s{left}{left}1.25\r", "1.25")
     power_loss()
     press(open_farm(), "", "1.25")
   })
@@ -33,7 +34,7 @@ test "a second copy is kept out, and a power cut loses nothing" with scenarios {
 
 test "accepting and clearing are each saved at once" with scenarios {
   scenarios.run(main.main, autostart: false, () => {
-    press(open_farm(), "nQuail Run\rs\x1b[D.2\rpa", "The starts are in the table")
+    press(open_farm(), "nQuail Run\rs{left}.2\rpa", "The starts are in the table")
     power_loss()
     press(open_farm(), "x", "Cleared")
     power_loss()

@@ -3,6 +3,7 @@ import sockets { FakeSignals }
 import system { FakeDisk, FakeEnv, FakeLog, FakeStdin, FakeStdout }
 import tasks
 import unix { FakeTerminal }
+import ./keyboard { down, page_down, right, up }
 import ./samples { july, two_fields }
 
 with Env = FakeEnv { vars: Map(), arguments: ["home"] },
@@ -12,6 +13,20 @@ with Env = FakeEnv { vars: Map(), arguments: ["home"] },
   Stdin = FakeStdin { input: [], stays_open: true },
   Stdout, Console = FakeStdout.new(),
   Terminal = FakeTerminal.new()
+
+fn set_today(date: Date) { Env.arguments = ["home", "--today", "{date}"] }
+
+fn put_on_disk(saved: Farm) {
+  Fs.files["home/farm.json"] = copy folder.file_text(saved).bytes
+}
+
+// The next run opens this farm, with this date as today.
+fn set_up(saved: Farm, today: Date) {
+  put_on_disk(saved)
+  set_today(today)
+}
+
+fn farm_on_disk() -> Farm { folder.load("home") else panic("the farm was saved") }
 
 test "q quits, and the terminal is put back" {
   // If the q were lost, the program would rightly keep running.
@@ -85,7 +100,7 @@ test "the table moves on with the clock" {
   run_as_written()
   tomorrow = time.date(Clock.now() + 24h)
   first_day = FirstDay.of(time.date(Clock.now())) else panic("the fake clock is out of range")
-  Fs.files["home/farm.json"] = copy folder.file_text(Farm { ..two_fields(), first_day }).bytes
+  put_on_disk(Farm { ..two_fields(), first_day })
 
   // Start at five to midnight, and type ten minutes later.
   _ = tasks.sleep(tomorrow.start_of_day() - 5m - Clock.now())
@@ -103,27 +118,25 @@ test "--today sets the date" {
 
 test "c saves the selected week's sheet, once the proposed starts are accepted" {
   run_as_written()
-  Env.arguments = ["home", "--today", "2027-07-07"]
-  Fs.files["home/farm.json"] = copy folder.file_text(two_fields()).bytes
+  set_up(two_fields(), today: july(7))
   Stdin.after(1s, "pcq")
   expect main() == 0 and not Fs.files.has("home/crew-2027-07-05.txt")
 
-  Stdin.after(1s, "pac\x1b[6~cq")
+  Stdin.after(1s, "pac{page_down}cq")
   expect main() == 0 and Fs.files.has("home/crew-2027-07-12.txt")
   expect io.read_text("home/crew-2027-07-05.txt").contains("Wed 7 Jul\n  [ ] 00:00  South  START")
 }
 
 test "parked days are saved, and stay off the sheet" {
   run_as_written()
-  Env.arguments = ["home", "--today", "2027-07-09"]
-  Fs.files["home/farm.json"] = copy folder.file_text(samples.example()).bytes
-  to_july_13 = "\x1b[C".repeat(3) + "\x1b[B".repeat(4)
+  set_up(samples.example(), today: july(9))
+  to_july_13 = right.repeat(3) + down.repeat(4)
   Stdin.after(1s, "{to_july_13}0\rrpaq")
   expect main() == 0
 
   Stdin.after(1s, "{to_july_13}cq")
   expect main() == 0
-  saved = folder.load("home") else panic("the farm was saved")
+  saved = farm_on_disk()
   expect saved.fields[1].shifts.get(july(each(13, 14))) == farm.Shift { speed: 0 }
 
   week = io.read_text("home/crew-2027-07-12.txt")
@@ -135,14 +148,13 @@ test "parked days are saved, and stay off the sheet" {
 
 test "x clears shifts that were accepted before the farm was closed, and they stay gone" {
   run_as_written()
-  Env.arguments = ["home", "--today", "2027-07-11"]
-  Fs.files["home/farm.json"] = copy folder.file_text(samples.example()).bytes
-  Stdin.after(1s, "pa\x1b[B\x1b[B2\rq")
+  set_up(samples.example(), today: july(11))
+  Stdin.after(1s, "pa{down}{down}2\rq")
   expect main() == 0
-  var expected = folder.load("home") else panic("the farm was saved")
+  var expected = farm_on_disk()
   for edit field in expected.fields { field.shifts.retain((date, _) => date < july(14)) }
 
-  Env.arguments = ["home", "--today", "2027-07-14"]
+  set_today(july(14))
   for message in ["Cleared 22 shifts.", "No accepted starts to clear."] {
     Stdout.out.clear()
     Stdin.after(1s, "x")
@@ -153,14 +165,13 @@ test "x clears shifts that were accepted before the farm was closed, and they st
 
 test "a reading is there when the farm is opened again, even on an earlier day" {
   run_as_written()
-  Env.arguments = ["home", "--today", "2027-07-10"]
-  Fs.files["home/farm.json"] = copy folder.file_text(samples.example()).bytes
-  Stdin.after(1s, "{"\x1b[C".repeat(4)}\x1b[Aw{"\x1b[A".repeat(8)}m60 at 6\rq")
+  set_up(samples.example(), today: july(10))
+  Stdin.after(1s, "{right.repeat(4)}{up}w{up.repeat(8)}m60 at 6\rq")
   expect main() == 0
-  saved = folder.load("home") else panic("the farm was saved")
+  saved = farm_on_disk()
   expect saved.fields[2].reading(july(9), 0) == farm.Reading { percent: 60, hour: 6 }
 
-  Env.arguments = ["home", "--today", each("2027-07-10", "2027-07-08")]
+  set_today(july(each(10, 8)))
   Stdout.out.clear()
   Stdin.after(1s, "q")
   expect main() == 0 and Stdout.out.contains("*57%")
@@ -168,12 +179,11 @@ test "a reading is there when the farm is opened again, even on an earlier day" 
 
 test "a breakdown is saved, and counts even if the farm is opened before its time" {
   run_as_written()
-  Env.arguments = ["home", "--today", "2027-07-10"]
-  Fs.files["home/farm.json"] = copy folder.file_text(samples.example()).bytes
-  Stdin.after(1s, "\x1b[C\x1b[C\x1b[Ab250 at 6\rq")
+  set_up(samples.example(), today: july(10))
+  Stdin.after(1s, "{right}{right}{up}b250 at 6\rq")
   expect main() == 0
 
-  Env.arguments = ["home", "--today", each("2027-07-10", "2027-07-06")]
+  set_today(july(each(10, 6)))
   Stdin.after(1s, "pacq")
   expect main() == 0
   expect io.read_text("home/crew-2027-07-05.txt")
@@ -182,12 +192,13 @@ test "a breakdown is saved, and counts even if the farm is opened before its tim
 
 test "a saved farm whose fields share a name opens, but has no sheet until one is renamed" {
   run_as_written()
-  Env.arguments = ["home", "--today", "2027-07-07"]
-  Fs.files["home/farm.json"] = copy folder.file_text(two_fields()).replace("South", "NORTH").bytes
+  var saved = two_fields()
+  saved.fields[1].name = "NORTH"
+  set_up(saved, today: july(7))
   Stdin.after(1s, "cq")
   expect main() == 0 and not Fs.files.has("home/crew-2027-07-05.txt")
 
-  Stdin.after(1s, "s\x1b[B\x1b[B1\rscq")
+  Stdin.after(1s, "s{down}{down}1\rscq")
   expect main() == 0 and Fs.files.has("home/crew-2027-07-05.txt")
 }
 

@@ -9,6 +9,13 @@ import tasks
 import time
 import extra/tui
 
+// A script can't import src/keyboard.tests.
+const up = "\x1b[A"
+const down = "\x1b[B"
+const right = "\x1b[C"
+const left = "\x1b[D"
+const backspace = "\x7f"
+
 // Plays the program's output on `screen`, which is a terminal emulator, until that shows `text`.
 fn wait_for(terminal: net.Conn, edit screen: tui.Pane, text: Str) {
   while not screen.frame(0).text().contains(text) {
@@ -75,7 +82,7 @@ fn expect_start_on_sheet() {
 
 fn main() {
   plan = [("p", "With the starts marked +"), ("ac", "Saved crew-2027-07-12.txt")]
-  play([("", "add a field"), ("nQuail Run\rs\x1b[D.2\r", "First to dry: Quail Run")])
+  play([("", "add a field"), ("nQuail Run\rs{left}.2\r", "First to dry: Quail Run")])
   play([("", "First to dry: Quail Run"), plan[0], plan[1]])
   expect_start_on_sheet()
 
@@ -97,14 +104,14 @@ fn main() {
     ("", "Fields 1-3 of 40"),
     ("s2072-07-12\rs", "Day 2072"),
     ("u", "At the end of Mon 12 Jul  "),
-    ("s\x1b[Bquux\rs", "quux "),
+    ("s{down}quux\rs", "quux "),
   ])
 
   // The cursor goes to the first field's July 11, and a prompt is emptied before it's answered.
-  erase = "\x7f".repeat(9)
+  erase = backspace.repeat(9)
   play([
     ("", "Fields 1-3 of 40"),
-    ("\x1b[C\x1b[C\x1b[Awm{erase}33 at 24\r", "33% at 24:00"),
+    ("{right}{right}{up}wm{erase}33 at 24\r", "33% at 24:00"),
     ("b{erase}360 at 6\r", "! Where the arm stood"),
     ("{erase}\r", "Corrected by probes"),
   ])

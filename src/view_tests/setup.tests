@@ -29,5 +29,5 @@ test "every field can be removed" {
 }
 
 test "undoing a new field closes its wedges" {
-  expect screen_after("sn\x1b\x1bwu").contains("Wedge that dries out first")
+  expect screen_after("sn{escape}{escape}wu").contains("Wedge that dries out first")
 }
