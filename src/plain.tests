@@ -186,17 +186,21 @@ pub fn peak_draw(plan: Farm, date: Date) -> Int {
   gallons.sorted()[23]
 }
 
-// The thirsty days of every field in the 14 from `today`, added up.
-pub fn thirsty_days(plan: Farm, today: Int) -> Int {
-  var count = 0
-  for field in plan.fields {
-    model = follow(plan, field, today + 14)
-    for day in today..today + 14 {
-      if model.lowest_on(day) < field.thirsty_below { count += 1 }
-    }
+// The dates on which the field is thirsty, of the 14 from the day `today`.
+pub fn thirsty_dates(plan: Farm, field: Field, today: Int = 0) -> List<Date> {
+  model = follow(plan, field, today + 14)
+  var dates = List<Date>()
+  for day in today..today + 14 {
+    date = plan.first_day.plus_days(day) else panic("the tests' farms are in this century")
+    if model.lowest_on(day) < field.thirsty_below { dates.push(date) }
   }
 
-  count
+  dates
+}
+
+// Each field's count of those, added up.
+pub fn thirsty_field_days(plan: Farm, today: Int = 0) -> Int {
+  plan.fields.sum(field => thirsty_dates(plan, field, today).size)
 }
 
 // How full the field's driest wedge is as the day begins, in millionths.

@@ -1,13 +1,8 @@
 import random
-import ./plain
+import ./plain { thirsty_dates, thirsty_field_days }
 import ./samples { PlanningHour, SomeFarm, july, two_fields }
 
 fn planned(typed: Farm, from: Int = 0) -> Farm { propose(typed, from / 24, from).planned }
-
-// Over the days that starts are proposed for.
-fn thirsty_days(plan: Farm) -> Int {
-  Forecast(plan, start_days).tracks.sum(track => track.days.count(day => day.is_thirsty()))
-}
 
 fn hours_run(field: Field) -> Int { field.shifts.values().sum(shift => shift.to - shift.from) }
 
@@ -24,7 +19,7 @@ test "a turn starts once the soil has room for it, and nothing goes thirsty" {
   // A pass puts on 1.105 inches in 3 hours 20, and the crop takes 0.20 a day.
   expect plan.fields[0].shifts.keys()[0] == july(10)
   expect plan.fields[0].shifts.get(july(10)) == Shift { speed: 72, from: 9, was_proposed: true }
-  expect thirsty_days(plan) == 0 and Forecast(plan, 22).tracks[0].inches_lost(22) == 0
+  expect thirsty_field_days(plan) == 0 and Forecast(plan, 22).tracks[0].inches_lost(22) == 0
 }
 
 test "the same turn is proposed at any hour before it's due" {
@@ -41,7 +36,7 @@ test "fields that share the well take turns, the drier one first" {
   var typed = two_fields()
   typed.crop_use[july(5)] = 0.15
   plan = planned(typed)
-  expect thirsty_days(typed) > 0 and thirsty_days(plan) == 0
+  expect thirsty_field_days(typed) > 0 and thirsty_field_days(plan) == 0
   expect plan.fields[1].shifts.keys()[0] == july(5) and plan.fields[0].shifts.keys()[0] == july(10)
 }
 
@@ -61,7 +56,7 @@ test "the plain model takes turns as the grower does" {
 
 test "a full field is watered early if that frees the well for another" {
   plan = planned(full_fields(0.23))
-  expect thirsty_days(plan) == 0
+  expect thirsty_field_days(plan) == 0
   for day in 0..window_days { expect plain.peak_draw(plan, july(5 + day)) <= 500 }
 }
 
@@ -81,7 +76,7 @@ test "whole turns are kept unless another plan has fewer thirsty days" (seed: u3
   set_time_limit(120s)
   typed = samples.tight_farm(seed)
   (plan, booked) = (planned(typed), book_turns(Proposal(typed, 0)).planned)
-  expect plan == booked or plain.thirsty_days(plan, 0) < plain.thirsty_days(booked, 0)
+  expect plan == booked or thirsty_field_days(plan) < thirsty_field_days(booked)
 }
 
 test "the hours that taking turns leaves idle are used" {
@@ -167,13 +162,6 @@ fn beside_small_pivot(daily: Shift) -> Farm {
   typed
 }
 
-fn thirsty_dates(plan: Farm) -> List<Int> {
-  models = plan.fields.map(field => plain.follow(plan, field, 14))
-  List
-    .filled_by(14, day => 11 + day)
-    .filter(date => models.any(model => model.dry_spot_on(date - 11) is not none))
-}
-
 fn expect_big_to_run(plan: Farm, first: Int, last: Int, shift: Shift) {
   for day in first..=last {
     expect plan.fields[1].shifts.get(july(day)) == Shift { ..shift, was_proposed: true }
@@ -183,13 +171,13 @@ fn expect_big_to_run(plan: Farm, first: Int, last: Int, shift: Shift) {
 test "a turn takes the long stretch after an early typed shift, and not the short one before it" {
   plan = planned(beside_small_pivot(Shift { speed: 720, from: 2, to: 6 }))
   expect_big_to_run(plan, 12, 17, Shift { speed: 72, from: 6 })
-  expect thirsty_dates(plan) == []
+  expect thirsty_field_days(plan) == 0
 }
 
 test "it takes the longer stretch even if that isn't enough" {
   plan = planned(beside_small_pivot(Shift { speed: 720, from: 6, to: 10 }))
   expect_big_to_run(plan, 11, 24, Shift { speed: 72, from: 10 })
-  expect thirsty_dates(plan) == [18, 19]
+  expect plan.fields.map(field => thirsty_dates(plan, field)) == [[], [july(18), july(19)]]
 }
 
 test "of two stretches that tie, it takes the earlier" {
@@ -324,7 +312,7 @@ test "where the pivots and the well can keep up, nothing goes thirsty" (
     typed.fields.push(Field { name: "Field", flow: 800, usual_speed, first_percent, first_bearing })
   }
 
-  expect thirsty_days(planned(typed)) == 0
+  expect thirsty_field_days(planned(typed)) == 0
 }
 
 type MidDayHour = Int where 2 <= it <= 22
@@ -358,10 +346,6 @@ test "in either plan of whole turns, an arm goes on exactly if it's on an accept
   }
 }
 
-fn thirsty_days_of(plan: Farm, index: Size) -> Int {
-  plain.thirsty_days(Farm { ..plan, fields: [plan.fields[index]] }, 0)
-}
-
 // Any field that's given a shift has to be less thirsty for it. In a plan that's made from taking
 // turns, it may have fewer thirsty days instead.
 fn expect_starts_to_help(typed: Farm) {
@@ -370,7 +354,7 @@ fn expect_starts_to_help(typed: Farm) {
     if booked.fields[i] != field { expect thirst(booked, i) < thirst(typed, i) }
     if plan != booked and plan.fields[i] != field {
       expect thirst(plan, i) < thirst(typed, i)
-        or thirsty_days_of(plan, i) < thirsty_days_of(typed, i)
+        or thirsty_dates(plan, plan.fields[i]).size < thirsty_dates(typed, field).size
     }
   }
 }
@@ -403,7 +387,7 @@ test "matching taking turns comes before a field's total thirst" {
   typed.fields[2].shifts[july(12)] = Shift { speed: 72 }
 
   plan = planned(typed)
-  expect thirsty_days(plan) == thirsty_days(plain.taking_turns(typed, 0, 14))
+  expect thirsty_field_days(plan) == thirsty_field_days(plain.taking_turns(typed, 0, 14))
   expect thirst(plan, 1) > thirst(typed, 1)
   expect_starts_to_help(typed)
 }

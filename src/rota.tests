@@ -45,30 +45,29 @@ test "shifts on full soil are left out, and so are all of a field's if it won't 
   expect days_run(without_waste(turns, 0, 14, 14)) == [[12, 13, 14, 15, 16], []]
 }
 
-test "leaving out waste makes no field thirstier" (drawn: SomeFarm, seed: u32, from: PlanningHour) {
-  set_time_limit(120s)
+// Thirst is added up from the day `since`.
+fn expect_no_thirstier_without_waste(typed: Farm, from: PlanningHour, since: Int) {
   today = from / 24
-  turns = take_turns(each(drawn.farm(), samples.tight_farm(seed)), from, today + 14)
+  turns = take_turns(typed, from, today + 14)
   (all, fewer) = (turns.planned, without_waste(turns, today, today + 14, today + 22).planned)
-  expect plain.thirsty_days(fewer, today) <= plain.thirsty_days(all, today)
+  expect plain.thirsty_field_days(fewer, today) <= plain.thirsty_field_days(all, today)
   for i, field in all.fields {
-    expect plain.follow(fewer, fewer.fields[i], today + 22).thirst()
-      <= plain.follow(all, field, today + 22).thirst()
+    expect plain.follow(fewer, fewer.fields[i], today + 22).thirst(from_day: since)
+      <= plain.follow(all, field, today + 22).thirst(from_day: since)
   }
 }
 
-test "nor does it on a corrected farm, from today on" (
+test "leaving out waste makes no field thirstier" (drawn: SomeFarm, seed: u32, from: PlanningHour) {
+  set_time_limit(120s)
+  expect_no_thirstier_without_waste(each(drawn.farm(), samples.tight_farm(seed)), from, since: 0)
+}
+
+// A shift before a breakdown's fix can change the days that are past, which aren't weighed.
+test "on a corrected farm, leaving out waste makes no field thirstier from today on" (
   seed: u32,
   seen: SomeCorrections,
   from: PlanningHour,
 ) {
   set_time_limit(120s)
-  today = from / 24
-  turns = take_turns(seen.of(samples.tight_farm(seed)), from, today + 14)
-  (all, fewer) = (turns.planned, without_waste(turns, today, today + 14, today + 22).planned)
-  expect plain.thirsty_days(fewer, today) <= plain.thirsty_days(all, today)
-  for i, field in all.fields {
-    expect plain.follow(fewer, fewer.fields[i], today + 22).thirst(from_day: today)
-      <= plain.follow(all, field, today + 22).thirst(from_day: today)
-  }
+  expect_no_thirstier_without_waste(seen.of(samples.tight_farm(seed)), from, since: from / 24)
 }

@@ -246,7 +246,7 @@ fn expect_to_match_taking_turns(typed: Farm, day: EarlyDay, hour: ClockHour) {
   season.propose()
   today = max(day - 5, 0)
   turns = plain.taking_turns(typed, (day - 5) * 24 + hour + 1, today + 14)
-  expect plain.thirsty_days(season.shown(), today) <= plain.thirsty_days(turns, today)
+  expect plain.thirsty_field_days(season.shown(), today) <= plain.thirsty_field_days(turns, today)
 }
 
 test "on a tight well, a proposal has no more thirsty days than taking turns" (

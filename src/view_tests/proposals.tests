@@ -62,7 +62,7 @@ test "planning afresh in the daytime carries the running arms on, and Esc leaves
   screen = frame_after(edit app, "p").text()
   expect speeds_on(screen, "Wed 14 Jul") == ["·", "+60°", "+90°"]
   expect not line(screen, each("Fri 16 Jul", "Sat 17 Jul")).contains("!")
-  expect plain.thirsty_days(app.season.shown(), 9) <= 2
+  expect plain.thirsty_field_days(app.season.shown(), 9) <= 2
   expect speeds_on(frame_after(edit app, escape).text(), "Wed 14 Jul") == cut_at_seven
 }
 
