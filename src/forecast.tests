@@ -107,7 +107,7 @@ fn expect_close_to_inches(plan: Farm, field: Field, track: Track) {
   }
 }
 
-test "matches a plain model in inches" (drawn: SomeFarm) {
+test "the forecast is close to a model in inches that never rounds" (drawn: SomeFarm) {
   plan = drawn.farm()
   for index, track in Forecast(plan, 11).tracks {
     expect_close_to_inches(plan, plan.fields[index], track)

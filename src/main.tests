@@ -50,7 +50,7 @@ test "the terminal is put back after SIGTERM" {
   expect Terminal.mode is :normal and Signals.exit_signal == :term
 }
 
-test "it says so if there's no terminal" {
+test "with no terminal, the program says so and fails" {
   Terminal.attached = false
   expect main() == 1 and Log.lines.any(line => line.contains("can't use the terminal"))
 }
@@ -202,7 +202,7 @@ test "a saved farm whose fields share a name opens, but has no sheet until one i
   expect main() == 0 and Fs.files.has("home/crew-2027-07-05.txt")
 }
 
-test "it says so if the sheet can't be saved" {
+test "the screen says so if the sheet can't be saved" {
   run_as_written()
   Fs.free_bytes = 0
   Stdin.after(1s, "sc")

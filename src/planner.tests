@@ -174,13 +174,13 @@ test "a turn takes the long stretch after an early typed shift, and not the shor
   expect thirsty_field_days(plan) == 0
 }
 
-test "it takes the longer stretch even if that isn't enough" {
+test "a turn takes the longer stretch even if that isn't enough" {
   plan = planned(beside_small_pivot(Shift { speed: 720, from: 6, to: 10 }))
   expect_big_to_run(plan, 11, 24, Shift { speed: 72, from: 10 })
   expect plan.fields.map(field => thirsty_dates(plan, field)) == [[], [july(18), july(19)]]
 }
 
-test "of two stretches that tie, it takes the earlier" {
+test "of two stretches that tie, a turn takes the earlier" {
   plan = planned(beside_small_pivot(Shift { speed: 720, from: 10, to: 14 }))
   expect_big_to_run(plan, 12, 24, Shift { speed: 72, to: 10 })
 }
@@ -398,7 +398,7 @@ type SlowSpeed = Int where 36 <= it <= 96
 type ShowerDay = Int where 5 <= it <= 20
 
 // Here only one wedge needs water, so a turn that stops short of it does no good.
-test "they lessen it wherever a sandy wedge is, and whenever a shower falls" (
+test "proposed shifts lessen thirst wherever a sandy wedge is, and whenever a shower falls" (
   crop_use: GentleUse,
   patch: (arm.WedgeIndex, SandyCapacity),
   usual_speed: SlowSpeed,

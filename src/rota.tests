@@ -16,7 +16,7 @@ test "fields take turns as they do in the plain model" (
 }
 
 // Most of what's drawn was seen after `from`, so the turns can move the moment when an arm stopped.
-test "they do so by the corrected soil and arms" (
+test "on a corrected farm, fields take turns as they do in the plain model" (
   seed: u32,
   seen: SomeCorrections,
   from: PlanningHour,
@@ -26,7 +26,7 @@ test "they do so by the corrected soil and arms" (
   expect take_turns(typed, from, 14).planned == plain.taking_turns(typed, from, 14)
 }
 
-test "the driest picks first, from the next midnight, and needs the well all day" {
+test "in taking turns, the driest field picks first, from the next midnight, and needs the well all day" {
   var typed = two_fields()
   typed.fields[1].shifts[july(7)] = Shift { speed: 0 }
   typed.fields[0].shifts[july(8)] = Shift { speed: 72, from: 23 }

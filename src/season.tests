@@ -258,12 +258,16 @@ test "on a tight well, a proposal has no more thirsty days than taking turns" (
   expect_to_match_taking_turns(samples.tight_farm(seed), day, hour)
 }
 
-test "nor has it on any other farm" (drawn: samples.SomeFarm, day: EarlyDay, hour: ClockHour) {
+test "on any drawn farm, a proposal has no more thirsty days than taking turns" (
+  drawn: samples.SomeFarm,
+  day: EarlyDay,
+  hour: ClockHour,
+) {
   set_time_limit(120s)
   expect_to_match_taking_turns(drawn.farm(), day, hour)
 }
 
-test "nor on a corrected farm, even if what she saw is still to come" (
+test "with corrections past or to come, a proposal has no more thirsty days than taking turns" (
   seed: u32,
   seen: samples.SomeCorrections,
   day: EarlyDay,

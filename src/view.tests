@@ -34,7 +34,7 @@ test "after any three deeds, a key that a message names does what the message sa
   }
 }
 
-test "no keys on any screen size make it panic" (choices: List<u8>, width: u8, height: u8) {
+test "no keys on any screen size make the view panic" (choices: List<u8>, width: u8, height: u8) {
   set_time_limit(120s)
   var app = open_two_fields(), session = ui.Session.new((Int(width), Int(height)))
   _ = session.render((edit provider) => with ui.View = edit provider { show(edit app) })

@@ -10,7 +10,6 @@ import ../wording
 import ./driver { frame_after, line, open_example, screen_after }
 
 type NearDay = Int where 3 <= it <= 7
-
 type SomeDays = Int where -400 <= it <= 400
 type Wander = first_day(SomeDays) | edit_well | undo | move(SomeDays) | today
 type Wanders = List<Wander> where it.size <= 6

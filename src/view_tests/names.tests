@@ -7,7 +7,6 @@ import ./driver { frame_after, line, open_example, shifts_from, to_acres }
 
 type SomeLetter = Int where 0 <= it < 4
 type NameLength = Int where 0 <= it <= 100
-
 type ShortName = farm.Name where it.size <= 40
 
 // Narrow, wide, accented and joined characters, none of which the screens use otherwise.

@@ -52,7 +52,7 @@ test "proposed starts follow each change, and the clock" {
   expect line(frame_after(edit app, "").text(), "Mon 5 Jul").contains("+72° 15-24")
 }
 
-test "it says why nothing is proposed" {
+test "a proposal with no starts says why it has none" {
   expect screen_after("{right}0\rp").contains("No start would help yet, and none of the next 14")
   expect screen_after("s{down}400\r{escape}p").contains("North draws more than the well supplies")
 }
