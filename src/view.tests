@@ -1,6 +1,25 @@
 // The keys as a whole. Each subject of the screens has its own file in view_tests/.
-import ./keyboard { right }
+import ./keyboard { down, right }
 import ./view_tests/driver { frame_after, open_example, open_two_fields, screen_after, to_acres }
+
+test "each screen lists its keys on its last line" {
+  (keys, listed) = each<(Text, Text)>(
+    ("", " p plan x clear c sheet w wedge b breakdown s setup r repeat t now u undo q quit"),
+    ("p", " a accept the starts Esc drop them x clear w wedges b breakdown s setup q quit"),
+    ("s", " Enter edit  n new field  x remove field  u undo  Esc table  q quit"),
+    ("s{down}{down}", " Enter edit  Esc table"),
+    (
+      "{right}{right}w",
+      " ↑↓ wedge  ←→ day  m reading  b breakdown  r repeat  u undo  Esc table  q quit",
+    ),
+  )
+  expect screen_after(keys).trim_end().lines().last() == listed
+}
+
+test "a draft and the question about removing a field list their own keys" {
+  expect screen_after("1").trim_end().ends_with(" Enter keep  Esc cancel")
+  expect screen_after("s{to_acres}x").contains(" y remove it  Esc keep it")
+}
 
 test "the keys for readings and breakdowns are listed, and so is the last key" {
   keys = screen_after(each("", "p", "{right}{right}w")).trim_end().lines().last() else ""

@@ -2,7 +2,8 @@
 import time
 import zone
 import ../app { App }
-import ../keyboard { down, escape, left, right, up }
+import ../farm
+import ../keyboard { down, escape, left, page_down, page_up, right, up }
 import ../plain
 import ../samples { ClockHour, july, july_at, two_fields }
 import ../soil
@@ -61,6 +62,22 @@ test "t goes back to today" {
   expect screen_after("{down.repeat(300)}t") == screen_after("")
 }
 
+test "Page Up and Page Down move by a week, as far as the first day, where r changes nothing" {
+  var app = open_example(11)
+  for (key, day) in [(page_down, 18), (page_up, 11), (page_up, 5)] {
+    _ = frame_after(edit app, key)
+    expect app.date == july(day)
+  }
+
+  expect line(frame_after(edit app, "ru").text(), "!") == "! There's nothing to undo."
+  expect app.date == july(5) and app.season.farm.value == samples.example()
+}
+
+test "typing a first day selects today even if it's the same day, but a refused one doesn't" {
+  (typed, selected) = each(("2027-07-05", 11), ("2027-07-06", 11), ("2027-13-01", 18))
+  expect open_example(11, "{page_down}s{typed}\r").date == july(selected)
+}
+
 test "an earlier first day leaves what's typed on its own date" {
   screen = screen_after("1\rs2027-07-04\r{escape}")
   expect line(screen, "Sun 4 Jul").starts_with("Sun 4 Jul ·")
@@ -88,6 +105,31 @@ test "a first day in another year shows that year, on the table and the wedges" 
   expect line(screen, "At the end").starts_with("At the end of Wed 5 Jul 2028")
   expect line(screen, "Day").starts_with("Day 2028 Rain")
   expect frame_after(edit app, "w").text().contains("Home Place at the end of Wed 5 Jul 2028, arm")
+}
+
+test "across New Year, the table and the sheet show the new year, and the arm keeps running" {
+  monday = time.Date.of(2027, 12, 27) else panic("that's a date")
+  friday = days_after(monday, 4)
+  var north = farm.Field { name: "North" }
+  north.shifts[friday] = farm.Shift { speed: 72, from: 18 }
+  north.shifts[days_after(friday, 1)] = farm.Shift { speed: 72, to: 6 }
+  var saved = farm.Farm { first_day: monday, fields: [north] }
+  saved.crop_use[monday] = 0.10
+  var app = App(saved, zone.LocalTime { ..july_at(11, 0), date: friday })
+  expect frame_after(edit app, "").text().count(each("2027", "2028")) == 0
+  expect frame_after(edit app, "{down}c").text().contains("At the end of Sat 1 Jan 2028")
+
+  week = app.sheet_to_save else panic("c makes a sheet")
+  expect week.monday == monday
+  expect week.text.starts_with("PIVOT SHEET, Mon 27 Dec to Sun 2 Jan 2028\n")
+  expect week.text.contains("""
+    Fri 31 Dec
+      [ ] 18:00  North  START at 72°/day         arm at 0°
+
+    Sat 1 Jan
+          00:00  North  keep running at 72°/day  arm at 18°
+      [ ] 06:00  North  STOP                     arm at 36°
+    """)
 }
 
 test "undoing a mistyped year goes back to today, for the rain and the sheet" {

@@ -1,7 +1,7 @@
 // Typing, repeating, clearing and undoing in the table of days.
 import ../app { App }
 import ../farm
-import ../keyboard { delete, down, escape, right, up }
+import ../keyboard { backspace, delete, down, escape, right, up }
 import ../samples { SomeFarm, july, july_at }
 import ./driver { frame_after, line, open_example, open_two_fields, screen_after }
 
@@ -32,6 +32,18 @@ test "a slip stays to be mended, and Esc drops it" {
   expect screen_after("150\r").contains("! Inches of rain")
   expect line(screen_after("150\r\x7f\x7f\r"), "Mon 5 Jul").starts_with("Mon 5 Jul 1.00")
   expect screen_after("150\r{escape}") == screen_after("")
+}
+
+test "Up and Down keep what's typed and move on, unless it's refused" {
+  var app = open_example(11, "0.5{up}")
+  expect app.season.farm.rain.get(july(11)) == 0.5 and app.date == july(10)
+
+  screen = frame_after(edit app, "150{down}").text()
+  expect screen.contains("! Inches of rain") and line(screen, ">").starts_with("> 150 ")
+  expect app.date == july(10)
+
+  _ = frame_after(edit app, "{escape}{down}{backspace}")
+  expect app.season.farm.value == samples.example()
 }
 
 test "r repeats the day above, Delete clears and u undoes" {

@@ -1,6 +1,7 @@
 // Proposing and accepting starts, and carrying on the arms that are running.
 import ../app { App }
-import ../keyboard { down, escape, right, up }
+import ../farm
+import ../keyboard { delete, down, escape, right, up }
 import ../plain
 import ../samples { july, july_at, two_fields }
 import ./driver {
@@ -21,6 +22,18 @@ fn cleared_at_dawn() -> App {
   screen = frame_after(edit app, "x").text()
   expect line(screen, "Cleared") == cleared(22) and speeds_on(screen, "Wed 14 Jul") == cut_at_seven
   app
+}
+
+// The same, once she has planned afresh and moved to Quail Run's shift, which is carried on.
+fn on_carried_shift() -> App {
+  var app = cleared_at_dawn()
+  expect quail_run_after(edit app, "p{right.repeat(3)}") == "+60°"
+  app
+}
+
+// Types the keys, and returns Quail Run's Speed on July 14.
+fn quail_run_after(edit app: App, keys: Str) -> Text {
+  speeds_on(frame_after(edit app, keys).text(), "Wed 14 Jul")[1]
 }
 
 test "p proposes starts from the next whole hour, and Esc drops them" {
@@ -52,6 +65,16 @@ test "proposed starts follow each change, and the clock" {
   expect line(frame_after(edit app, "").text(), "Mon 5 Jul").contains("+72° 15-24")
 }
 
+test "the summary counts the thirsty days that a proposal leaves" {
+  var saved = farm.Farm { first_day: july(11) }
+  saved.fields.push(farm.Field { name: "Field 1", first_percent: 40 })
+  saved.rain[july(11)] = 2
+  saved.crop_use[july(11)] = 0
+  var app = App(saved, july_at(11, 0))
+  expect line(frame_after(edit app, "p").text(), "With")
+    == "With the starts marked +, 1 of the next 14 days is thirsty."
+}
+
 test "a proposal with no starts says why it has none" {
   expect screen_after("{right}0\rp").contains("No start would help yet, and none of the next 14")
   expect screen_after("s{down}400\r{escape}p").contains("North draws more than the well supplies")
@@ -80,6 +103,24 @@ test "a shift that was carried on is one accepted shift, which x cuts again" {
   expect speeds_on(frame_after(edit app, "x").text(), "Wed 14 Jul") == cut_at_seven
   _ = frame_after(edit app, "u")
   expect app.season.farm.value == accepted
+}
+
+test "a second p drops the proposal, and leaves a carried-on shift as it was" {
+  var app = on_carried_shift()
+  expect quail_run_after(edit app, "p") == "60° 0-7" and app.season.proposal is none
+}
+
+test "Enter opens a carried-on shift whole, and keeps it as a typed one" {
+  var app = on_carried_shift()
+  expect line(frame_after(edit app, "\r").text(), ">") == "> 60 Enter keep Esc cancel"
+  expect quail_run_after(edit app, "\r{escape}") == "60°"
+  expect line(frame_after(edit app, "x").text(), "!") == "! No accepted starts to clear."
+}
+
+test "Delete empties a carried-on cell, and u brings back the accepted shift" {
+  var app = on_carried_shift()
+  expect quail_run_after(edit app, "{delete}{escape}") == "·"
+  expect quail_run_after(edit app, "u") == "60° 0-7"
 }
 
 test "a shift that she has kept isn't carried on" {

@@ -3,7 +3,7 @@ import ../app { App }
 import ../farm
 import ../keyboard { down, escape, right }
 import ../samples { july, july_at }
-import ./driver { frame_after, line, open_two_fields, screen_after, to_acres }
+import ./driver { frame_after, line, open_example, open_two_fields, screen_after, to_acres }
 
 test "a new farm opens on the setup, where a field is added" {
   var app = App(farm.Farm { first_day: july(5) }, july_at(5, 8))
@@ -16,6 +16,15 @@ test "a new farm opens on the setup, where a field is added" {
 test "a field is removed only after a yes" {
   expect screen_after("s{to_acres}x").contains("Remove North and all its shifts?")
   expect screen_after("s{to_acres}xx\r{escape}") == screen_after("s{to_acres}")
+}
+
+test "x needs a field's column, and n answers its question without adding a field" {
+  var app = open_example(11)
+  expect line(frame_after(edit app, "sx").text(), "!") == "! Move to a field's column to remove it."
+  question = "Remove Home Place and all its shifts?"
+  expect frame_after(edit app, "{to_acres}x").text().contains(question)
+  expect not frame_after(edit app, "n").text().contains(question)
+  expect app.season.farm.value == samples.example()
 }
 
 test "a removed field comes back with its shifts" {

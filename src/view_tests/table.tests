@@ -6,8 +6,9 @@ import ../keyboard { escape, right, up }
 import ../palette
 import ../plain
 import ../samples { SomeFarm, july, july_at, two_fields }
+import ../soil
 import ../wording
-import ./driver { frame_after, line, open_two_fields, screen_after }
+import ./driver { frame_after, line, open_example, open_two_fields, screen_after }
 
 fn expected_speed(app: App, index: Size, model: plain.Model, day: Int) -> Text {
   (field, date) = (app.season.shown().fields[index], july(5 + day))
@@ -124,6 +125,13 @@ test "the pictures follow the selected day, with the arm and the water lost" {
 
   // North had room for 1.00 of the 2.80 inches that the crop left, and then its pivot ran.
   expect line(screen, "Arm, and") == "Arm, and water lost so far 72°, 1.99 in 0°, 1.30 in"
+}
+
+test "the table has pictures from 23 rows, or from 24 while a proposal is open" {
+  (keys, rows_needed) = each(("", 23), ("p", 24))
+  rows = each(22, 23, 24)
+  var app = open_example(11)
+  expect frame_after(edit app, keys, (80, rows)).text().contains("▀") == (rows >= rows_needed)
 }
 
 test "typing more than the well supplies is flagged" {

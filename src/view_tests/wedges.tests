@@ -1,6 +1,6 @@
 // The screen of one field's wedges.
 import ../keyboard { down, escape, right, up }
-import ./driver { frame_after, line, open_two_fields, screen_after }
+import ./driver { frame_after, line, open_example, open_two_fields, screen_after }
 
 test "the wedges screen lists each wedge's water, a day at a time" {
   screen = screen_after("{right}{right}25\r{up}w{down}{right}")
@@ -23,4 +23,21 @@ test "the wedges screen marks thirst by the field's own level" {
 test "a patch of sandy soil dries out first" {
   screen = screen_after("{right}{right}w{down.repeat(13)}2\rr{escape}")
   expect screen.contains("First to dry: North 130-140°, Thu 8 Jul 00:00")
+}
+
+test "w needs a field's column" {
+  var app = open_example(11)
+  expect line(frame_after(edit app, "w").text(), "!")
+    == "! Move to a field's column to see its wedges."
+}
+
+test "Enter goes on from the last wedge to the first, where r repeats what the last holds" {
+  var app = open_example(11, "{right}{right}w")
+  expect app.wedge == 35
+  _ = frame_after(edit app, "3\r")
+  expect app.wedge == 0
+  _ = frame_after(edit app, "r")
+  for wedge, holds in app.season.farm.fields[0].capacities {
+    expect "{holds}" == if wedge is 0 | 35 { "3.00" } else { "5.00" }
+  }
 }
