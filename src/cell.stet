@@ -8,6 +8,7 @@ import ./farm {
 }
 import ./route { Route }
 import ./soil { Percent }
+import ./timeline
 
 pub table Setting | title: Str            | hint: Str {
   label           | "Name"                | "The field's name, as the crew knows it. Type over it, or press Enter"
@@ -122,12 +123,12 @@ pub fn Cell.check_seen(self, farm: Farm, now: LocalTime) {
   match self {
     :reading(index, date, wedge) => {
       seen = farm.fields[index].reading(date, wedge) else return
-      check_past(date, seen.hour, now)
+      check_past(farm, date, seen.hour, now)
     }
     :breakdown(index, date) => {
       field = farm.fields[index]
       seen = field.breakdowns.get(date) else return
-      check_past(date, seen.hour, now)
+      check_past(farm, date, seen.hour, now)
       if not Route(farm, field).is_fix(farm.hour_of(date, seen.hour)) {
         fail NotReached { bearing: seen.bearing }
       }
@@ -136,8 +137,8 @@ pub fn Cell.check_seen(self, farm: Farm, now: LocalTime) {
   }
 }
 
-fn check_past(date: Date, hour: EndOfHour, now: LocalTime) {
-  if time.days_between(now.date, date) * 24 + hour > now.time.hour { fail StillToCome {} }
+fn check_past(farm: Farm, date: Date, hour: EndOfHour, now: LocalTime) {
+  if farm.hour_of(date, hour) > timeline.hour_under_way(farm, now) { fail StillToCome {} }
 }
 
 fn Setting.enter(self, edit field: Field, text: Str) {

@@ -60,15 +60,7 @@ fn draw_outlook(edit frame: Frame, app: App, shown: [Column], top: Int) {
     }
 
     frame.put(column.at, top + 1, arm.wedge_name(spot.wedge), Style {})
-    frame.put(column.at, top + 2, dry_time(app, spot.hour), Style {})
-  }
-}
-
-pub fn dry_time(app: App, hour: Int) -> Text {
-  if hour == app.season.present_hour() {
-    "now"
-  } else {
-    wording.day_and_hour(app.season.farm.value, hour)
+    frame.put(column.at, top + 2, wording.when(farm.value, spot.hour, app.season.now), Style {})
   }
 }
 

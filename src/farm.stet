@@ -169,7 +169,7 @@ pub fn Farm.date_of(self, day: Int) -> Date {
 pub fn Farm.day_of(self, date: Date) -> Int { time.days_between(@first_day, date) }
 
 // The number of the hour that begins at this time. Hours count from the start of the first day.
-pub fn Farm.hour_of(self, date: Date, hour: EndOfHour) -> Int { @day_of(date) * 24 + hour }
+pub fn Farm.hour_of(self, date: Date, hour: HourOfDay) -> Int { @day_of(date) * 24 + hour }
 
 pub spec fn calendar_date(farm: Farm, day: Int) -> Date {
   time.date_of_epoch_day(time.epoch_day(farm.first_day) + day)

@@ -50,7 +50,7 @@ pub fn depth_per_step(field: Field, travel: Travel) -> Int {
 
 // A day's rain and crop use are spread evenly over its hours. An arm that breaks down partway
 // through one has pumped only for the steps that it took.
-fn hour_of(field: Field, route: Route, weather: Weather, shift: Shift?, hour: Size) -> Hour {
+fn happening_in(field: Field, route: Route, weather: Weather, shift: Shift?, hour: Size) -> Hour {
   claim every plan: Farm {
     if route.follows(plan, field)
         and weather == farm.weather_on(plan, hour / 24)
@@ -173,7 +173,7 @@ fn follow_day(
     }
 
     proof one_more_hour(plan, field, day, hour)
-    typed = hour_of(field, route, weather, shift, 24 * day + hour)
+    typed = happening_in(field, route, weather, shift, 24 * day + hour)
     tally =
       advance(edit circle, typed, proof_only(plan), proof_only(field), proof_only(24 * day + hour))
     lost += tally.lost
@@ -271,7 +271,7 @@ pub fn Forecast.typed_hour(self, field: Field, route: Route, hour: Int) -> Hour 
   }
 
   weather = @weather[hour / 24]
-  hour_of(field, route, weather, field.shifts.get(weather.date), hour)
+  happening_in(field, route, weather, field.shifts.get(weather.date), hour)
 }
 
 fn Forecast.pass_typed_hour(self, edit circle: Circle, plan: Farm, index: Size, hour: Int) {

@@ -72,7 +72,7 @@ pub fn Proposal.can_carry_on(self, index: Size, date: Date) -> Bool {
   field.shifts.get(date) is some(begun)
     and begun.was_proposed
     and begun.speed == field.usual_speed
-    and @typed.day_of(date) * 24 + begun.to == @from
+    and @typed.hour_of(date, begun.to) == @from
 }
 
 // What the cell would hold with this shift added. A day has one shift, so that's none unless the
@@ -80,7 +80,7 @@ pub fn Proposal.can_carry_on(self, index: Size, date: Date) -> Bool {
 fn Proposal.joined(self, index: Size, date: Date, shift: Shift) -> Shift? {
   require not shift.is_parked()
 
-  if @typed.day_of(date) * 24 + shift.from < @from { return none }
+  if @typed.hour_of(date, shift.from) < @from { return none }
   begun = @planned.fields[index].shifts.get(date) else return Shift { ..shift, was_proposed: true }
   goes_on = @can_carry_on(index, date) and (shift.speed, shift.from) == (begun.speed, begun.to)
   if goes_on { Shift { ..begun, to: shift.to } } else { none }

@@ -2,11 +2,12 @@
 import time { Date }
 import zone { LocalTime }
 import ./cell { Cell }
-import ./farm { Farm, Field, HourOfDay, gallons_a_minute, is_cleared, runs, travel }
+import ./farm { Farm, Field, gallons_a_minute, is_cleared, runs, travel }
 import ./forecast { DrySpot, Forecast }
 import ./ledger
 import ./planner
 import ./proposal { Proposal, is_kept }
+import ./timeline { Lookahead, next_hour_of_day }
 
 // How far ahead to look for thirst.
 pub const outlook_days = 21
@@ -30,24 +31,11 @@ pub type Season {
   past: List<Frozen<Farm>> = [],
 }
   // The proposal is the one for the farm as it is now, from the next whole hour.
-  claim if @proposal is some(open) {
-    identical(open.typed, @farm.value) and open.from == next_hour_of(@farm.value, @now)
-  }
-
-  claim if @proposal is some(open) {
-    identical(
-      open.value,
-      planner.propose(@farm.value, today_of(@farm.value, @now), next_hour_of(@farm.value, @now)),
-    )
-  }
+  claim if @proposal is some(open) { is_proposal(open.value, @farm.value, @now) }
 
   // The forecast and the dry spots are those of the farm that's shown.
   claim @forecast.follows(with_proposal(@farm.value, @proposal))
-  claim are_dry_spots(
-    @dry_spots,
-    with_proposal(@farm.value, @proposal),
-    this_hour_of(@farm.value, @now),
-  )
+  claim are_dry_spots(@dry_spots, with_proposal(@farm.value, @proposal), @now)
 
   // The farm is saved when its revision changes, so no change to it may keep the revision.
   claim every method { identical(@farm, old @farm) or @revision > old @revision }
@@ -68,7 +56,15 @@ spec fn with_proposal(farm: Farm, proposal: Frozen<Proposal>?) -> Farm {
   if proposal is some(open) { open.planned } else { farm }
 }
 
-spec fn are_dry_spots(spots: [DrySpot?], farm: Farm, from: Int) -> Bool {
+spec fn is_proposal(open: Proposal, farm: Farm, now: LocalTime) -> Bool {
+  ahead = Lookahead(farm, now)
+  identical(open.typed, farm)
+    and open.from == ahead.shifts_from
+    and identical(open, planner.propose(farm, ahead.day(), ahead.shifts_from))
+}
+
+spec fn are_dry_spots(spots: [DrySpot?], farm: Farm, now: LocalTime) -> Bool {
+  from = Lookahead(farm, now).thirst_from
   spots.size == farm.fields.size and every index, spot in spots {
     forecast.is_first_dry(spot, farm, farm.fields[index], from, from + outlook_days * 24)
   }
@@ -81,29 +77,9 @@ pub fn Season.new(take farm: Farm, now: LocalTime) -> Season {
   Season { farm: Frozen.of(farm), now, proposal, forecast, dry_spots, looked_at: now.date }
 }
 
-// The hour that's under way, which is negative if the season hasn't begun.
-fn present_hour_of(farm: Farm, now: LocalTime) -> Int { farm.day_of(now.date) * 24 + now.time.hour }
-
-// The same, or the first of all if the season hasn't begun.
-fn this_hour_of(farm: Farm, now: LocalTime) -> Int { max(present_hour_of(farm, now), 0) }
-
-fn today_of(farm: Farm, now: LocalTime) -> Size { this_hour_of(farm, now) / 24 }
-
-// The first whole hour that hasn't begun, which is 24 in a day's last hour.
-fn next_hour_today(now: LocalTime) -> HourOfDay { now.time.ms_since_midnight().ceil_div(3_600_000) }
-
-// The same hour, counted from the start of the first day.
-fn next_hour_of(farm: Farm, now: LocalTime) -> Int {
-  max(farm.day_of(now.date) * 24 + next_hour_today(now), 0)
-}
-
 spec fn has_begun(date: Date, hour: Int, now: LocalTime) -> Bool {
   date < now.date or (date == now.date and hour * 3_600_000 < now.time.ms_since_midnight())
 }
-
-pub fn Season.present_hour(self) -> Int { present_hour_of(@farm.value, @now) }
-
-fn Season.this_hour(self) -> Int { this_hour_of(@farm.value, @now) }
 
 // The farm with any proposed shifts in it.
 pub fn Season.shown(self) -> read Farm {
@@ -120,27 +96,22 @@ fn work_out(
   is_proposing: Bool,
 ) -> (Frozen<Proposal>?, Frozen<Forecast>, List<DrySpot?>) {
   claim (result.0 is not none) == is_proposing
-  claim if result.0 is some(open) {
-    identical(open.typed, farm)
-      and open.from == next_hour_of(farm, now)
-      and identical(open.value, planner.propose(farm, today_of(farm, now), next_hour_of(farm, now)))
-  }
-
+  claim if result.0 is some(open) { is_proposal(open.value, farm, now) }
   claim result.1.follows(with_proposal(farm, result.0))
-  claim are_dry_spots(result.2, with_proposal(farm, result.0), this_hour_of(farm, now))
+  claim are_dry_spots(result.2, with_proposal(farm, result.0), now)
 
+  ahead = Lookahead(farm, now)
   proposal: Frozen<Proposal>? = if is_proposing {
-    Frozen.of(planner.propose(farm, today_of(farm, now), next_hour_of(farm, now)))
+    Frozen.of(planner.propose(farm, ahead.day(), ahead.shifts_from))
   } else {
     none
   }
 
   shown = if proposal is some(open) { open.planned } else { farm }
-  hour = this_hour_of(farm, now)
-  last_day = max(farm.day_of(looked_at), hour / 24)
+  last_day = max(farm.day_of(looked_at), ahead.day())
   outlook = Forecast(shown, last_day + 2 * spare_days)
   dry_spots = List.filled_by(farm.fields.size, index => {
-    outlook.first_dry(shown, index, hour, hour + outlook_days * 24)
+    outlook.first_dry(shown, index, ahead.thirst_from, ahead.thirst_from + outlook_days * 24)
   })
 
   (proposal, Frozen.of(outlook), dry_spots)
@@ -160,8 +131,7 @@ pub fn Season.look_at(edit self, date: Date) {
 pub fn Season.set_time(edit self, now: LocalTime) {
   claim @now == now
 
-  is_same_hour = this_hour_of(@farm.value, now) == @this_hour()
-    and next_hour_of(@farm.value, now) == next_hour_of(@farm.value, @now)
+  is_same_hour = Lookahead(@farm.value, now) == Lookahead(@farm.value, @now)
   if is_same_hour { @now = now } else { @refresh(now, @is_proposing()) }
 }
 
@@ -266,7 +236,7 @@ pub fn Season.clear_accepted(edit self) -> Int {
   claim (@proposal is none) == (old @proposal is none)
   claim identical(@farm.value, Farm { ..old @farm.value, fields: @farm.fields })
   claim every i, field in old @farm.fields {
-    is_cleared(@farm.fields[i], field, @now.date, next_hour_today(@now))
+    is_cleared(@farm.fields[i], field, @now.date, next_hour_of_day(@now))
   }
 
   // No shift that came from a proposal runs in an hour that hasn't begun.
@@ -301,7 +271,7 @@ pub fn Season.clear_accepted(edit self) -> Int {
   }
 
   var farm = copy @farm.value
-  count = farm.clear_accepted(@now.date, next_hour_today(@now))
+  count = farm.clear_accepted(@now.date, next_hour_of_day(@now))
   @replace_farm(farm)
   count
 }
@@ -353,13 +323,14 @@ pub fn Season.first_to_dry(self) -> (Size, DrySpot)? {
 // Of the days that starts are proposed for, those on which some field is thirsty.
 pub fn Season.thirsty_days(self) -> Int {
   spec plan = with_proposal(@farm.value, @proposal)
-  claim (result == 0) == every day in @this_hour() / 24..@this_hour() / 24 + planner.start_days {
+  spec first = Lookahead(@farm.value, @now).day()
+  claim (result == 0) == every day in first..first + planner.start_days {
     every field in plan.fields { not ledger.is_thirsty_day(plan, field, day) }
   }
 
-  today = @this_hour() / 24
+  from = Lookahead(@farm.value, @now).day()
   var count = 0
-  for day in today..today + planner.start_days {
+  for day in from..from + planner.start_days {
     if @forecast.is_thirsty(day) { count += 1 }
   }
 

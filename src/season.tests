@@ -36,7 +36,8 @@ test "thirst that's over isn't what dries out first" {
 
 test "a season that hasn't begun is forecast from its first day" {
   season = Season(two_fields(), july_at(1, 8))
-  expect season.this_hour() == 0 and first_dry_day(season) == (1, 5)
+  expect Lookahead(season.farm.value, season.now).thirst_from == 0
+    and first_dry_day(season) == (1, 5)
 }
 
 test "the forecast grows as later days are looked at" {

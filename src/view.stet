@@ -50,7 +50,7 @@ fn title_line(app: App) {
     ui.spacer()
     if app.season.first_to_dry() is some((index, spot)) {
       name = wording.shorten(app.season.farm.fields[index].name, 12)
-      when = days_screen.dry_time(app, spot.hour)
+      when = wording.when(app.season.farm.value, spot.hour, app.season.now)
       ui.label("First to dry: {name} {arm.wedge_name(spot.wedge)}, {when}", style: palette.heading)
     } else if app.season.farm.crop_use.is_empty() {
       ui.label("No crop use typed yet", style: palette.heading)
@@ -60,7 +60,8 @@ fn title_line(app: App) {
 
 fn proposal_summary(season: Season, open: Proposal) -> Text {
   thirsty = season.thirsty_days()
-  days = "{if season.present_hour() < 0 { "first" } else { "next" }} {planner.start_days} days"
+  which = if season.now.date < season.farm.first_day { "first" } else { "next" }
+  days = "{which} {planner.start_days} days"
   outcome = "{if thirsty == 0 { "none" } else { "{thirsty}" }} of the {days}"
   verb = if thirsty == 1 { "is" } else { "are" }
   if open.typed.fields.first_where(field => field.flow > open.typed.well) is some(field) {

@@ -1,9 +1,10 @@
 // How dates, hours and names are written, on the screen and on paper.
 import time { Date }
 import unicode
-import zone
+import zone { LocalTime }
 import extra/tui
 import ./farm { Farm }
+import ./timeline
 
 pub fn day(date: Date) -> Text { zone.format("%a %-d %b", date.start_of_day()) }
 
@@ -13,7 +14,9 @@ pub fn day_in_column(date: Date) -> Text { zone.format("%a %e %b", date.start_of
 pub fn clock(hour: Int) -> Text { "{hour.zero_pad(2)}:00" }
 
 // `hour` counts from the start of the farm's first day.
-pub fn day_and_hour(farm: Farm, hour: Int) -> Text { day_and_minute(farm, hour * 60) }
+pub fn when(farm: Farm, hour: Int, now: LocalTime) -> Text {
+  if hour == timeline.hour_under_way(farm, now) { "now" } else { day_and_minute(farm, hour * 60) }
+}
 
 pub fn day_and_minute(farm: Farm, minute: Int) -> Text {
   hour = minute / 60
