@@ -12,8 +12,11 @@ import ./timeline { Lookahead, next_hour_of_day }
 // How far ahead to look for thirst.
 pub const outlook_days = 21
 
-// The forecast goes this far past the day that's looked at, so that it fills a tall screen.
+// The forecast always goes this far past the day that's looked at, so that it fills a tall screen.
 const spare_days = 100
+
+// A new one goes twice as far, or every step down the table would need another.
+const new_spare_days = 2 * spare_days
 
 // The large values are Frozen because the screen copies its state for every key.
 pub type Season {
@@ -73,7 +76,7 @@ spec fn are_dry_spots(spots: [DrySpot?], farm: Farm, now: LocalTime) -> Bool {
 pub fn Season.new(take farm: Farm, now: LocalTime) -> Season {
   claim identical(result.farm.value, old farm) and result.proposal is none
 
-  (proposal, forecast, dry_spots) = work_out(farm, now, now.date, is_proposing: false)
+  Derived { proposal, forecast, dry_spots } = work_out(farm, now, now.date, is_proposing: false)
   Season { farm: Frozen.of(farm), now, proposal, forecast, dry_spots, looked_at: now.date }
 }
 
@@ -88,17 +91,14 @@ pub fn Season.shown(self) -> read Farm {
   if @proposal is some(open) { open.planned } else { @farm.value }
 }
 
-// Returns a season's proposal, forecast and dry spots.
-fn work_out(
-  farm: Farm,
-  now: LocalTime,
-  looked_at: Date,
-  is_proposing: Bool,
-) -> (Frozen<Proposal>?, Frozen<Forecast>, List<DrySpot?>) {
-  claim (result.0 is not none) == is_proposing
-  claim if result.0 is some(open) { is_proposal(open.value, farm, now) }
-  claim result.1.follows(with_proposal(farm, result.0))
-  claim are_dry_spots(result.2, with_proposal(farm, result.0), now)
+// The parts of a season that follow from its farm and the time.
+data Derived { proposal: Frozen<Proposal>?, forecast: Frozen<Forecast>, dry_spots: List<DrySpot?> }
+
+fn work_out(farm: Farm, now: LocalTime, looked_at: Date, is_proposing: Bool) -> Derived {
+  claim (result.proposal is not none) == is_proposing
+  claim if result.proposal is some(open) { is_proposal(open.value, farm, now) }
+  claim result.forecast.follows(with_proposal(farm, result.proposal))
+  claim are_dry_spots(result.dry_spots, with_proposal(farm, result.proposal), now)
 
   ahead = Lookahead(farm, now)
   proposal: Frozen<Proposal>? = if is_proposing {
@@ -109,16 +109,17 @@ fn work_out(
 
   shown = if proposal is some(open) { open.planned } else { farm }
   last_day = max(farm.day_of(looked_at), ahead.day())
-  outlook = Forecast(shown, last_day + 2 * spare_days)
+  outlook = Forecast(shown, last_day + new_spare_days)
   dry_spots = List.filled_by(farm.fields.size, index => {
     outlook.first_dry(shown, index, ahead.thirst_from, ahead.thirst_from + outlook_days * 24)
   })
 
-  (proposal, Frozen.of(outlook), dry_spots)
+  Derived { proposal, forecast: Frozen.of(outlook), dry_spots }
 }
 
 fn Season.refresh(edit self, now: LocalTime, is_proposing: Bool) {
-  (@proposal, @forecast, @dry_spots) = work_out(@farm.value, now, @looked_at, is_proposing)
+  Derived { proposal, forecast, dry_spots } = work_out(@farm.value, now, @looked_at, is_proposing)
+  (@proposal, @forecast, @dry_spots) = (proposal, forecast, dry_spots)
   @now = now
 }
 
@@ -140,7 +141,8 @@ fn Season.is_proposing(self) -> Bool { @proposal is not none }
 fn Season.switch_to(edit self, take farm: Frozen<Farm>, is_proposing: Bool) {
   // Another first day takes her back to today, and the day that she leaves may be decades away.
   if farm.first_day != @farm.first_day { @looked_at = @now.date }
-  (@proposal, @forecast, @dry_spots) = work_out(farm.value, @now, @looked_at, is_proposing)
+  Derived { proposal, forecast, dry_spots } = work_out(farm.value, @now, @looked_at, is_proposing)
+  (@proposal, @forecast, @dry_spots) = (proposal, forecast, dry_spots)
   @farm = farm
   @revision += 1
 }
