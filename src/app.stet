@@ -23,7 +23,6 @@ pub type Notice = done(Text) | problem(Text)
 pub data App {
   season: Season,
   screen: Screen = :days,
-  date: Date,
   column: Int = 0,
   setup_row: Int = 0,
   wedge: WedgeIndex = 0,
@@ -40,17 +39,19 @@ pub data App {
 }
 
 pub fn App.new(take farm: Farm, now: LocalTime) -> App {
-  var app = App { season: Season(farm, now), date: now.date }
+  var app = App { season: Season(farm, now) }
   if app.season.farm.fields.is_empty() { app.screen = :setup }
   app.keep_cursor_in_table()
   app
 }
 
-pub fn App.day(self) -> Int { @season.farm.day_of(@date) }
+// The selected day, by its date and by its number in the table.
+pub fn App.date(self) -> Date { @season.selected }
+pub fn App.day(self) -> Int { @season.farm.day_of(@date()) }
 
 // The selected day's year, to follow a date or a heading. It's empty if that's today's year.
 pub fn App.year_suffix(self) -> Text {
-  if @date.year == @season.now.date.year { "" } else { " {@date.year}" }
+  if @date().year == @season.now.date.year { "" } else { " {@date().year}" }
 }
 
 // The selected field's position, or none in a column of weather.
@@ -58,8 +59,8 @@ pub fn App.field(self) -> Size? { Size.of(@column - weather_columns) }
 
 pub fn App.cell(self) -> Cell {
   match (@screen, @field()) {
-    (:days, some(index)) => :shift(index, @date)
-    (:days, none) => if @column == 0 { :rain(@date) } else { :crop_use(@date) }
+    (:days, some(index)) => :shift(index, @date())
+    (:days, none) => if @column == 0 { :rain(@date()) } else { :crop_use(@date()) }
     (:setup, some(index)) if @setup_row >= farm_rows =>
       :setting(index, Setting.all[@setup_row - farm_rows])
     (:wedges, field) => :capacity(field else panic("that screen opens only on a field"), @wedge)
@@ -79,23 +80,23 @@ fn App.keep_cursor_in_table(edit self) {
   setting_rows = if field_count == 0 { 0 } else { Setting.all.size }
   @column = @column.clamp(first_column, weather_columns + field_count - 1)
   @setup_row = @setup_row.clamp(0, farm_rows + setting_rows - 1)
-  if @day() < 0 { @date = @season.farm.first_day }
-  @season.look_at(@date)
 }
 
 pub fn App.move(edit self, down: Int = 0, right: Int = 0) {
   match @screen {
-    :days => @date = @season.farm.date_of(@day() + down)
+    :days => @move_days(down)
     :setup => @setup_row += down
     :wedges => {
       @wedge = (@wedge + down).floor_mod(wedge_count)
-      @date = @season.farm.date_of(@day() + right)
+      @move_days(right)
     }
   }
 
   if @screen is not :wedges { @column += right }
   @keep_cursor_in_table()
 }
+
+fn App.move_days(edit self, days: Int) { @season.select(@season.farm.date_of(@day() + days)) }
 
 pub fn App.open(edit self, screen: Screen) {
   @screen = screen
@@ -113,14 +114,11 @@ pub fn App.open_wedges(edit self) {
   @open(:wedges)
 }
 
-pub fn App.go_to_today(edit self) {
-  @date = @season.now.date
-  @keep_cursor_in_table()
-}
+pub fn App.go_to_today(edit self) { @season.select(@season.now.date) }
 
 pub fn App.ask_for_reading(edit self) {
   index = @field() else panic("that's asked only on a field's wedges")
-  @ask(:reading(index, @date, @wedge))
+  @ask(:reading(index, @date(), @wedge))
 }
 
 pub fn App.ask_for_breakdown(edit self) {
@@ -129,7 +127,7 @@ pub fn App.ask_for_breakdown(edit self) {
     return
   }
 
-  @ask(:breakdown(index, @date))
+  @ask(:breakdown(index, @date()))
 }
 
 fn App.ask(edit self, cell: Cell) {
@@ -151,7 +149,6 @@ pub fn App.enter(edit self, text: Str) -> Bool {
     return false
   }
 
-  if cell is :first_day { @date = @season.now.date }
   if @season.farm.first_day != first_day {
     @notice = :done("Check each field's soil and arm for the new first day.")
   }
@@ -190,9 +187,8 @@ pub fn App.repeat_above(edit self) {
 }
 
 pub fn App.undo(edit self) {
-  (field_count, first_day) = (@season.farm.fields.size, @season.farm.first_day)
+  field_count = @season.farm.fields.size
   @notice = if @season.undo() { :done("Undone.") } else { :problem("There's nothing to undo.") }
-  if @season.farm.first_day != first_day { @date = @season.now.date }
 
   // The field that was being looked at may be gone.
   if @screen is :wedges and @season.farm.fields.size != field_count { @screen = :days }
@@ -253,7 +249,7 @@ pub fn App.make_sheet(edit self) {
     return
   }
 
-  @sheet_to_save = sheet.for_week(@season.farm.value, @date) catch clash {
+  @sheet_to_save = sheet.for_week(@season.farm.value, @date()) catch clash {
     name = wording.name(clash.name)
     @notice = :problem("More than one field is named \"{name}\". Rename one to make the sheet.")
     return

@@ -30,7 +30,7 @@ pub fn draw(edit frame: Frame, app: App) {
 
 // Shows each field as the selected day ends.
 fn draw_pictures(edit frame: Frame, app: App, shown: [Column]) {
-  frame.put(1, 1, "At the end of {wording.day(app.date)}{app.year_suffix()}", heading)
+  frame.put(1, 1, "At the end of {wording.day(app.date())}{app.year_suffix()}", heading)
   for i, kind in palette.Moisture.all {
     frame.put(1, 2 + i, "██", Style { color: palette.color(kind) })
     frame.put(4, 2 + i, kind.name.replace("_", " "), muted)

@@ -12,7 +12,7 @@ import ./timeline { Lookahead, next_hour_of_day }
 // How far ahead to look for thirst.
 pub const outlook_days = 21
 
-// The forecast always goes this far past the day that's looked at, so that it fills a tall screen.
+// The forecast always goes this far past the selected day, so that it fills a tall screen.
 const spare_days = 100
 
 // A new one goes twice as far, or every step down the table would need another.
@@ -22,6 +22,8 @@ const new_spare_days = 2 * spare_days
 pub type Season {
   pub readonly farm: Frozen<Farm>,
   pub readonly now: LocalTime,
+  // The day that she's looking at, which is never before the first.
+  pub readonly selected: Date,
   // While starts are being proposed, they're worked out again at each change, and the forecast
   // includes them.
   pub readonly proposal: Frozen<Proposal>? = none,
@@ -30,7 +32,6 @@ pub type Season {
   pub readonly dry_spots: List<DrySpot?> = [],
   // This goes up at every change to the farm, even an undo.
   pub readonly revision: Int = 0,
-  looked_at: Date,
   past: List<Frozen<Farm>> = [],
 }
   // The proposal is the one for the farm as it is now, from the next whole hour.
@@ -76,9 +77,13 @@ spec fn are_dry_spots(spots: [DrySpot?], farm: Farm, now: LocalTime) -> Bool {
 pub fn Season.new(take farm: Farm, now: LocalTime) -> Season {
   claim identical(result.farm.value, old farm) and result.proposal is none
 
-  Derived { proposal, forecast, dry_spots } = work_out(farm, now, now.date, is_proposing: false)
-  Season { farm: Frozen.of(farm), now, proposal, forecast, dry_spots, looked_at: now.date }
+  selected = in_table(farm, now.date)
+  Derived { proposal, forecast, dry_spots } = work_out(farm, now, selected, is_proposing: false)
+  Season { farm: Frozen.of(farm), now, selected, proposal, forecast, dry_spots }
 }
+
+// The nearest date that the table has.
+fn in_table(farm: Farm, date: Date) -> Date { max(date, farm.first_day) }
 
 spec fn has_begun(date: Date, hour: Int, now: LocalTime) -> Bool {
   date < now.date or (date == now.date and hour * 3_600_000 < now.time.ms_since_midnight())
@@ -94,7 +99,7 @@ pub fn Season.shown(self) -> read Farm {
 // The parts of a season that follow from its farm and the time.
 data Derived { proposal: Frozen<Proposal>?, forecast: Frozen<Forecast>, dry_spots: List<DrySpot?> }
 
-fn work_out(farm: Farm, now: LocalTime, looked_at: Date, is_proposing: Bool) -> Derived {
+fn work_out(farm: Farm, now: LocalTime, selected: Date, is_proposing: Bool) -> Derived {
   claim (result.proposal is not none) == is_proposing
   claim if result.proposal is some(open) { is_proposal(open.value, farm, now) }
   claim result.forecast.follows(with_proposal(farm, result.proposal))
@@ -108,7 +113,7 @@ fn work_out(farm: Farm, now: LocalTime, looked_at: Date, is_proposing: Bool) -> 
   }
 
   shown = if proposal is some(open) { open.planned } else { farm }
-  last_day = max(farm.day_of(looked_at), ahead.day())
+  last_day = max(farm.day_of(selected), ahead.day())
   outlook = Forecast(shown, last_day + new_spare_days)
   dry_spots = List.filled_by(farm.fields.size, index => {
     outlook.first_dry(shown, index, ahead.thirst_from, ahead.thirst_from + outlook_days * 24)
@@ -118,15 +123,23 @@ fn work_out(farm: Farm, now: LocalTime, looked_at: Date, is_proposing: Bool) -> 
 }
 
 fn Season.refresh(edit self, now: LocalTime, is_proposing: Bool) {
-  Derived { proposal, forecast, dry_spots } = work_out(@farm.value, now, @looked_at, is_proposing)
+  Derived { proposal, forecast, dry_spots } = work_out(@farm.value, now, @selected, is_proposing)
   (@proposal, @forecast, @dry_spots) = (proposal, forecast, dry_spots)
   @now = now
 }
 
-// Makes sure that the forecast reaches well past this date.
-pub fn Season.look_at(edit self, date: Date) {
-  @looked_at = date
-  if @farm.day_of(date) + spare_days > @forecast.weather.size { @refresh(@now, @is_proposing()) }
+pub fn Season.select(edit self, date: Date) {
+  @selected = in_table(@farm.value, date)
+  is_too_short = @farm.day_of(@selected) + spare_days > @forecast.weather.size
+  if is_too_short { @refresh(@now, @is_proposing()) }
+}
+
+// The day to select as `changed` takes the farm's place, after typing in a cell or else an undo.
+// Typing a first day, even the same one, or undoing a change of it takes her back to today. Ask
+// before the forecast is made, since the day that she leaves may be decades away.
+fn Season.selected_after(self, changed: Farm, typed_in: Cell?) -> Date {
+  goes_back = typed_in is some(:first_day) or changed.first_day != @farm.first_day
+  if goes_back { in_table(changed, @now.date) } else { @selected }
 }
 
 pub fn Season.set_time(edit self, now: LocalTime) {
@@ -139,9 +152,7 @@ pub fn Season.set_time(edit self, now: LocalTime) {
 fn Season.is_proposing(self) -> Bool { @proposal is not none }
 
 fn Season.switch_to(edit self, take farm: Frozen<Farm>, is_proposing: Bool) {
-  // Another first day takes her back to today, and the day that she leaves may be decades away.
-  if farm.first_day != @farm.first_day { @looked_at = @now.date }
-  Derived { proposal, forecast, dry_spots } = work_out(farm.value, @now, @looked_at, is_proposing)
+  Derived { proposal, forecast, dry_spots } = work_out(farm.value, @now, @selected, is_proposing)
   (@proposal, @forecast, @dry_spots) = (proposal, forecast, dry_spots)
   @farm = farm
   @revision += 1
@@ -164,6 +175,7 @@ pub fn Season.enter(edit self, cell: Cell, text: Str) {
   var farm = copy @farm.value
   cell.enter(edit farm, text)
   cell.check_seen(farm, @now)
+  @selected = @selected_after(farm, cell)
   @replace_farm(farm)
 }
 
@@ -284,6 +296,7 @@ pub fn Season.undo(edit self) -> Bool {
   claim if result { identical(old @past, @past + [@farm]) }
 
   earlier = @past.pop() else return false
+  @selected = @selected_after(earlier.value, none)
   @switch_to(earlier, @is_proposing())
   true
 }

@@ -40,9 +40,9 @@ test "a season that hasn't begun is forecast from its first day" {
     and first_dry_day(season) == (1, 5)
 }
 
-test "the forecast grows as later days are looked at" {
+test "the forecast grows as later days are selected" {
   var season = Season(two_fields(), july_at(5, 8))
-  season.look_at(season.farm.date_of(500))
+  season.select(season.farm.date_of(500))
   expect season.forecast.weather.size > 500
 }
 

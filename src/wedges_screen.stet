@@ -21,7 +21,7 @@ pub fn draw(edit frame: Frame, app: App) {
   track = app.season.forecast.tracks[index]
   circle = track.days[app.day()].end
   name = wording.name(field.name)
-  day = "{wording.day(app.date)}{app.year_suffix()}"
+  day = "{wording.day(app.date())}{app.year_suffix()}"
   title = "{name} at the end of {day}, arm at {arm.degrees(circle.arm)}°"
   frame.put(1, 1, title, palette.heading)
 
@@ -64,7 +64,7 @@ fn draw_list(edit frame: Frame, app: App, field: Field, circle: Circle, top: Int
       frame.put(33, row, "arm", palette.muted)
     }
 
-    if field.reading(app.date, i) is some(seen) {
+    if field.reading(app.date(), i) is some(seen) {
       text = "{seen.percent}% at {wording.clock(seen.hour)}"
       frame.put(readings_at, row, text.pad_start(readings_width), Style {})
     }

@@ -66,16 +66,16 @@ test "Page Up and Page Down move by a week, as far as the first day, where r cha
   var app = open_example(11)
   for (key, day) in [(page_down, 18), (page_up, 11), (page_up, 5)] {
     _ = frame_after(edit app, key)
-    expect app.date == july(day)
+    expect app.date() == july(day)
   }
 
   expect line(frame_after(edit app, "ru").text(), "!") == "! There's nothing to undo."
-  expect app.date == july(5) and app.season.farm.value == samples.example()
+  expect app.date() == july(5) and app.season.farm.value == samples.example()
 }
 
 test "typing a first day selects today even if it's the same day, but a refused one doesn't" {
   (typed, selected) = each(("2027-07-05", 11), ("2027-07-06", 11), ("2027-13-01", 18))
-  expect open_example(11, "{page_down}s{typed}\r").date == july(selected)
+  expect open_example(11, "{page_down}s{typed}\r").date() == july(selected)
 }
 
 test "an earlier first day leaves what's typed on its own date" {
@@ -135,7 +135,7 @@ test "across New Year, the table and the sheet show the new year, and the arm ke
 test "undoing a mistyped year goes back to today, for the rain and the sheet" {
   var app = open_example(11)
   _ = frame_after(edit app, "s2028-07-05\r{each("u{escape}", "{escape}u", "{escape}wu{escape}")}")
-  expect app.date == july(11)
+  expect app.date() == july(11)
 
   screen = frame_after(edit app, "{left}{left}2\r{up}c").text()
   expect app.season.farm.rain.keys() == [july(8), july(11)]
@@ -192,7 +192,7 @@ test "wherever she wanders, the right day is selected, and its year is shown unl
     }
 
     selected = max(selected, first)
-    expect app.date == selected
+    expect app.date() == selected
     for keys in ["w", escape] {
       screen = frame_after(edit app, keys, (80, height)).text()
       expect screen.contains("{selected.year}") == (selected.year != 2027)

@@ -36,11 +36,11 @@ test "a slip stays to be mended, and Esc drops it" {
 
 test "Up and Down keep what's typed and move on, unless it's refused" {
   var app = open_example(11, "0.5{up}")
-  expect app.season.farm.rain.get(july(11)) == 0.5 and app.date == july(10)
+  expect app.season.farm.rain.get(july(11)) == 0.5 and app.date() == july(10)
 
   screen = frame_after(edit app, "150{down}").text()
   expect screen.contains("! Inches of rain") and line(screen, ">").starts_with("> 150 ")
-  expect app.date == july(10)
+  expect app.date() == july(10)
 
   _ = frame_after(edit app, "{escape}{down}{backspace}")
   expect app.season.farm.value == samples.example()
