@@ -219,8 +219,8 @@ pub spec fn is_thirsty_day(plan: Farm, field: Field, day: Int) -> Bool {
   any hour in 24 * day..24 * day + 24 { ends_thirsty(plan, field, hour) }
 }
 
-// The thirsty days of every field in the days `from..to`, added up.
-pub spec fn thirsty_days(plan: Farm, from: Int, to: Int) -> Int {
+// Each field's thirsty days in `from..to`, added up. A day with two thirsty fields counts twice.
+pub spec fn thirsty_field_days(plan: Farm, from: Int, to: Int) -> Int {
   plan.fields.sum(field => range_list(from, to).count(day => is_thirsty_day(plan, field, day)))
 }
 

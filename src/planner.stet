@@ -55,23 +55,24 @@ pub fn propose(farm: Farm, today: Size, from: Int) -> Proposal {
 
   // It never leaves more thirsty days than taking turns would.
   claim if rota.take_turns(farm, from, today + start_days) returns turns {
-    ledger.thirsty_days(result.planned, today, today + start_days)
-      <= ledger.thirsty_days(turns.planned, today, today + start_days)
+    ledger.thirsty_field_days(result.planned, today, today + start_days)
+      <= ledger.thirsty_field_days(turns.planned, today, today + start_days)
   }
 
   booked = book_turns(Proposal(farm, from))
-  if count_thirsty(booked.planned, today) == 0 { return booked }
+  if count_thirsty_field_days(booked.planned, today) == 0 { return booked }
 
   turns = rota.take_turns(farm, from, today + start_days)
   needed = rota.without_waste(turns, today, today + start_days, from / 24 + window_days)
 
   // In a tie the earlier plan wins, so `turns`, which may pump for nothing, only sets the limit.
   plans = [booked, book_turns(needed), needed, turns]
-  plans.min_by(plan => count_thirsty(plan.planned, today)) else panic("there are four plans")
+  plans.min_by(plan => count_thirsty_field_days(plan.planned, today))
+    else panic("there are four plans")
 }
 
-fn count_thirsty(plan: Farm, today: Size) -> Int {
-  claim result == ledger.thirsty_days(plan, today, today + start_days)
+fn count_thirsty_field_days(plan: Farm, today: Size) -> Int {
+  claim result == ledger.thirsty_field_days(plan, today, today + start_days)
 
   outlook = Forecast(plan, today + start_days)
   outlook.tracks.sum(track => track.days[today..].count(day => day.is_thirsty()))

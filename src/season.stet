@@ -336,7 +336,7 @@ pub fn Season.first_to_dry(self) -> (Size, DrySpot)? {
 }
 
 // Of the days that starts are proposed for, those on which some field is thirsty.
-pub fn Season.thirsty_days(self) -> Int {
+pub fn Season.days_with_thirst(self) -> Int {
   spec plan = with_proposal(@farm.value, @proposal)
   spec first = Lookahead(@farm.value, @now).day()
   claim (result == 0) == every day in first..first + planner.start_days {

@@ -59,7 +59,7 @@ fn title_line(app: App) {
 }
 
 fn proposal_summary(season: Season, open: Proposal) -> Text {
-  thirsty = season.thirsty_days()
+  thirsty = season.days_with_thirst()
   which = if season.now.date < season.farm.first_day { "first" } else { "next" }
   days = "{which} {planner.start_days} days"
   outcome = "{if thirsty == 0 { "none" } else { "{thirsty}" }} of the {days}"

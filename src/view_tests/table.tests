@@ -109,14 +109,14 @@ test "the table says what the plain model does, with or without proposed starts"
     .runs()
     .flat_map(row => row.filter(run => run.style == palette.alarm))
     .map(run => run.text.words().list().join(" "))
-  var thirsty_days = 0
+  var days_with_thirst = 0
   for day in 0..14 {
     is_thirsty = models.any(model => model.dry_spot_on(day) is not none)
     expect red.has(wording.day(july(5 + day))) == is_thirsty
-    if is_thirsty { thirsty_days += 1 }
+    if is_thirsty { days_with_thirst += 1 }
   }
 
-  expect app.season.thirsty_days() == thirsty_days
+  expect app.season.days_with_thirst() == days_with_thirst
 }
 
 test "the pictures follow the selected day, with the arm and the water lost" {
