@@ -8,7 +8,9 @@
 // That never waters a field early for another's sake. So if it leaves a thirsty day, it's weighed
 // against plans that are made from taking turns, and the one with the fewest such days is proposed.
 //
-// Hours here are counted from the midnight before the first hour that may be planned.
+// Turns are booked in a window of days, which begins at the midnight before the first hour that may
+// be planned. A slot is an hour of the window, counted from that midnight, and a turn is a list of
+// slots. An hour counts from the start of the farm's first day, as it does everywhere else.
 import ./arm { steps_per_turn, steps_per_wedge }
 import ./farm { Farm, Field, Shift, Weather }
 import ./forecast { Forecast }
@@ -22,23 +24,25 @@ pub const start_days = 14
 
 // Thirst is foreseen for longer, because a turn has to begin days before it's needed.
 const window_days = 22
-const window_hours = window_days * 24
+const window_slots = window_days * 24
 
-// A field as its turns are booked. Nothing more is booked before the hour `settled`.
+// A field as its turns are booked. Its methods count in the window's slots and days.
 data Plot {
   field: Field,
+  // For each day of the window.
   weather: List<Weather>,
-  // What happens in each hour, with only the typed shifts.
+  // What happens in each slot, with only the typed shifts.
   typed: List<Hour>,
   // No turn runs before the arm's last breakdown is fixed, since `typed` might then be wrong.
   fixed: Int,
-  // The hour at which the first day's shift ends, if a turn may carry that shift on.
+  // The slot at which the window's first shift ends, if a turn may carry that shift on.
   carries_from: Int?,
   booked: List<Int> = [],
-  settled: Int,
-  // The field as `settled` begins.
+  // Nothing more is booked before this slot.
+  booked_until: Int,
+  // The field as `booked_until` begins.
   circle: Circle,
-  // The last hour at which a turn could start in time, or none if there's no more to book.
+  // The last slot at which a turn could start in time, or none if there's no more to book.
   deadline: Int? = none,
 }
 
@@ -46,7 +50,7 @@ data Plot {
 data Harm { thirst: Int = 0, lost: Int = 0 }
 
 // `thirst` is the thirst until the turn is done, and `harm` is for the whole window.
-data Trial { turn: List<Int>, thirst: Int, harm: Harm }
+data Candidate { turn: List<Int>, thirst: Int, harm: Harm }
 
 // The day `today` and the hour `from` count from the start of the farm's first day. No shift is
 // proposed before `from`, which is today or at the midnight that ends it.
@@ -82,13 +86,13 @@ fn count_thirsty_field_days(plan: Farm, today: Size) -> Int {
 fn book_turns(base: Proposal) -> Proposal {
   claim identical(result.typed, base.typed) and result.from == base.from
 
-  (farm, from) = (base.planned, base.from)
-  outlook = Forecast(farm, from / 24 + window_days)
-  weather = outlook.weather[from / 24..]
+  (farm, from_hour) = (base.planned, base.from)
+  outlook = Forecast(farm, from_hour / 24 + window_days)
+  weather = outlook.weather[from_hour / 24..]
   var spare =
-    List.filled_by(window_hours, hour => farm.well - farm.draw(weather[hour / 24].date, hour % 24))
+    List.filled_by(window_slots, slot => farm.well - farm.draw(weather[slot / 24].date, slot % 24))
   var plots = List.filled_by(farm.fields.size, index => {
-    first_plot(farm, outlook, index, from, base.can_carry_on(index, weather[0].date))
+    first_plot(farm, outlook, index, from_hour, base.can_carry_on(index, weather[0].date))
   })
 
   for edit plot in plots { plot.deadline = plot.find_deadline() }
@@ -96,14 +100,14 @@ fn book_turns(base: Proposal) -> Proposal {
 
   var proposal = copy base
   for index, plot in plots {
-    for hours in plot.booked.chunks_by(hour => hour / 24) {
+    for slots in plot.booked.chunks_by(slot => slot / 24) {
       shift = Shift {
         speed: plot.field.usual_speed,
-        from: hours[0] % 24,
-        to: hours[0] % 24 + hours.size,
+        from: slots[0] % 24,
+        to: slots[0] % 24 + slots.size,
       }
 
-      if not proposal.add(index, weather[hours[0] / 24].date, shift) {
+      if not proposal.add(index, weather[slots[0] / 24].date, shift) {
         panic("a turn is booked only where the well has room")
       }
     }
@@ -112,28 +116,39 @@ fn book_turns(base: Proposal) -> Proposal {
   proposal
 }
 
-fn first_plot(farm: Farm, outlook: Forecast, index: Size, from: Int, can_carry_on: Bool) -> Plot {
-  require index < farm.fields.size and from >= 0
+fn first_plot(
+  farm: Farm,
+  outlook: Forecast,
+  index: Size,
+  from_hour: Int,
+  can_carry_on: Bool,
+) -> Plot {
+  require index < farm.fields.size and from_hour >= 0
   proved require outlook.follows(farm)
 
-  // Planning begins from the arm and the soil as they are at `from`, and with what's typed for
+  // Planning begins from the arm and the soil as they are at `from_hour`, and with what's typed for
   // then.
-  claim ledger.is_at(result.circle, farm, farm.fields[index], from) and result.settled == from % 24
-  claim every hour, typed in result.typed {
-    forecast.is_hour(typed, farm, farm.fields[index], from - result.settled + hour)
+  claim ledger.is_at(result.circle, farm, farm.fields[index], from_hour)
+    and result.booked_until == from_hour % 24
+  claim every slot, typed in result.typed {
+    forecast.is_hour(typed, farm, farm.fields[index], from_hour - result.booked_until + slot)
   }
 
   field = farm.fields[index]
   route = outlook.tracks[index].route
-  midnight = from / 24 * 24
+  from_slot = from_hour % 24
+  midnight_hour = from_hour - from_slot
   Plot {
     field,
-    weather: outlook.weather[from / 24..],
-    typed: List.filled_by(window_hours, hour => outlook.typed_hour(field, route, midnight + hour)),
-    fixed: route.settled() - midnight,
-    carries_from: if can_carry_on { from - midnight } else { none },
-    settled: from - midnight,
-    circle: outlook.circle_at(farm, index, from),
+    weather: outlook.weather[from_hour / 24..],
+    typed: List.filled_by(
+      window_slots,
+      slot => outlook.typed_hour(field, route, midnight_hour + slot),
+    ),
+    fixed: route.all_fixed_at() - midnight_hour,
+    carries_from: if can_carry_on { from_slot } else { none },
+    booked_until: from_slot,
+    circle: outlook.circle_at(farm, index, from_hour),
   }
 }
 
@@ -146,12 +161,12 @@ fn most_urgent(plots: [Plot]) -> Size? {
 // thirsty.
 fn Plot.find_deadline(self) -> Int? {
   var circle = @circle, deadline: Int? = none
-  for hour in @settled..window_hours {
-    _ = circle.pass_hour(@typed[hour])
+  for slot in @booked_until..window_slots {
+    _ = circle.pass_hour(@typed[slot])
     for i, wedge in circle.wedges {
       if wedge.shortfall(circle.thirsty_below) == 0 { continue }
       steps_away = (i * steps_per_wedge - circle.arm).floor_mod(steps_per_turn)
-      latest = hour - steps_away / @field.usual_speed
+      latest = slot - steps_away / @field.usual_speed
       deadline = min(deadline else latest, latest)
     }
   }
@@ -165,13 +180,13 @@ fn Plot.book_next_turn(edit self, edit spare: List<Int>) {
   if turn[0] >= start_days * 24 { return }
 
   kept = @cut_at_rain(turn)
-  for hour in kept { spare[hour] -= @field.flow }
+  for slot in kept { spare[slot] -= @field.flow }
   @booked.extend(kept)
 
   var circle = @circle
   end = kept[kept.size - 1] + 1
-  _ = @play(edit circle, @settled, end, kept)
-  (@circle, @settled) = (circle, end)
+  _ = @play(edit circle, @booked_until, end, kept)
+  (@circle, @booked_until) = (circle, end)
   @deadline = @find_deadline()
 }
 
@@ -180,34 +195,34 @@ fn Plot.book_next_turn(edit self, edit spare: List<Int>) {
 fn Plot.cut_at_rain(self, take turn: List<Int>) -> List<Int> {
   for day in turn[0] / 24..turn[turn.size - 1] / 24 {
     if @weather[day].rain == 0 { continue }
-    so_far = turn.filter(hour => hour / 24 <= day)
+    so_far = turn.filter(slot => slot / 24 <= day)
     if @harm_with(so_far).thirst < @harm_with([]).thirst { return so_far }
   }
 
   turn
 }
 
-// The harm in the rest of the window, if the arm runs in just these hours and the typed ones.
+// The harm in the rest of the window, if the arm runs in just these slots and the typed ones.
 fn Plot.harm_with(self, turn: [Int]) -> Harm {
   var circle = @circle
-  @play(edit circle, @settled, window_hours, turn)
+  @play(edit circle, @booked_until, window_slots, turn)
 }
 
 // Returns none if no turn would leave the field less thirsty than it is without one.
 fn Plot.best_turn(self, spare: [Int]) -> List<Int>? {
   without = @harm_with([])
-  var circle = @circle, before = Harm {}, best: Trial? = none
-  for start in @settled..window_hours {
+  var circle = @circle, before = Harm {}, best: Candidate? = none
+  for start in @booked_until..window_slots {
     // Waiting longer can't undo the thirst so far, or lose less water than not running at all.
     if best is some(found) and (found.thirst, found.harm.lost) <= (before.thirst, without.lost) {
       break
     }
 
     if @can_run(start, spare) and not @has_stopped(start) {
-      trial = @try_turn(circle, before, @turn_from(start, spare), spare)
-      is_better =
-        best is not some(rival) or (trial.thirst, trial.harm.lost) < (rival.thirst, rival.harm.lost)
-      if is_better and trial.harm.thirst < without.thirst { best = trial }
+      candidate = @try_turn(circle, before, @turn_from(start, spare), spare)
+      is_better = best is not some(rival)
+        or (candidate.thirst, candidate.harm.lost) < (rival.thirst, rival.harm.lost)
+      if is_better and candidate.harm.thirst < without.thirst { best = candidate }
     }
 
     before = before.plus(@play(edit circle, start, start + 1, []))
@@ -216,73 +231,79 @@ fn Plot.best_turn(self, spare: [Int]) -> List<Int>? {
   best?.turn
 }
 
-fn Plot.can_run(self, hour: Int, spare: [Int]) -> Bool {
+fn Plot.can_run(self, slot: Int, spare: [Int]) -> Bool {
   is_open =
-    not @field.shifts.has(@weather[hour / 24].date) or (hour < 24 and @carries_from is not none)
-  hour >= @fixed and is_open and spare[hour] >= @field.flow
+    not @field.shifts.has(@weather[slot / 24].date) or (slot < 24 and @carries_from is not none)
+  slot >= @fixed and is_open and spare[slot] >= @field.flow
 }
 
 // A day has one shift, so an arm that has stopped doesn't start again until the next day.
-fn Plot.has_stopped(self, hour: Int) -> Bool {
+fn Plot.has_stopped(self, slot: Int) -> Bool {
   stop = @booked.last().map(last => last + 1) else @carries_from else return false
-  hour / 24 * 24 < stop < hour
+  slot / 24 * 24 < stop < slot
 }
 
-fn Plot.turn_hours(self) -> Int { steps_per_turn.ceil_div(@field.usual_speed) }
+fn Plot.turn_length(self) -> Int { steps_per_turn.ceil_div(@field.usual_speed) }
 
-// The hours of one whole turn. It runs from its start for as long as it can that day, and then for
+// The slots of one whole turn. It runs from its start for as long as it can that day, and then for
 // one stretch a day.
 fn Plot.turn_from(self, start: Int, spare: [Int]) -> List<Int> {
-  length = @turn_hours()
+  length = @turn_length()
   var turn = List<Int>()
-  for hour in start..min(start + length, start / 24 * 24 + 24) {
-    if not @can_run(hour, spare) { break }
-    turn.push(hour)
+  for slot in start..min(start + length, start / 24 * 24 + 24) {
+    if not @can_run(slot, spare) { break }
+    turn.push(slot)
   }
 
   for day in start / 24 + 1..window_days {
     if turn.size == length { break }
     (from, to) = @longest_stretch(day, length - turn.size, spare)
-    for hour in from..to { turn.push(hour) }
+    for slot in from..to { turn.push(slot) }
   }
 
   turn
 }
 
-// The most hours in a row that the arm can run this day, up to those needed, and in a tie the
+// The most slots in a row that the arm can run this day, up to those needed, and in a tie the
 // earliest.
 fn Plot.longest_stretch(self, day: Int, needed: Int, spare: [Int]) -> (Int, Int) {
   var from = 24 * day, best = (from, from)
-  for hour in 24 * day..24 * day + 24 {
-    if not @can_run(hour, spare) { from = hour + 1 }
-    if best.1 - best.0 < hour + 1 - from <= needed { best = (from, hour + 1) }
+  for slot in 24 * day..24 * day + 24 {
+    if not @can_run(slot, spare) { from = slot + 1 }
+    if best.1 - best.0 < slot + 1 - from <= needed { best = (from, slot + 1) }
   }
 
   best
 }
 
 // `start` is the field as the turn begins, and `before` is the harm until then.
-fn Plot.try_turn(self, start: Circle, before: Harm, take turn: List<Int>, spare: [Int]) -> Trial {
+fn Plot.try_turn(
+  self,
+  start: Circle,
+  before: Harm,
+  take turn: List<Int>,
+  spare: [Int],
+) -> Candidate {
   var circle = start, end = turn[turn.size - 1] + 1
 
   // If it can't finish, it mustn't beat earlier starts just by stopping sooner on their last day.
-  if turn.size < @turn_hours() {
+  if turn.size < @turn_length() {
     end = max(end, @longest_stretch((end - 1) / 24, 24, spare).1)
   }
 
   until_done = before.plus(@play(edit circle, turn[0], end, turn))
-  harm = until_done.plus(@play(edit circle, end, window_hours, []))
-  Trial { turn, thirst: until_done.thirst, harm }
+  harm = until_done.plus(@play(edit circle, end, window_slots, []))
+  Candidate { turn, thirst: until_done.thirst, harm }
 }
 
-// Takes the field through the hours `from..to`, with the arm running in those of `turn`.
+// Takes the field through the slots `from..to`, with the arm running in those of `turn`.
 fn Plot.play(self, edit circle: Circle, from: Int, to: Int, turn: [Int]) -> Harm {
   travel = @field.usual_speed
   per_step = forecast.depth_per_step(@field, travel)
   var harm = Harm {}, done = 0
-  for hour in from..to {
-    var happening = @typed[hour]
-    if turn.get(done) == hour {
+  for slot in from..to {
+    var happening = @typed[slot]
+    if turn.get(done) == slot {
       happening = Hour { ..happening, travel, per_step }
       done += 1
     }

@@ -134,7 +134,7 @@ pub fn Route.travel(self, shift: Shift?, hour: Size) -> Travel {
 
 // The hour that begins as the field's last breakdown is fixed. Only a shift before that can change
 // which breakdowns count, or when the arm stopped.
-pub fn Route.settled(self) -> Size { @travels.size }
+pub fn Route.all_fixed_at(self) -> Size { @travels.size }
 
 // Whether a breakdown took any running time from this day's shift.
 pub fn Route.cuts_short(self, shift: Shift?, day: Size) -> Bool {
