@@ -17,6 +17,7 @@ import ./forecast { Forecast }
 import ./ledger
 import ./proposal { Proposal }
 import ./rota
+import ./route { Route }
 import ./soil { Circle, Hour }
 
 // Starts are proposed for this many days.
@@ -26,6 +27,14 @@ pub const start_days = 14
 const window_days = 22
 const window_slots = window_days * 24
 
+// What a turn may do in a slot, if the well has room.
+type Opening =
+  | open
+  // The day has a shift that ends at `booked_until`. It can't have a second, so a turn may carry
+  // that one on with no gap, but may not start later that day.
+  | carry_on
+  | closed
+
 // A field as its turns are booked. Its methods count in the window's slots and days.
 data Plot {
   field: Field,
@@ -33,10 +42,8 @@ data Plot {
   weather: List<Weather>,
   // What happens in each slot, with only the typed shifts.
   typed: List<Hour>,
-  // No turn runs before the arm's last breakdown is fixed, since `typed` might then be wrong.
-  fixed: Int,
-  // The slot at which the window's first shift ends, if a turn may carry that shift on.
-  carries_from: Int?,
+  // What a turn may do in each slot.
+  openings: List<Opening>,
   booked: List<Int> = [],
   // Nothing more is booked before this slot.
   booked_until: Int,
@@ -86,14 +93,12 @@ fn count_thirsty_field_days(plan: Farm, today: Size) -> Int {
 fn book_turns(base: Proposal) -> Proposal {
   claim identical(result.typed, base.typed) and result.from == base.from
 
-  (farm, from_hour) = (base.planned, base.from)
-  outlook = Forecast(farm, from_hour / 24 + window_days)
-  weather = outlook.weather[from_hour / 24..]
+  farm = base.planned
+  outlook = Forecast(farm, base.from / 24 + window_days)
+  weather = outlook.weather[base.from / 24..]
   var spare =
     List.filled_by(window_slots, slot => farm.well - farm.draw(weather[slot / 24].date, slot % 24))
-  var plots = List.filled_by(farm.fields.size, index => {
-    first_plot(farm, outlook, index, from_hour, base.can_carry_on(index, weather[0].date))
-  })
+  var plots = List.filled_by(farm.fields.size, index => first_plot(base, outlook, index))
 
   for edit plot in plots { plot.deadline = plot.find_deadline() }
   while most_urgent(plots) is some(index) { plots[index].book_next_turn(edit spare) }
@@ -116,40 +121,40 @@ fn book_turns(base: Proposal) -> Proposal {
   proposal
 }
 
-fn first_plot(
-  farm: Farm,
-  outlook: Forecast,
-  index: Size,
-  from_hour: Int,
-  can_carry_on: Bool,
-) -> Plot {
-  require index < farm.fields.size and from_hour >= 0
-  proved require outlook.follows(farm)
+fn first_plot(base: Proposal, outlook: Forecast, index: Size) -> Plot {
+  require index < base.planned.fields.size and base.from >= 0
+  proved require outlook.follows(base.planned)
 
-  // Planning begins from the arm and the soil as they are at `from_hour`, and with what's typed for
-  // then.
-  claim ledger.is_at(result.circle, farm, farm.fields[index], from_hour)
-    and result.booked_until == from_hour % 24
+  // Planning begins from the arm and the soil as they are at the hour `base.from`, and with what's
+  // typed for then.
+  spec plan = base.planned
+  claim ledger.is_at(result.circle, plan, plan.fields[index], base.from)
+  claim result.booked_until == base.from % 24
   claim every slot, typed in result.typed {
-    forecast.is_hour(typed, farm, farm.fields[index], from_hour - result.booked_until + slot)
+    forecast.is_hour(typed, plan, plan.fields[index], base.from - result.booked_until + slot)
   }
 
-  field = farm.fields[index]
+  field = base.planned.fields[index]
   route = outlook.tracks[index].route
-  from_slot = from_hour % 24
-  midnight_hour = from_hour - from_slot
+  hour_of_slot_0 = base.from / 24 * 24
+  hours = List.filled_by(window_slots, slot => hour_of_slot_0 + slot)
   Plot {
     field,
-    weather: outlook.weather[from_hour / 24..],
-    typed: List.filled_by(
-      window_slots,
-      slot => outlook.typed_hour(field, route, midnight_hour + slot),
-    ),
-    fixed: route.all_fixed_at() - midnight_hour,
-    carries_from: if can_carry_on { from_slot } else { none },
-    booked_until: from_slot,
-    circle: outlook.circle_at(farm, index, from_hour),
+    weather: outlook.weather[base.from / 24..],
+    typed: hours.map(hour => outlook.typed_hour(field, route, hour)),
+    openings: hours.map(hour => opening_in(base, index, route, hour)),
+    booked_until: base.from - hour_of_slot_0,
+    circle: outlook.circle_at(base.planned, index, base.from),
   }
+}
+
+fn opening_in(base: Proposal, index: Size, route: Route, hour: Int) -> Opening {
+  // Every turn is tried against the one route, so it has to wait until it can't change that.
+  if route.may_change_with_shift_at(hour) { return :closed }
+
+  date = base.planned.date_of(hour / 24)
+  if not base.planned.fields[index].shifts.has(date) { return :open }
+  if base.can_carry_on(index, date) { :carry_on } else { :closed }
 }
 
 fn most_urgent(plots: [Plot]) -> Size? {
@@ -187,6 +192,7 @@ fn Plot.book_next_turn(edit self, edit spare: List<Int>) {
   end = kept[kept.size - 1] + 1
   _ = @play(edit circle, @booked_until, end, kept)
   (@circle, @booked_until) = (circle, end)
+  for slot in end..end.round_up(24) { @openings[slot] = :carry_on }
   @deadline = @find_deadline()
 }
 
@@ -218,7 +224,7 @@ fn Plot.best_turn(self, spare: [Int]) -> List<Int>? {
       break
     }
 
-    if @can_run(start, spare) and not @has_stopped(start) {
+    if @can_start(start, spare) {
       candidate = @try_turn(circle, before, @turn_from(start, spare), spare)
       is_better = best is not some(rival)
         or (candidate.thirst, candidate.harm.lost) < (rival.thirst, rival.harm.lost)
@@ -232,15 +238,11 @@ fn Plot.best_turn(self, spare: [Int]) -> List<Int>? {
 }
 
 fn Plot.can_run(self, slot: Int, spare: [Int]) -> Bool {
-  is_open =
-    not @field.shifts.has(@weather[slot / 24].date) or (slot < 24 and @carries_from is not none)
-  slot >= @fixed and is_open and spare[slot] >= @field.flow
+  @openings[slot] is not :closed and spare[slot] >= @field.flow
 }
 
-// A day has one shift, so an arm that has stopped doesn't start again until the next day.
-fn Plot.has_stopped(self, slot: Int) -> Bool {
-  stop = @booked.last().map(last => last + 1) else @carries_from else return false
-  slot / 24 * 24 < stop < slot
+fn Plot.can_start(self, slot: Int, spare: [Int]) -> Bool {
+  @can_run(slot, spare) and (@openings[slot] is :open or slot == @booked_until)
 }
 
 fn Plot.turn_length(self) -> Int { steps_per_turn.ceil_div(@field.usual_speed) }

@@ -24,7 +24,7 @@ pub fn take_turns(farm: Farm, from: Int, end: Size) -> Proposal {
     for i, edit circle in circles {
       field = turns.planned.fields[i]
       route = outlook.tracks[i].route
-      if route.all_fixed_at() <= first * 24 {
+      if not route.may_change_with_shift_at(first * 24) {
         _ = pass_day(edit circle, outlook, field, route, day)
       } else {
         // A turn before a breakdown's fix can change the days before it too.
@@ -76,7 +76,7 @@ fn Outcome.is_as_good_as(self, other: Outcome) -> Bool {
 }
 
 fn Trial.outcome(self, field: Field) -> Outcome {
-  if @track.route.all_fixed_at() <= @today * 24 { return @outcome_after(@track, field) }
+  if not @track.route.may_change_with_shift_at(@today * 24) { return @outcome_after(@track, field) }
   @outcome_after(Track(@farm, field, @today), field)
 }
 

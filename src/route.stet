@@ -132,9 +132,9 @@ pub fn Route.travel(self, shift: Shift?, hour: Size) -> Travel {
   @travels.get(hour) else farm.travel(shift, hour % 24)
 }
 
-// The hour that begins as the field's last breakdown is fixed. Only a shift before that can change
-// which breakdowns count, or when the arm stopped.
-pub fn Route.all_fixed_at(self) -> Size { @travels.size }
+// Whether a breakdown is still to be fixed as this hour begins. A shift that's added then can
+// change which breakdowns count and when the arm stopped, and so even the days before that shift.
+pub fn Route.may_change_with_shift_at(self, hour: Int) -> Bool { hour < @travels.size }
 
 // Whether a breakdown took any running time from this day's shift.
 pub fn Route.cuts_short(self, shift: Shift?, day: Size) -> Bool {
