@@ -278,6 +278,20 @@ fn Plot.longest_stretch(self, day: Int, needed: Int, spare: [Int]) -> (Int, Int)
   best
 }
 
+// The slot until which a turn's thirst is counted, to weigh it against other starts. That's where
+// it ends, if it goes all the way round.
+//
+// The window may end first. Such turns take the longest stretch of their last day, except one that
+// only starts that day, which may start in a short stretch and end hours sooner. It would win just
+// by counting fewer hours, be too late to book, and leave the field with no shifts. So each of them
+// is counted at least to the end of that longest stretch.
+fn Plot.judged_until(self, turn: [Int], spare: [Int]) -> Int {
+  last = turn[turn.size - 1]
+  if turn.size == @turn_length() { return last + 1 }
+  (_, stretch_end) = @longest_stretch(last / 24, 24, spare)
+  max(last + 1, stretch_end)
+}
+
 // `start` is the field as the turn begins, and `before` is the harm until then.
 fn Plot.try_turn(
   self,
@@ -286,13 +300,8 @@ fn Plot.try_turn(
   take turn: List<Int>,
   spare: [Int],
 ) -> Candidate {
-  var circle = start, end = turn[turn.size - 1] + 1
-
-  // If it can't finish, it mustn't beat earlier starts just by stopping sooner on their last day.
-  if turn.size < @turn_length() {
-    end = max(end, @longest_stretch((end - 1) / 24, 24, spare).1)
-  }
-
+  var circle = start
+  end = @judged_until(turn, spare)
   until_done = before.plus(@play(edit circle, turn[0], end, turn))
   harm = until_done.plus(@play(edit circle, end, window_slots, []))
   Candidate { turn, thirst: until_done.thirst, harm }
