@@ -3,7 +3,6 @@
 import ./farm { Farm, Field, Shift }
 import ./forecast { Forecast, Track }
 import ./proposal { Proposal }
-import ./route { Route }
 import ./soil { Circle }
 
 // At each midnight from the hour `from` until the day `end`, the fields pick driest first, and in
@@ -22,29 +21,39 @@ pub fn take_turns(farm: Farm, from: Int, end: Size) -> Proposal {
     }
 
     for i, edit circle in circles {
-      field = turns.planned.fields[i]
-      route = outlook.tracks[i].route
-      if not route.may_change_with_shift_at(first * 24) {
-        _ = pass_day(edit circle, outlook, field, route, day)
-      } else {
-        // A turn before a breakdown's fix can change the days before it too.
-        circle = Track(farm, field, day + 1).days[day].end
-      }
+      trial = Trial { farm, outlook, index: i }
+      _ = trial.pass_days(edit circle, turns.planned.fields[i], day, day + 1)
     }
   }
 
   turns
 }
 
-// Returns the field's thirst, added up over the day's hours.
-fn pass_day(edit circle: Circle, outlook: Forecast, field: Field, route: Route, day: Int) -> Int {
-  var thirst = 0
-  for hour in 24 * day..24 * day + 24 {
-    _ = circle.pass_hour(outlook.typed_hour(field, route, hour))
-    thirst += circle.thirst()
+// A way to try more shifts on the field at `index`. `outlook` is the farm's forecast without them.
+data Trial { farm: read Farm, outlook: read Forecast, index: Size }
+
+// Takes `field`, which has the shifts to try, through the days `from..to`. Returns each day's
+// thirst, added up over its hours.
+fn Trial.pass_days(self, edit circle: Circle, field: Field, from: Size, to: Int) -> List<Int> {
+  // If those shifts can change the route, then neither it nor `circle` can be trusted, and the
+  // field is followed again from the first day.
+  typed_route = @outlook.tracks[@index].route
+  redone: Track? = if typed_route.may_change_with_shift_at(24 * from) {
+    Track(@farm, field, from)
+  } else {
+    none
   }
 
-  thirst
+  if redone is some(past) { circle = past.start_of(field, from) }
+  route = if redone is some(past) { past.route } else { typed_route }
+
+  var thirsts = List.filled(to - from, 0)
+  for hour in 24 * from..24 * to {
+    _ = circle.pass_hour(@outlook.typed_hour(field, route, hour))
+    thirsts[hour / 24 - from] += circle.thirst()
+  }
+
+  thirsts
 }
 
 // Leaves out the proposed shifts that pump for nothing. Without them, a field has no more thirsty
@@ -55,8 +64,8 @@ pub fn without_waste(turns: Proposal, today: Size, end: Size, horizon: Size) -> 
   outlook = Forecast(turns.typed, horizon)
   var kept = Proposal(turns.typed, turns.from)
   for i, typed in turns.typed.fields {
-    trial = Trial { farm: turns.typed, outlook, track: outlook.tracks[i], today, end }
-    for date, shift in trial.needed(typed, turns.planned.fields[i]).shifts {
+    trial = Trial { farm: turns.typed, outlook, index: i }
+    for date, shift in trial.needed(turns.planned.fields[i], today, end).shifts {
       if not typed.shifts.has(date) and not kept.add(i, date, shift) {
         panic("the well has room for some of the shifts, since it had for them all")
       }
@@ -66,43 +75,34 @@ pub fn without_waste(turns: Proposal, today: Size, end: Size, horizon: Size) -> 
   kept
 }
 
-// A way to try shifts on one field, which follows `track` without them.
-data Trial { farm: read Farm, outlook: read Forecast, track: read Track, today: Size, end: Int }
-
-data Outcome { thirsty_days: Int = 0, thirst: Int = 0 }
+data Outcome { thirsty_days: Int, thirst: Int }
 
 fn Outcome.is_as_good_as(self, other: Outcome) -> Bool {
   @thirsty_days <= other.thirsty_days and @thirst <= other.thirst
 }
 
-fn Trial.outcome(self, field: Field) -> Outcome {
-  if not @track.route.may_change_with_shift_at(@today * 24) { return @outcome_after(@track, field) }
-  @outcome_after(Track(@farm, field, @today), field)
-}
-
-// `past` has the field's route, and its days before today.
-fn Trial.outcome_after(self, past: Track, field: Field) -> Outcome {
-  var circle = past.start_of(field, @today), outcome = Outcome {}
-  for day in @today..@outlook.weather.size {
-    thirst = pass_day(edit circle, @outlook, field, past.route, day)
-    outcome.thirst += thirst
-    if thirst > 0 and day < @end { outcome.thirsty_days += 1 }
+// Thirsty days are counted in `today..end`, and thirst from today for as long as the outlook lasts.
+fn Trial.outcome(self, field: Field, today: Size, end: Size) -> Outcome {
+  var circle = @outlook.tracks[@index].start_of(field, today)
+  thirsts = @pass_days(edit circle, field, today, @outlook.weather.size)
+  Outcome {
+    thirsty_days: thirsts[..end - today].count(thirst => thirst > 0),
+    thirst: thirsts.sum(),
   }
-
-  outcome
 }
 
 // Drops proposed shifts from `planned` one at a time, and then all that are left, where that does
 // no harm. The earliest go first, since the soil has the least room for their water.
-fn Trial.needed(self, typed: Field, planned: Field) -> Field {
-  var field = copy planned, best = @outcome(planned)
+fn Trial.needed(self, planned: Field, today: Size, end: Size) -> Field {
+  typed = @farm.fields[@index]
+  var field = copy planned, best = @outcome(planned, today, end)
   for date, _ in planned.shifts {
     if typed.shifts.has(date) { continue }
     var fewer = copy field
     fewer.shifts.retain((other, _) => other != date)
-    outcome = @outcome(fewer)
+    outcome = @outcome(fewer, today, end)
     if outcome.is_as_good_as(best) { (field, best) = (fewer, outcome) }
   }
 
-  if @outcome(typed).is_as_good_as(best) { typed } else { field }
+  if @outcome(typed, today, end).is_as_good_as(best) { typed } else { field }
 }
