@@ -20,18 +20,18 @@ pub type Screen = days | setup | wedges
 // A message, which lasts until the next key.
 pub type Notice = done(Text) | problem(Text)
 
+// What she's in the middle of. A draft's cell is the selected one, or else a reading or a breakdown
+// that she's being asked for. The Size is the position of a field that she may remove.
+pub type Activity = browsing | drafting(Cell, Text) | removing(Size)
+
 pub data App {
   season: Season,
   screen: Screen = :days,
   column: Int = 0,
   setup_row: Int = 0,
   wedge: WedgeIndex = 0,
-  // What's being typed, into the cell that she's being asked about or else the selected one.
-  draft: Text? = none,
-  asking: Cell? = none,
+  activity: Activity = :browsing,
   notice: Notice? = none,
-  // The position of the field that she's being asked about removing.
-  removing: Size? = none,
   // The season's revision that's on disk, and why the latest one isn't.
   saved_revision: Int = 0,
   save_problem: Text? = none,
@@ -69,10 +69,12 @@ pub fn App.cell(self) -> Cell {
 }
 
 // Where what she types goes.
-pub fn App.target(self) -> Cell { @asking else @cell() }
+pub fn App.target(self) -> Cell {
+  if @activity is :drafting(cell, _) { cell } else { @cell() }
+}
 
-// What that cell shows, which may be a proposed shift, as it would be typed.
-pub fn App.cell_text(self) -> Text { @target().text(@season.shown()) }
+// What the cell shows, which may be a proposed shift, as it would be typed.
+fn App.text_of(self, cell: Cell) -> Text { cell.text(@season.shown()) }
 
 fn App.keep_cursor_in_table(edit self) {
   field_count = @season.farm.fields.size
@@ -118,7 +120,7 @@ pub fn App.go_to_today(edit self) { @season.select(@season.now.date) }
 
 pub fn App.ask_for_reading(edit self) {
   index = @field() else panic("that's asked only on a field's wedges")
-  @ask(:reading(index, @date(), @wedge))
+  @edit_cell(:reading(index, @date(), @wedge))
 }
 
 pub fn App.ask_for_breakdown(edit self) {
@@ -127,13 +129,14 @@ pub fn App.ask_for_breakdown(edit self) {
     return
   }
 
-  @ask(:breakdown(index, @date()))
+  @edit_cell(:breakdown(index, @date()))
 }
 
-fn App.ask(edit self, cell: Cell) {
-  @asking = cell
-  @draft = @cell_text()
-}
+// Begins a draft with what the cell shows.
+pub fn App.edit_cell(edit self, cell: Cell) { @activity = :drafting(cell, @text_of(cell)) }
+
+// Begins a draft that will replace what the selected cell shows.
+pub fn App.type_over(edit self, text: Str) { @activity = :drafting(@cell(), text) }
 
 // Returns false if the text is refused.
 pub fn App.enter(edit self, text: Str) -> Bool {
@@ -169,19 +172,20 @@ fn App.tell_stop(edit self, index: Size, date: Date) {
 
 // A draft that's refused stays, so that it can be mended.
 pub fn App.finish_draft(edit self, then_down: Int) {
-  text = @draft else return
+  :drafting(_, text) = @activity else return
   if not @enter(text) { return }
-  @drop_draft()
+  @activity = :browsing
   @move(down: then_down)
 }
 
-pub fn App.drop_draft(edit self) { (@draft, @asking) = (none, none) }
+// Leaves a draft or a question, with nothing changed.
+pub fn App.cancel(edit self) { @activity = :browsing }
 
 // Copies the cell above into this one and moves down, so that holding the key fills a column.
 pub fn App.repeat_above(edit self) {
   if @screen is :days and @day() == 0 { return }
   @move(down: -1)
-  text = @cell_text()
+  text = @text_of(@cell())
   @move(down: 1)
   if @enter(text) { @move(down: 1) }
 }
@@ -200,7 +204,7 @@ pub fn App.add_field(edit self) {
   @season.add_field()
   @column = weather_columns + @season.farm.fields.size - 1
   @setup_row = farm_rows
-  @draft = ""
+  @type_over("")
 }
 
 // Undo doesn't outlast the program, so a stray key mustn't take a field's whole record.
@@ -210,11 +214,12 @@ pub fn App.ask_to_remove_field(edit self) {
     return
   }
 
-  @removing = index
+  @activity = :removing(index)
 }
 
 pub fn App.remove_field(edit self) {
-  index = @removing.take() else return
+  :removing(index) = @activity else return
+  @activity = :browsing
   name = wording.name(@season.farm.fields[index].name)
   @notice = :done("Removed {name}. Press u to bring it back.")
   @season.remove_field(index)

@@ -32,8 +32,14 @@ pub fn show(edit app: App) {
   }
 
   status_line(app)
-  if app.draft is not none { return draft_line(edit app) }
-  if app.removing is some(index) { return removal_dialog(edit app, index) }
+  match app.activity {
+    :browsing => screen_keys(edit app)
+    :drafting(_, _) => draft_line(edit app)
+    :removing(index) => removal_dialog(edit app, index)
+  }
+}
+
+fn screen_keys(edit app: App) {
   cursor_keys(edit app)
   if app.cell() is :setting(_, :label) { return name_keys(edit app) }
   if ui.is_pressed(:char('q')) { ui.quit() }
@@ -87,25 +93,25 @@ fn draft_line(edit app: App) {
   var is_entered = false
   ui.row(gap: 1, padding: (1, 0), () => {
     ui.label(">", style: palette.heading)
-    if edit app.draft is some(text) { is_entered = ui.text_input("draft", edit text) }
+    if edit app.activity is :drafting(_, text) { is_entered = ui.text_input("draft", edit text) }
     help_line([("Enter", "keep"), ("Esc", "cancel")])
   })
 
   // Enter goes on down a column, but an answer leaves the cursor on what she was asked about.
   if is_entered {
-    app.finish_draft(if app.asking is none { 1 } else { 0 })
+    app.finish_draft(if app.target() == app.cell() { 1 } else { 0 })
   }
 
   if ui.is_pressed(:down) { app.finish_draft(1) }
   if ui.is_pressed(:up) { app.finish_draft(-1) }
-  if ui.is_pressed(:escape) { app.drop_draft() }
+  if ui.is_pressed(:escape) { app.cancel() }
 }
 
 fn removal_dialog(edit app: App, index: Size) {
   name = wording.name(app.season.farm.fields[index].name)
   ui.dialog("remove", "Remove {name} and all its shifts?", () => {
     if ui.is_pressed(:char('y')) { app.remove_field() }
-    if ui.is_pressed(:escape) or ui.is_pressed(:char('n')) { app.removing = none }
+    if ui.is_pressed(:escape) or ui.is_pressed(:char('n')) { app.cancel() }
     help_line([("y", "remove it"), ("Esc", "keep it")])
   })
 }
@@ -132,21 +138,21 @@ fn cursor_keys(edit app: App) {
 fn name_keys(edit app: App) {
   ui.on_event(event => {
     :key(:char(char), :plain) = event else return false
-    app.draft = "{char}"
+    app.type_over("{char}")
     true
   })
 
-  if ui.is_pressed(:enter) { app.draft = app.cell_text() }
+  if ui.is_pressed(:enter) { app.edit_cell(app.cell()) }
   if ui.is_pressed(:escape) { app.open(:days) }
   help_line([("Enter", "edit"), ("Esc", "table")])
 }
 
 fn editing_keys(edit app: App) {
   for char in "0123456789.".chars {
-    if ui.is_pressed(:char(char)) { app.draft = "{char}" }
+    if ui.is_pressed(:char(char)) { app.type_over("{char}") }
   }
 
-  if ui.is_pressed(:enter) { app.draft = app.cell_text() }
+  if ui.is_pressed(:enter) { app.edit_cell(app.cell()) }
   if ui.is_pressed(:char('u')) { app.undo() }
 }
 

@@ -49,7 +49,8 @@ test "on a name, every character starts typing" {
   for first in List.filled_by(95, i => "{Char(u8(32 + i))}") + ["é", "Ж", "田"] {
     var app = copy start
     _ = frame_after(edit app, first)
-    expect app.draft == first and app.season.revision == start.season.revision
+    expect app.activity == :drafting(:setting(0, :label), first)
+    expect app.season.revision == start.season.revision
   }
 }
 
