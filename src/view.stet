@@ -3,6 +3,7 @@ import extra/term_ui as ui
 import extra/tui { Style }
 import ./app { App }
 import ./days_screen
+import ./key_line { KeyLine }
 import ./palette
 import ./planner
 import ./proposal { Proposal }
@@ -33,20 +34,13 @@ pub fn show(edit app: App) {
 
   status_line(app)
   match app.activity {
-    :browsing => screen_keys(edit app)
+    :browsing => match app.screen {
+      :days => days_keys(edit app)
+      :setup => setup_keys(edit app)
+      :wedges => wedges_keys(edit app)
+    }
     :drafting(_, _) => draft_line(edit app)
     :removing(index) => removal_dialog(edit app, index)
-  }
-}
-
-fn screen_keys(edit app: App) {
-  cursor_keys(edit app)
-  if app.cell() is :setting(_, :label) { return name_keys(edit app) }
-  if ui.is_pressed(:char('q')) { ui.quit() }
-  match app.screen {
-    :days => days_keys(edit app)
-    :setup => setup_keys(edit app)
-    :wedges => wedges_keys(edit app)
   }
 }
 
@@ -90,147 +84,121 @@ fn status_line(app: App) {
 }
 
 fn draft_line(edit app: App) {
-  var is_entered = false
   ui.row(gap: 1, padding: (1, 0), () => {
+    var keys = KeyLine(), is_entered = false
     ui.label(">", style: palette.heading)
     if edit app.activity is :drafting(_, text) { is_entered = ui.text_input("draft", edit text) }
-    help_line([("Enter", "keep"), ("Esc", "cancel")])
+    keys.list(:enter, "keep")
+
+    // Enter goes on down a column, but an answer leaves the cursor on what she was asked about.
+    if is_entered {
+      app.finish_draft(if app.target() == app.cell() { 1 } else { 0 })
+    }
+
+    if keys.is_pressed(:down) { app.finish_draft(1) }
+    if keys.is_pressed(:up) { app.finish_draft(-1) }
+    if keys.is_pressed(:escape, "cancel") { app.cancel() }
+    keys.show()
   })
-
-  // Enter goes on down a column, but an answer leaves the cursor on what she was asked about.
-  if is_entered {
-    app.finish_draft(if app.target() == app.cell() { 1 } else { 0 })
-  }
-
-  if ui.is_pressed(:down) { app.finish_draft(1) }
-  if ui.is_pressed(:up) { app.finish_draft(-1) }
-  if ui.is_pressed(:escape) { app.cancel() }
 }
 
 fn removal_dialog(edit app: App, index: Size) {
   name = wording.name(app.season.farm.fields[index].name)
   ui.dialog("remove", "Remove {name} and all its shifts?", () => {
-    if ui.is_pressed(:char('y')) { app.remove_field() }
-    if ui.is_pressed(:escape) or ui.is_pressed(:char('n')) { app.cancel() }
-    help_line([("y", "remove it"), ("Esc", "keep it")])
+    var keys = KeyLine()
+    if keys.is_pressed(:char('y'), "remove it") { app.remove_field() }
+    if keys.is_pressed(:escape, "keep it") or keys.is_pressed(:char('n')) { app.cancel() }
+    keys.show()
   })
 }
 
-// `gap` is the spaces between one key's action and the next key.
-fn help_line(keys: [(Str, Str)], gap: Size = 2) {
-  runs = keys.flat_map(((key, action)) => [
-    tui.Run { text: " {key}", style: palette.heading },
-    tui.Run { text: " {action}{" ".repeat(gap - 1)}", style: palette.muted },
-  ])
-  ui.styled_text(runs, wraps: false)
+fn days_keys(edit app: App) {
+  var keys = KeyLine()
+  cursor_keys(edit app, edit keys)
+  editing_keys(edit app, edit keys)
+  if keys.is_pressed(:delete) or keys.is_pressed(:backspace) { _ = app.enter("") }
+
+  is_proposing = app.season.proposal is not none
+  if is_proposing {
+    if keys.is_pressed(:char('a'), "accept the starts") { app.accept_proposal() }
+    if keys.is_pressed(:escape, "drop them") or keys.is_pressed(:char('p')) {
+      app.season.drop_proposal()
+    }
+  } else if keys.is_pressed(:char('p'), "plan") {
+    app.season.propose()
+  }
+
+  // The rest work either way, but there's room to list only some of them beside a proposal's keys.
+  if keys.is_pressed(:char('x'), "clear") { app.clear_accepted() }
+  if keys.is_pressed(:char('c'), "sheet", is_listed: not is_proposing) { app.make_sheet() }
+  if keys.is_pressed(:char('w'), if is_proposing { "wedges" } else { "wedge" }) {
+    app.open_wedges()
+  }
+
+  if keys.is_pressed(:char('b'), "breakdown") { app.ask_for_breakdown() }
+  if keys.is_pressed(:char('s'), "setup") { app.open(:setup) }
+  if keys.is_pressed(:char('r'), "repeat", is_listed: not is_proposing) { app.repeat_above() }
+  if keys.is_pressed(:char('t'), "now", is_listed: not is_proposing) { app.go_to_today() }
+  if keys.is_pressed(:char('u'), "undo", is_listed: not is_proposing) { app.undo() }
+  if keys.is_pressed(:char('q'), "quit") { ui.quit() }
+  keys.show(gap: 1)
 }
 
-fn cursor_keys(edit app: App) {
-  if ui.is_pressed(:up) { app.move(down: -1) }
-  if ui.is_pressed(:down) { app.move(down: 1) }
-  if ui.is_pressed(:left) { app.move(right: -1) }
-  if ui.is_pressed(:right) { app.move(right: 1) }
-  if ui.is_pressed(:page_up) { app.move(down: -7) }
-  if ui.is_pressed(:page_down) { app.move(down: 7) }
+fn setup_keys(edit app: App) {
+  // A name may begin with any character, so on one they all start typing, and none is a key.
+  is_on_name = app.cell() is :setting(_, :label)
+  if is_on_name { type_over_with_any_character(edit app) }
+
+  var keys = KeyLine(has_character_keys: not is_on_name)
+  cursor_keys(edit app, edit keys)
+  editing_keys(edit app, edit keys, enter_help: "edit")
+  if keys.is_pressed(:char('n'), "new field") { app.add_field() }
+  if keys.is_pressed(:char('x'), "remove field") { app.ask_to_remove_field() }
+  if keys.is_pressed(:char('u'), "undo") { app.undo() }
+  if keys.is_pressed(:escape, "table") or keys.is_pressed(:char('s')) { app.open(:days) }
+  if keys.is_pressed(:char('q'), "quit") { ui.quit() }
+  keys.show()
 }
 
-// A name may begin with any character, so none is a key here.
-fn name_keys(edit app: App) {
+fn wedges_keys(edit app: App) {
+  var keys = KeyLine()
+  cursor_keys(edit app, edit keys, up_down_help: "wedge", left_right_help: "day")
+  editing_keys(edit app, edit keys)
+  if keys.is_pressed(:char('m'), "reading") { app.ask_for_reading() }
+  if keys.is_pressed(:char('b'), "breakdown") { app.ask_for_breakdown() }
+  if keys.is_pressed(:char('r'), "repeat") { app.repeat_above() }
+  if keys.is_pressed(:char('u'), "undo") { app.undo() }
+  if keys.is_pressed(:escape, "table") or keys.is_pressed(:char('w')) { app.open(:days) }
+  if keys.is_pressed(:char('q'), "quit") { ui.quit() }
+  keys.show()
+}
+
+fn cursor_keys(
+  edit app: App,
+  edit keys: KeyLine,
+  up_down_help: Str = "",
+  left_right_help: Str = "",
+) {
+  if keys.is_pressed(:up, up_down_help) { app.move(down: -1) }
+  if keys.is_pressed(:down, up_down_help) { app.move(down: 1) }
+  if keys.is_pressed(:left, left_right_help) { app.move(right: -1) }
+  if keys.is_pressed(:right, left_right_help) { app.move(right: 1) }
+  if keys.is_pressed(:page_up) { app.move(down: -7) }
+  if keys.is_pressed(:page_down) { app.move(down: 7) }
+}
+
+fn editing_keys(edit app: App, edit keys: KeyLine, enter_help: Str = "") {
+  for char in "0123456789.".chars {
+    if keys.is_pressed(:char(char)) { app.type_over("{char}") }
+  }
+
+  if keys.is_pressed(:enter, enter_help) { app.edit_cell(app.cell()) }
+}
+
+fn type_over_with_any_character(edit app: App) {
   ui.on_event(event => {
     :key(:char(char), :plain) = event else return false
     app.type_over("{char}")
     true
   })
-
-  if ui.is_pressed(:enter) { app.edit_cell(app.cell()) }
-  if ui.is_pressed(:escape) { app.open(:days) }
-  help_line([("Enter", "edit"), ("Esc", "table")])
-}
-
-fn editing_keys(edit app: App) {
-  for char in "0123456789.".chars {
-    if ui.is_pressed(:char(char)) { app.type_over("{char}") }
-  }
-
-  if ui.is_pressed(:enter) { app.edit_cell(app.cell()) }
-  if ui.is_pressed(:char('u')) { app.undo() }
-}
-
-fn days_keys(edit app: App) {
-  editing_keys(edit app)
-  if ui.is_pressed(:delete) or ui.is_pressed(:backspace) { _ = app.enter("") }
-  if ui.is_pressed(:char('r')) { app.repeat_above() }
-  if ui.is_pressed(:char('t')) { app.go_to_today() }
-  if ui.is_pressed(:char('s')) { app.open(:setup) }
-  if ui.is_pressed(:char('w')) { app.open_wedges() }
-  if ui.is_pressed(:char('b')) { app.ask_for_breakdown() }
-  if ui.is_pressed(:char('c')) { app.make_sheet() }
-  if ui.is_pressed(:char('x')) { app.clear_accepted() }
-  if app.season.proposal is not none { return proposal_keys(edit app) }
-  if ui.is_pressed(:char('p')) { app.season.propose() }
-  help_line(
-    [
-      ("p", "plan"),
-      ("x", "clear"),
-      ("c", "sheet"),
-      ("w", "wedge"),
-      ("b", "breakdown"),
-      ("s", "setup"),
-      ("r", "repeat"),
-      ("t", "now"),
-      ("u", "undo"),
-      ("q", "quit"),
-    ],
-    gap: 1,
-  )
-}
-
-fn proposal_keys(edit app: App) {
-  if ui.is_pressed(:char('a')) { app.accept_proposal() }
-  if ui.is_pressed(:escape) or ui.is_pressed(:char('p')) { app.season.drop_proposal() }
-  help_line(
-    [
-      ("a", "accept the starts"),
-      ("Esc", "drop them"),
-      ("x", "clear"),
-      ("w", "wedges"),
-      ("b", "breakdown"),
-      ("s", "setup"),
-      ("q", "quit"),
-    ],
-    gap: 1,
-  )
-}
-
-fn setup_keys(edit app: App) {
-  editing_keys(edit app)
-  if ui.is_pressed(:char('n')) { app.add_field() }
-  if ui.is_pressed(:char('x')) { app.ask_to_remove_field() }
-  if ui.is_pressed(:escape) or ui.is_pressed(:char('s')) { app.open(:days) }
-  help_line([
-    ("Enter", "edit"),
-    ("n", "new field"),
-    ("x", "remove field"),
-    ("u", "undo"),
-    ("Esc", "table"),
-    ("q", "quit"),
-  ])
-}
-
-fn wedges_keys(edit app: App) {
-  editing_keys(edit app)
-  if ui.is_pressed(:char('r')) { app.repeat_above() }
-  if ui.is_pressed(:char('m')) { app.ask_for_reading() }
-  if ui.is_pressed(:char('b')) { app.ask_for_breakdown() }
-  if ui.is_pressed(:escape) or ui.is_pressed(:char('w')) { app.open(:days) }
-  help_line([
-    ("↑↓", "wedge"),
-    ("←→", "day"),
-    ("m", "reading"),
-    ("b", "breakdown"),
-    ("r", "repeat"),
-    ("u", "undo"),
-    ("Esc", "table"),
-    ("q", "quit"),
-  ])
 }
