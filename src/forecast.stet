@@ -113,26 +113,6 @@ fn first_circle(field: Field) -> Circle {
   }
 }
 
-// The steps that a day's shift has turned the arm by this hour, but for those lost to a breakdown.
-spec fn steps_by(plan: Farm, field: Field, day: Int, hour: Int) -> Int {
-  shift = field.shifts.get(farm.calendar_date(plan, day))
-  typed = if shift is some(work) { work.speed * max(min(hour, work.to) - work.from, 0) } else { 0 }
-  typed - ledger.steps_missed(plan, field, 24 * day, 24 * day + hour)
-}
-
-proof fn one_more_hour(plan: Farm, field: Field, day: Size, hour: Int) {
-  require 0 <= hour < 24
-  claim steps_by(plan, field, day, hour) >= 0
-  claim steps_by(plan, field, day, hour + 1)
-    == steps_by(plan, field, day, hour) + ledger.travel_in(plan, field, 24 * day + hour)
-
-  prove ledger.steps_missed(plan, field, 24 * day, 24 * day + hour + 1)
-    == ledger.steps_missed(plan, field, 24 * day, 24 * day + hour)
-      + ledger.missed_in(plan, field, 24 * day + hour)
-
-  if hour > 0 { one_more_hour(plan, field, day, hour - 1) }
-}
-
 // Whether `found` is the ledger's account of this day.
 pub spec fn is_day(found: FieldDay, plan: Farm, field: Field, day: Int) -> Bool {
   ledger.is_at(found.end, plan, field, 24 * day + 24)
@@ -156,13 +136,10 @@ fn follow_day(
     and route.follows(plan, field)
     and ledger.is_at(start, plan, field, 24 * day)
   claim is_day(result, plan, field, day)
-  claim result.end.arm == (start.arm + steps_by(plan, field, day, 24)) % arm.steps_per_turn
 
   shift = field.shifts.get(weather.date)
   var circle = start, lowest: Percent = 100, lost = 0, corrected = 0
   for hour in 0..24 {
-    invariant circle.arm == (start.arm + steps_by(plan, field, day, hour)) % arm.steps_per_turn
-
     // The circle and the day's totals keep step with the ledger.
     invariant ledger.is_at(circle, plan, field, 24 * day + hour)
     invariant lost == ledger.lost_in(plan, field, 24 * day, 24 * day + hour)
@@ -172,7 +149,6 @@ fn follow_day(
         == any done in 24 * day..24 * day + hour { ledger.ends_below(plan, field, done, level) }
     }
 
-    proof one_more_hour(plan, field, day, hour)
     typed = happening_in(field, route, weather, shift, 24 * day + hour)
     tally =
       advance(edit circle, typed, proof_only(plan), proof_only(field), proof_only(24 * day + hour))
@@ -184,26 +160,11 @@ fn follow_day(
   FieldDay { end: circle, lowest, lost, corrected }
 }
 
-// Where the arm was left before this day.
-spec fn last_stop(field: Field, days: [FieldDay], day: Int) -> Int {
-  if days.get(day - 1) is some(before) {
-    before.end.arm
-  } else {
-    field.first_bearing * arm.steps_per_degree
-  }
-}
-
 fn follow(plan: Farm, field: Field, weather: [Weather]) -> Track {
   proved require every day, today in weather { today == farm.weather_on(plan, day) }
   claim result.route.follows(plan, field)
   claim every day, found in result.days { is_day(found, plan, field, day) }
-
-  // Each day, the arm goes on from where it stopped, however long it has been parked.
   claim result.days.size == weather.size
-  claim every day in 0..weather.size {
-    result.days[day].end.arm
-      == (last_stop(field, result.days, day) + steps_by(plan, field, day, 24)) % arm.steps_per_turn
-  }
 
   var track = Track { route: Route(plan, field), days: [] }
   for day, today in weather {

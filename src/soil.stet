@@ -171,11 +171,8 @@ pub fn Wedge.share(self) -> Int { @held * 1_000_000 / @capacity }
 
 // How full the driest wedge is.
 pub fn Circle.lowest_percent(self) -> Percent {
-  // No thirsty wedge is missed, and there are no false alarms.
-  claim (result < @thirsty_below)
-    == @wedges.any(wedge => wedge.held * 100 < wedge.capacity * @thirsty_below)
-
-  // That holds for any level, so the percentage itself is right.
+  // At the thirsty level, no thirsty wedge is missed and there are no false alarms. That holds at
+  // any other too, so the percentage itself is right.
   claim every level: Percent {
     (result < level) == @wedges.any(wedge => wedge.held * 100 < wedge.capacity * level)
   }
