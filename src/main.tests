@@ -127,6 +127,20 @@ test "c saves the selected week's sheet, once the proposed starts are accepted" 
   expect io.read_text("home/crew-2027-07-05.txt").contains("Wed 7 Jul\n  [ ] 00:00  South  START")
 }
 
+test "the README's example goes from the sample farm to the sheet that it shows" {
+  run_as_written()
+  set_up(samples.example(), today: july(11))
+  Stdin.after(1s, "pa{page_down}cq")
+  expect main() == 0 and Stdout.out.contains("First to dry: Quail Run 190-200°, Wed 14 Jul 14:00")
+  expect io.read_text("home/crew-2027-07-12.txt").contains("""
+    Mon 12 Jul
+      [ ] 00:00  Quail Run   START at 60°/day         arm at 165°
+      [ ] 00:00  Section 9   START at 90°/day         arm at 90°
+
+    Tue 13 Jul
+    """)
+}
+
 test "parked days are saved, and stay off the sheet" {
   run_as_written()
   set_up(samples.example(), today: july(9))
